@@ -1,0 +1,114 @@
+// Unit statistical reports: which one counts for a policy year, and what it adds up to.
+import time
+
+pub type Usd = Decimal(2)
+pub type Amount = Usd where it >= 0
+
+// Filing numbers rise through the life of a policy, and no two of its reports share one.
+pub type Filing = Size
+
+pub data Exposure { payroll: Amount }
+pub data Loss { incurred: Amount }
+
+// A report covers a whole policy year. A correction restates all of it, and not just what changed.
+pub data Report {
+  filing: Filing,
+  policy_year: time.Year,
+  corrects: Filing? = none,
+  exposures: List<Exposure>,
+  losses: List<Loss>,
+}
+
+// Why a policy's reports can't be trusted for a rating.
+pub type Flaw = reused_filing(Filing) | total_too_large(Filing)
+
+Flaw is Shown {
+  fn text(self) -> Text {
+    match self {
+      :reused_filing(filing) => "two different reports have filing number {filing}"
+      :total_too_large(filing) => "the amounts in filing {filing} are too large to add up"
+    }
+  }
+}
+
+pub spec fn is_latest(report: Report, reports: [Report]) -> Bool {
+  every other in reports {
+    if other.policy_year == report.policy_year { other.filing <= report.filing }
+  }
+}
+
+pub spec fn is_replaced(report: Report, reports: [Report]) -> Bool {
+  any other in reports {
+    other.corrects == report.filing and other.filing > report.filing
+  }
+}
+
+// Whether this is the report that its policy year is rated on.
+pub spec fn counts(report: Report, reports: [Report]) -> Bool {
+  is_latest(report, reports) and not is_replaced(report, reports)
+}
+
+// Returns the report that counts for this year, or none if it's missing. Each report is whole, so
+// applying the corrections in filing order leaves the one with the highest number.
+pub fn current_report(reports: [Report], year: time.Year) -> Report? {
+  claim if succeeds and result is some(current) {
+    reports.has(current) and current.policy_year == year and counts(current, reports)
+  }
+
+  claim if succeeds and result is none {
+    every report in reports { not (report.policy_year == year and counts(report, reports)) }
+  }
+
+  // A tie is never settled by the order of arrival, and nothing but a tie is refused.
+  claim if succeeds and result is some(current) {
+    every other in reports {
+      if other.filing == current.filing { other == current }
+    }
+  }
+
+  claim if fails {
+    any a in reports {
+      any b in reports { a.filing == b.filing and a != b }
+    }
+  }
+
+  filed = reports.filter(report => report.policy_year == year)
+  latest = try filed.max_by(report => report.filing)
+  if reports.any(other => other.filing == latest.filing and other != latest) {
+    fail Flaw.reused_filing(latest.filing)
+  }
+
+  // A correction may move a report that was filed under the wrong year.
+  if reports.any(other => other.corrects == latest.filing and other.filing > latest.filing) {
+    return none
+  }
+
+  latest
+}
+
+pub data Totals { filing: Filing, payroll: Usd, losses: Usd }
+
+spec fn payroll_cents(exposures: [Exposure]) -> Int { exposures.sum(line => line.payroll.units) }
+spec fn loss_cents(losses: [Loss]) -> Int { losses.sum(loss => loss.incurred.units) }
+
+pub spec fn adds_up(totals: Totals, report: Report) -> Bool {
+  totals.filing == report.filing
+    and totals.payroll.units == payroll_cents(report.exposures)
+    and totals.losses.units == loss_cents(report.losses)
+}
+
+pub fn Report.totals(self) -> Totals {
+  claim if succeeds { adds_up(result, self) }
+  claim fails == (max(payroll_cents(@exposures), loss_cents(@losses)) > Int.max_value())
+
+  var payroll: Usd = 0, losses: Usd = 0
+  for exposure in @exposures {
+    payroll = payroll.checked_add(exposure.payroll) else fail Flaw.total_too_large(@filing)
+  }
+
+  for loss in @losses {
+    losses = losses.checked_add(loss.incurred) else fail Flaw.total_too_large(@filing)
+  }
+
+  Totals { filing: @filing, payroll, losses }
+}

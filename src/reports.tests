@@ -1,0 +1,77 @@
+import random
+import ./samples { report }
+
+fn current_filing(reports: [Report], year: time.Year) -> Filing? {
+  current_report(reports, year)?.filing
+}
+
+test "a year with no report is missing" {
+  expect current_filing([], 2024) is none
+  expect current_filing([report(1, 2023)], 2024) is none
+}
+
+test "the last correction wins, even if it arrives first" {
+  filed = [report(9, 2024, corrects: 4), report(1, 2024), report(4, 2024, corrects: 1)]
+  expect current_filing(filed, 2024) == 9
+}
+
+test "a later filing wins, whatever the reports say that they correct" {
+  expect current_filing([report(2, 2024, corrects: 1), report(3, 2024)], 2024) == 3
+  expect current_filing([report(2, 2024, corrects: 3), report(3, 2024)], 2024) == 3
+  expect current_filing([report(3, 2024, corrects: 3)], 2024) == 3
+}
+
+test "a correction counts even if its original never arrived" {
+  expect current_filing([report(2, 2024, corrects: 1)], 2024) == 2
+}
+
+test "a report that a correction moves to another year isn't counted in both" {
+  filed = [report(1, 2024), report(2, 2025, corrects: 1)]
+  expect current_filing(filed, 2024) is none
+  expect current_filing(filed, 2025) == 2
+}
+
+test "a report may be listed twice, but not with different figures" {
+  expect current_filing([report(1, 2024), report(1, 2024)], 2024) == 1
+  expect current_filing(
+    [report(1, 2024), report(1, 2024, incurred: 11)],
+    2024,
+  ) fails :reused_filing(1)
+}
+
+test "totals are exact to the cent" {
+  filed = Report {
+    ..report(1, 2024),
+    exposures: [Exposure { payroll: 0.10 }, Exposure { payroll: 0.20 }],
+    losses: [],
+  }
+
+  expect filed.totals() == Totals { filing: 1, payroll: 0.30, losses: 0 }
+}
+
+test "a total that doesn't fit is refused" {
+  most = Amount(Usd.units(Int.max_value()))
+  exposures: List<Exposure> = [Exposure { payroll: most }, Exposure { payroll: 0.01 }]
+  losses: List<Loss> = [Loss { incurred: most }, Loss { incurred: 0.01 }]
+  expect Report { ..report(1, 2024), exposures }.totals() fails :total_too_large(1)
+  expect Report { ..report(1, 2024), losses }.totals() fails :total_too_large(1)
+}
+
+type FewYears = Int where 2023 <= it <= 2025
+type FewFilings = Int where 0 <= it <= 6
+
+test "matches a model that applies the reports in filing order" (
+  history: List<(FewYears, FewFilings?)>,
+  seed: u64,
+) {
+  var filed = List<Report>(), on_file = Map<Int, Int>()
+  for filing, (year, corrects) in history {
+    filed.push(report(filing, year, corrects: corrects.map(number => Filing(number))))
+    if corrects is some(replaced) { on_file.retain((_, held) => held != replaced) }
+    on_file[year] = filing
+  }
+
+  var rng = random.new(seed)
+  rng.shuffle(edit filed)
+  for year in 2023..=2025 { expect current_filing(filed, year) == on_file.get(year) }
+}
