@@ -20,13 +20,14 @@ pub data Report {
 }
 
 // Why a policy's reports can't be trusted for a rating.
-pub type Flaw = reused_filing(Filing) | total_too_large(Filing)
+pub type Flaw = reused_filing(Filing) | total_too_large(Filing) | before_inception(Filing)
 
 Flaw is Shown {
   fn text(self) -> Text {
     match self {
       :reused_filing(filing) => "two different reports have filing number {filing}"
       :total_too_large(filing) => "the amounts in filing {filing} are too large to add up"
+      :before_inception(filing) => "filing {filing} is for a year before the policy began"
     }
   }
 }

@@ -1,0 +1,95 @@
+// Puts a policy's reports together into a rating.
+import time { Date }
+import ./period { PolicyYear }
+import ./reports { Report, Totals }
+
+// All that the bureau has on file for a policy.
+pub data History { inception: Date, reports: List<Report> }
+
+// A year's `totals` are none if its report is missing.
+pub data Experience { year: PolicyYear, totals: Totals? }
+
+pub type Status = final | contingent | no_experience
+
+pub type Rating { pub readonly status: Status, pub readonly years: List<Experience> }
+  // A rating is contingent if any report is missing, and final only if it has them all.
+  claim (@status is :contingent) == @years.any(each => each.totals is none)
+  claim (@status is :no_experience) == @years.is_empty()
+
+fn Rating.new(take years: List<Experience>) -> Rating {
+  status: Status = if years.is_empty() {
+    :no_experience
+  } else if years.any(each => each.totals is none) {
+    :contingent
+  } else {
+    :final
+  }
+
+  Rating { status, years }
+}
+
+pub fn Rating.missing_years(self) -> List<time.Year> {
+  claim every each in @years {
+    if each.totals is none { result.has(each.year.name()) }
+  }
+
+  claim every name in result {
+    any each in @years { each.year.name() == name and each.totals is none }
+  }
+
+  @years.filter(each => each.totals is none).map(each => each.year.name())
+}
+
+// Whether a year has the totals of the report that counts for it, or none if there's no such
+// report.
+spec fn is_faithful(experience: Experience, filed: [Report]) -> Bool {
+  year = experience.year.start.year
+  if experience.totals is some(totals) {
+    any report in filed {
+      report.policy_year == year
+        and reports.counts(report, filed)
+        and reports.adds_up(totals, report)
+    }
+  } else {
+    every report in filed {
+      not (report.policy_year == year and reports.counts(report, filed))
+    }
+  }
+}
+
+fn experience_of(year: PolicyYear, filed: [Report]) -> Experience {
+  claim if succeeds { result.year == year and is_faithful(result, filed) }
+
+  report = reports.current_report(filed, year.name()) else return Experience { year, totals: none }
+  Experience { year, totals: report.totals() }
+}
+
+pub fn rate(history: History, rating_date: Date) -> Rating {
+  claim if succeeds {
+    result.years.map(each => each.year) == period.experience_period(history.inception, rating_date)
+  }
+
+  claim if succeeds {
+    every each in result.years { is_faithful(each, history.reports) }
+  }
+
+  // Nobody is rated as final on a year for which nothing was filed.
+  claim if succeeds and result.status is :final {
+    every each in result.years {
+      any report in history.reports { report.policy_year == each.year.start.year }
+    }
+  }
+
+  // Such a report suggests that the inception is wrong, and that years would be left out.
+  if history.reports.first_where(report => report.policy_year < history.inception.year)
+      is some(early) {
+    fail reports.Flaw.before_inception(early.filing)
+  }
+
+  var years = List<Experience>()
+  for year in period.experience_period(history.inception, rating_date) {
+    years.push(experience_of(year, history.reports))
+  }
+
+  Rating(years)
+}

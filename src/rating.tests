@@ -1,0 +1,38 @@
+import ./samples { date, report }
+
+// The experience period is 2023 to 2025, unless the policy is newer.
+fn rate_renewal(filed: [Report], inception: Str = "2015-07-01") -> Rating {
+  rate(History { inception: date(inception), reports: filed }, date("2027-07-01"))
+}
+
+test "a rating is final only if none of its three reports is missing" {
+  years: [time.Year] = [2023, 2024, 2025]
+  missing = years.filter(_ => each(true, false))
+  rating = rate_renewal(years.filter(year => not missing.has(year)).map(year => report(year, year)))
+  expect rating.status == if missing.is_empty() { Status.final } else { Status.contingent }
+  expect rating.missing_years() == missing
+}
+
+test "an older or newer year doesn't stand in for a missing one" {
+  rating = rate_renewal([report(1, 2022), report(2, 2023), report(3, 2024), report(4, 2026)])
+  expect rating.status == :contingent and rating.missing_years() == [2025]
+}
+
+test "each year has the figures of its latest correction" {
+  rating = rate_renewal([
+    report(4, 2023, corrects: 1, incurred: 40),
+    report(1, 2023, incurred: 10),
+    report(2, 2024, incurred: 20),
+    report(3, 2025, incurred: 30),
+  ])
+  expect rating.years.filter_map(experience => experience.totals?.losses) == [40, 20, 30]
+}
+
+test "years before a policy began aren't missing" {
+  expect rate_renewal([report(1, 2025)], inception: "2025-07-01").status == :final
+  expect rate_renewal([], inception: "2026-07-01").status == :no_experience
+}
+
+test "a report from before the policy began is refused" {
+  expect rate_renewal([report(7, 2025)], inception: "2026-07-01") fails :before_inception(7)
+}
