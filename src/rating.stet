@@ -59,6 +59,9 @@ spec fn is_faithful(experience: Experience, filed: [Report]) -> Bool {
 
 fn experience_of(year: PolicyYear, filed: [Report]) -> Experience {
   claim if succeeds { result.year == year and is_faithful(result, filed) }
+  claim if fails {
+    reports.reuses_a_filing(filed) or any report in filed { reports.is_too_large(report) }
+  }
 
   report = reports.current_report(filed, year.name()) else return Experience { year, totals: none }
   Experience { year, totals: report.totals() }
@@ -77,6 +80,13 @@ pub fn rate(history: History, rating_date: Date) -> Rating {
   claim if succeeds and result.status is :final {
     every each in result.years {
       any report in history.reports { report.policy_year == each.year.start.year }
+    }
+  }
+
+  // Sound reports always get a rating.
+  claim if fails {
+    reports.reuses_a_filing(history.reports) or any report in history.reports {
+      reports.is_too_large(report) or report.policy_year < history.inception.year
     }
   }
 

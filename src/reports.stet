@@ -49,6 +49,12 @@ pub spec fn counts(report: Report, reports: [Report]) -> Bool {
   is_latest(report, reports) and not is_replaced(report, reports)
 }
 
+pub spec fn reuses_a_filing(reports: [Report]) -> Bool {
+  any a in reports {
+    any b in reports { a.filing == b.filing and a != b }
+  }
+}
+
 // Returns the report that counts for this year, or none if it's missing. Each report is whole, so
 // applying the corrections in filing order leaves the one with the highest number.
 pub fn current_report(reports: [Report], year: time.Year) -> Report? {
@@ -67,11 +73,7 @@ pub fn current_report(reports: [Report], year: time.Year) -> Report? {
     }
   }
 
-  claim if fails {
-    any a in reports {
-      any b in reports { a.filing == b.filing and a != b }
-    }
-  }
+  claim if fails { reuses_a_filing(reports) }
 
   filed = reports.filter(report => report.policy_year == year)
   latest = try filed.max_by(report => report.filing)
@@ -98,9 +100,13 @@ pub spec fn adds_up(totals: Totals, report: Report) -> Bool {
     and totals.losses.units == loss_cents(report.losses)
 }
 
+pub spec fn is_too_large(report: Report) -> Bool {
+  max(payroll_cents(report.exposures), loss_cents(report.losses)) > Int.max_value()
+}
+
 pub fn Report.totals(self) -> Totals {
   claim if succeeds { adds_up(result, self) }
-  claim fails == (max(payroll_cents(@exposures), loss_cents(@losses)) > Int.max_value())
+  claim fails == is_too_large(self)
 
   var payroll: Usd = 0, losses: Usd = 0
   for exposure in @exposures {
