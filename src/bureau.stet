@@ -2,15 +2,20 @@
 import json { Json }
 import time { Date }
 import web
+import ./pace
 import ./rating { History }
 import ./reports { Report }
 
 const request_timeout = 30s
+const max_answer_bytes = 256 << 20
 
-pub type Bureau { api: web.Client }
+pub type Bureau { api: web.Client, limit: pace.Limit }
 
-pub fn Bureau.new(site: web.Site, take auth: web.Auth? = none) -> Bureau {
-  Bureau { api: web.Client { site, auth, timeout: request_timeout } }
+pub fn Bureau.new(site: web.Site, limit: pace.Limit, take auth: web.Auth? = none) -> Bureau {
+  // The client silently repeats a request that's lost on a reused connection, and that repeat
+  // wouldn't wait its turn. For the same reason, it has no `retry`.
+  network = web.Network { reuse: :never }
+  Bureau { api: web.Client { site, auth, timeout: request_timeout, network }, limit }
 }
 
 // Why a policy's reports couldn't be fetched.
@@ -27,6 +32,7 @@ fn read_history(response: web.Response, policy: Str) -> History {
     fail Failure { reason: "the bureau answered with status {response.status}" }
   }
 
+  if response.truncated { fail Failure { reason: "the bureau's answer is too large" } }
   answer = json.decode<Answer>(response.body) catch e {
     fail Failure { reason: "the bureau's answer can't be read: {e}" }
   }
@@ -39,7 +45,9 @@ fn read_history(response: web.Response, policy: Str) -> History {
 }
 
 pub fn Bureau.history(self, policy: Str) -> History {
-  result = @api.send("/reports?policy={policy}", web.Request {})
+  // `truncate_body` keeps the Retry-After of an error whose body breaks off.
+  call = web.Request { max_body: max_answer_bytes, truncate_body: true }
+  result = pace.send(@api, "/reports?policy={policy}", call, @limit)
   :response(response) = result else fail Failure { reason: result.describe() }
   read_history(response, policy)
 }

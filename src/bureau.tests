@@ -8,10 +8,13 @@ with fake_net, Http = client.new_pool(quiet: true)
 // What the bureau does with one request.
 type Reply = List<Step>
 
-fn reply(status: Int, body: Str = "", after_ms: Int = 10) -> Reply {
-  head = "HTTP/1.1 {status} Status\r\ncontent-length: {body.size}\r\n\r\n"
+fn reply(status: Int, body: Str = "", headers: [Str] = [], after_ms: Int = 10) -> Reply {
+  lines = headers.map(header => "{header}\r\n").join("")
+  head = "HTTP/1.1 {status} Status\r\n{lines}content-length: {body.size}\r\n\r\n"
   [test_peers.send(after_ms, head + body)]
 }
+
+const hang_up: Reply = [Step { action: :close }]
 
 // An answer about the policy WC-1 that lists these reports.
 fn answer(reports: Str = "") -> Text {
@@ -31,19 +34,26 @@ fn outcome_of(bureau: Bureau, policy: Str) -> Text {
 }
 
 // Fetches each policy from a server that gives these replies in turn, and then repeats the last.
-fn play(replies: [Reply], policies: [Str] = ["WC-1"]) -> Session {
-  bureau = Bureau(web.site("http://bureau:80"))
+fn play(
+  replies: [Reply],
+  policies: [Str] = ["WC-1"],
+  limit: pace.Limit = pace.Limit { requests: 60, per: 1m },
+  dials: [fake_net.ConnectOutcome] = [],
+) -> Session {
+  bureau = Bureau(web.site("http://bureau:80"), limit)
   var arrivals = List<Arrival>()
   run = with_peers(
     1000h,
-    [test_peers.Server { port: 80 }],
+    [test_peers.Server { port: 80, dials }],
     [],
     (event, received) => {
       request = test_peers.read_http_message(edit received) else return []
       arrivals.push(Arrival { at_ms: event.at_ms, request })
       replies[min(arrivals.size, replies.size) - 1]
     },
-    () => policies.map(policy => outcome_of(bureau, policy)),
+    () => {
+      with pace.Turns = limit.limiter() { policies.map(policy => outcome_of(bureau, policy)) }
+    },
   )
   Session { outcomes: run.result else panic("the fetches never ended"), arrivals }
 }
@@ -78,4 +88,52 @@ test "a damaged answer isn't taken for a year with no losses" {
     whole[..whole.size - 2],
   )
   expect play([reply(200, body)]).outcomes[0].starts_with("the bureau's answer can't be read: ")
+}
+
+// ## The limit and pauses
+
+// The milliseconds from each request's arrival to the next one's.
+fn Session.gaps(self) -> List<Int> {
+  List.filled_by(@arrivals.size - 1, i => @arrivals[i + 1].at_ms - @arrivals[i].at_ms)
+}
+
+const twice: [Str] = ["WC-1", "WC-1"]
+
+test "requests are spread evenly, and no slower than they need to be" {
+  session = play([reply(200, answer())], policies: ["WC-1"; 5])
+  expect session.arrivals[0].at_ms >= 1000
+  expect session.gaps().size == 4 and session.gaps().all(gap => 1000 < gap < 1100)
+}
+
+test "a request that's slow to arrive doesn't crowd the next one" {
+  session = play([reply(200, answer())], policies: twice, dials: [:delay(900), :delay(0)])
+  expect session.gaps()[0] > 1000
+}
+
+test "a request that's lost isn't repeated out of turn" {
+  session = play([reply(200, answer()), hang_up, reply(200, answer())], policies: ["WC-1"; 3])
+  expect session.gaps().all(gap => gap > 1000)
+}
+
+test "a pause is waited out, whatever its status and however long it is" {
+  (status, seconds) = (each(200, 429, 503), each(7, 200_000))
+  replies = [reply(status, answer(), ["retry-after: {seconds}"]), reply(200, answer())]
+  expect seconds * 1000 <= play(replies, policies: twice).gaps()[0] < seconds * 1000 + 100
+}
+
+test "a pause until a date is measured by the bureau's clock" {
+  headers = ["date: Mon, 01 Jan 2001 00:00:00 GMT", "retry-after: Mon, 01 Jan 2001 00:05:00 GMT"]
+  session = play([reply(503, "", headers), reply(200, answer())], policies: twice)
+  expect 300_000 <= session.gaps()[0] < 300_100
+}
+
+test "a 429 that doesn't say how long to wait gets a whole window" {
+  replies = [reply(429, "", [each("server: bureau", "retry-after: soon")]), reply(200, answer())]
+  expect 60_000 <= play(replies, policies: twice).gaps()[0] < 60_100
+}
+
+test "a pause is waited out even if the rest of its response is lost" {
+  head = "HTTP/1.1 429 Slow down\r\nretry-after: 90\r\ncontent-length: 50\r\n\r\n"
+  broken: Reply = [test_peers.send(10, head), Step { action: :close }]
+  expect play([broken, reply(200, answer())], policies: twice).gaps()[0] >= 90_000
 }
