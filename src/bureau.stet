@@ -1,4 +1,5 @@
 // The rating bureau's API, which README.md describes.
+import backoff
 import json { Json }
 import time { Date }
 import web
@@ -9,6 +10,10 @@ import ./reports { Report }
 const request_timeout = 30s
 const max_answer_bytes = 256 << 20
 
+// For one policy. Pauses are counted apart from faults, since they're normal on a busy day.
+const max_faults = 4
+const max_pauses = 20
+
 pub type Bureau { api: web.Client, limit: pace.Limit }
 
 pub fn Bureau.new(site: web.Site, limit: pace.Limit, take auth: web.Auth? = none) -> Bureau {
@@ -18,22 +23,13 @@ pub fn Bureau.new(site: web.Site, limit: pace.Limit, take auth: web.Auth? = none
   Bureau { api: web.Client { site, auth, timeout: request_timeout, network }, limit }
 }
 
-// Why a policy's reports couldn't be fetched.
-pub data Failure { reason: Text }
+// Why a policy's reports couldn't be fetched. If `is_general`, no other policy would fare better.
+pub data Failure { reason: Text, is_general: Bool = false }
 
 data Answer is Json { policy: Text, inception: Date, reports: List<Report> }
 
-fn read_history(response: web.Response, policy: Str) -> History {
-  if response.status == 404 {
-    fail Failure { reason: "the bureau doesn't know this policy" }
-  }
-
-  if response.status != 200 {
-    fail Failure { reason: "the bureau answered with status {response.status}" }
-  }
-
-  if response.truncated { fail Failure { reason: "the bureau's answer is too large" } }
-  answer = json.decode<Answer>(response.body) catch e {
+fn parse_history(body: [u8], policy: Str) -> History {
+  answer = json.decode<Answer>(body) catch e {
     fail Failure { reason: "the bureau's answer can't be read: {e}" }
   }
 
@@ -44,10 +40,52 @@ fn read_history(response: web.Response, policy: Str) -> History {
   History { inception: answer.inception, reports: answer.reports }
 }
 
+fn read_history(result: web.SendResult, policy: Str) -> History {
+  :response(response) = result else fail Failure {
+    reason: "no answer from the bureau: {result.describe()}",
+    is_general: result is :not_sent(_),
+  }
+
+  match response.status {
+    200 if response.truncated => fail Failure { reason: "the bureau's answer is too large" }
+    200 => parse_history(response.body, policy)
+    401 => fail Failure { reason: "the bureau needs a valid BUREAU_TOKEN", is_general: true }
+    404 => fail Failure { reason: "the bureau doesn't know this policy" }
+    else => fail Failure { reason: "the bureau answered with status {response.status}" }
+  }
+}
+
+// A request is `settled` if asking again wouldn't change its result.
+type Progress = settled | paused | faulted
+
+fn progress_of(result: web.SendResult) -> Progress {
+  match result {
+    :response(response) => match response.status {
+      429 => :paused
+      503 if response.header("retry-after") is not none => :paused
+      408 | 500 | 502..=504 => :faulted
+      else => :settled
+    }
+    :not_sent(cause) => if cause.is_lasting() { :settled } else { :faulted }
+    :truncated(_, _) | :lost(_) | :timed_out => :faulted
+    :too_large(_, _) | :invalid(_) | :canceled(_) => :settled
+  }
+}
+
 pub fn Bureau.history(self, policy: Str) -> History {
   // `truncate_body` keeps the Retry-After of an error whose body breaks off.
   call = web.Request { max_body: max_answer_bytes, truncate_body: true }
-  result = pace.send(@api, "/reports?policy={policy}", call, @limit)
-  :response(response) = result else fail Failure { reason: result.describe() }
-  read_history(response, policy)
+  var faults = backoff.Backoff.new(max_attempts: max_faults, first_delay: 2s), pauses = 0
+  loop {
+    result = pace.send(@api, "/reports?policy={policy}", call, @limit)
+    match progress_of(result) {
+      :settled => return read_history(result, policy)
+      :faulted => if not faults.wait() { return read_history(result, policy) }
+      :paused => pauses += 1
+    }
+
+    if pauses == max_pauses {
+      fail Failure { reason: "the bureau put off one request {pauses} times", is_general: true }
+    }
+  }
 }

@@ -29,7 +29,10 @@ data Arrival { at_ms: Int, request: Text }
 data Session { outcomes: List<Text>, arrivals: List<Arrival> }
 
 fn outcome_of(bureau: Bureau, policy: Str) -> Text {
-  history = bureau.history(policy) catch e { return e.reason }
+  history = bureau.history(policy) catch e {
+    return if e.is_general { "general: {e.reason}" } else { e.reason }
+  }
+
   "filings {history.reports.map(report => report.filing)}"
 }
 
@@ -136,4 +139,83 @@ test "a pause is waited out even if the rest of its response is lost" {
   head = "HTTP/1.1 429 Slow down\r\nretry-after: 90\r\ncontent-length: 50\r\n\r\n"
   broken: Reply = [test_peers.send(10, head), Step { action: :close }]
   expect play([broken, reply(200, answer())], policies: twice).gaps()[0] >= 90_000
+}
+
+// ## Trying again
+
+type Trouble = error | unavailable | hung_up | reset | silent | cut_off
+
+fn Trouble.steps(self) -> Reply {
+  match self {
+    :error => reply(500)
+    :unavailable => reply(503)
+    :hung_up => hang_up
+    :reset => [Step { action: :reset }]
+    :silent => []
+    :cut_off => [
+      test_peers.send(10, "HTTP/1.1 200 OK\r\ncontent-length: 50\r\n\r\n"),
+      Step { action: :close },
+    ]
+  }
+}
+
+test "a request that goes wrong is tried again" {
+  trouble = each(Trouble.all).steps()
+  expect play([trouble, trouble, trouble, reply(200, answer(one_report))]).outcomes
+    == ["filings [1]"]
+}
+
+test "a policy that keeps failing is tried four times, and doesn't speak for the others" {
+  session = play([each(Trouble.all).steps()])
+  expect session.arrivals.size == 4
+  expect not session.outcomes[0].starts_with("filings")
+    and not session.outcomes[0].starts_with("general")
+}
+
+test "a refusal isn't tried again" {
+  expect play([reply(each(301, 400, 401, 403, 404))]).arrivals.size == 1
+}
+
+test "pauses don't use up the tries, but don't go on forever" {
+  busy = reply(each(429, 503), "", ["retry-after: 3"])
+  expect play(List.filled(19, busy) + [reply(200, answer())]).outcomes == ["filings []"]
+  expect play([busy]).outcomes == ["general: the bureau put off one request 20 times"]
+}
+
+test "a bureau that's down or refuses the token is no use for any policy" {
+  expect play([reply(401)]).outcomes == ["general: the bureau needs a valid BUREAU_TOKEN"]
+  expect play([], dials: [:silent]).outcomes[0].starts_with("general: no answer from the bureau")
+}
+
+type Delay = Int where 0 <= it <= 3000
+type Seconds = Int where 0 <= it <= 9
+type SmallLimit = Int where 1 <= it <= 5
+type Conduct = answers(Delay) | pauses(Delay, Seconds) | goes_wrong(Trouble)
+
+test "whatever the bureau does, its limit and its pauses are kept" (
+  script: List<Conduct>,
+  connect_delays: List<Delay>,
+  requests: SmallLimit,
+) {
+  replies = script.map(conduct => match conduct {
+    :answers(delay) => reply(200, answer(), after_ms: delay)
+    :pauses(delay, seconds) => reply(429, "", ["retry-after: {seconds}"], after_ms: delay)
+    :goes_wrong(trouble) => trouble.steps()
+  })
+
+  session = play(
+    replies + [reply(200, answer())],
+    policies: ["WC-1"; 8],
+    limit: pace.Limit { requests, per: 5s },
+    dials: connect_delays.map(delay => fake_net.ConnectOutcome.delay(delay)),
+  )
+
+  times = session.arrivals.map(arrival => arrival.at_ms)
+  for start in times {
+    expect times.count(at => start <= at <= start + 5000) <= requests
+  }
+
+  for i, gap in session.gaps() {
+    if script.get(i) is some(:pauses(delay, seconds)) { expect gap >= delay + seconds * 1000 }
+  }
 }
