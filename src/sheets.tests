@@ -1,0 +1,49 @@
+import ./samples { date, report }
+
+fn listed(text: Str) -> List<Text> {
+  parse_worklist(text).map((policy, dates) => "{policy} {dates.keys()}")
+}
+
+test "a policy's dates are gathered, and repeats are dropped" {
+  text = "policy,rating_date\nB,2027-07-01\nA,2027-01-01\nB,2026-07-01\nB,2027-07-01\n"
+  expect listed(text) == ["B [2027-07-01, 2026-07-01]", "A [2027-01-01]"]
+}
+
+test "a spreadsheet's export is read" {
+  text = "\u{feff}insured,rating_date,policy\r\n\"Acme, Inc.\", 2027-07-01, 007 \r\n\r\n"
+  expect listed(text) == ["007 [2027-07-01]"]
+}
+
+test "a bad row is refused with its line" {
+  row = each(" ,2027-07-01", "A,2027-02-29", "A,7/1/2027", "A,")
+  expect listed("policy,rating_date\nA,2027-07-01\n{row}\n") fails csv.RecordError { line: 3, .. }
+}
+
+test "a list without its header isn't taken for an empty one" {
+  expect listed(each("A,2027-07-01\n", "")) fails _
+  expect listed("policy,rating_date\n") == []
+}
+
+fn rows_for(inception: Str, filed: [reports.Report]) -> Text {
+  history = rating.History { inception: date(inception), reports: filed }
+  format_rating("A,1", date("2027-07-01"), rating.rate(history, date("2027-07-01")))
+}
+
+test "a contingent rating names its missing years on every row" {
+  expect header() + rows_for("2015-07-01", [report(5, 2024)]) == """
+    policy,rating_date,status,missing_years,year_start,year_end,filing,payroll,losses
+    "A,1",2027-07-01,contingent,2023 2025,2023-07-01,2024-07-01,,,
+    "A,1",2027-07-01,contingent,2023 2025,2024-07-01,2025-07-01,5,1000.00,10.00
+    "A,1",2027-07-01,contingent,2023 2025,2025-07-01,2026-07-01,,,
+
+    """
+}
+
+test "a policy with no years still gets a row" {
+  expect rows_for("2026-07-01", []) == "\"A,1\",2027-07-01,no_experience,,,,,,\n"
+  expect format_unrated("A", date("2027-07-01")) == "A,2027-07-01,unrated,,,,,,\n"
+}
+
+test "ratings can be read back as a list" {
+  expect listed(header() + rows_for("2015-07-01", [])) == ["A,1 [2027-07-01]"]
+}
