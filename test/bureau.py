@@ -1,0 +1,79 @@
+#!/usr/bin/env python3
+"""Runs the built program against a bureau on the loopback address, by the real clock."""
+import csv
+import json
+import os
+import subprocess
+import threading
+import time
+from http.server import BaseHTTPRequestHandler, HTTPServer
+from urllib.parse import parse_qs, urlparse
+
+arrivals = []
+pauses = []  # The Retry-After values for the next requests.
+
+
+def answer_for(policy):
+    loss_count = 300_000 if policy == "HUGE" else 2
+    reports = [
+        {
+            "filing": year,
+            "policy_year": year,
+            "exposures": [{"class": "8810", "payroll": 250000}],
+            "losses": [{"claim": f"C{n}", "incurred": 0.07} for n in range(loss_count)],
+        }
+        for year in (2023, 2024, 2025)
+    ]
+    return {"policy": policy, "inception": "2015-07-01", "reports": reports}
+
+
+class Bureau(BaseHTTPRequestHandler):
+    def do_GET(self):
+        arrivals.append(time.monotonic())
+        if pauses:
+            body = b""
+            self.send_response(429)
+            self.send_header("Retry-After", pauses.pop())
+        else:
+            body = json.dumps(answer_for(parse_qs(urlparse(self.path).query)["policy"][0])).encode()
+            self.send_response(200)
+        self.send_header("Content-Length", str(len(body)))
+        self.end_headers()
+        self.wfile.write(body)
+
+    def log_message(self, *_):
+        pass
+
+
+def rate(policies, limit):
+    run = subprocess.run(
+        [os.environ["PROGRAM"], "--limit", str(limit), "--per", "1s"],
+        input="policy,rating_date\n" + "".join(f"{policy},2027-07-01\n" for policy in policies),
+        env={**os.environ, "BUREAU_URL": f"http://127.0.0.1:{server.server_port}"},
+        capture_output=True,
+        text=True,
+        timeout=120,
+    )
+    assert run.returncode == 0, run.stderr
+    return list(csv.DictReader(run.stdout.splitlines()))
+
+
+server = HTTPServer(("127.0.0.1", 0), Bureau)
+threading.Thread(target=server.serve_forever, daemon=True).start()
+
+# The pause is waited out, and two runs in a row keep to ten requests a second between them.
+pauses.append("2")
+for _ in range(2):
+    rate([f"WC-{n}" for n in range(12)], limit=10)
+assert len(arrivals) == 25
+assert arrivals[1] - arrivals[0] >= 2
+assert all(later - earlier > 1 for earlier, later in zip(arrivals, arrivals[10:]))
+
+# A long list.
+policies = [f"WC-{n}" for n in range(3000)]
+rows = rate(policies, limit=10_000)
+assert [row["policy"] for row in rows] == [policy for policy in policies for _ in range(3)]
+assert {(row["status"], row["losses"]) for row in rows} == {("final", "0.14")}
+
+# An answer of over 30 MB.
+assert [row["losses"] for row in rate(["HUGE"], limit=10)] == ["21000.00"] * 3
