@@ -137,7 +137,8 @@ test "a 429 that doesn't say how long to wait gets a whole window" {
 
 test "a pause is waited out even if the rest of its response is lost" {
   head = "HTTP/1.1 429 Slow down\r\nretry-after: 90\r\ncontent-length: 50\r\n\r\n"
-  broken: Reply = [test_peers.send(10, head), Step { action: :close }]
+  var broken: Reply = [test_peers.send(10, head)]
+  if each(true, false) { broken.append(hang_up) }  // Otherwise it stalls.
   expect play([broken, reply(200, answer())], policies: twice).gaps()[0] >= 90_000
 }
 

@@ -30,11 +30,11 @@ fn Rating.new(take years: List<Experience>) -> Rating {
 
 pub fn Rating.missing_years(self) -> List<time.Year> {
   claim every each in @years {
-    if each.totals is none { result.has(each.year.name()) }
+    if each.totals is none { result.has(each.year.start.year) }
   }
 
   claim every name in result {
-    any each in @years { each.year.name() == name and each.totals is none }
+    any each in @years { each.year.start.year == name and each.totals is none }
   }
 
   @years.filter(each => each.totals is none).map(each => each.year.name())
