@@ -51,9 +51,9 @@ Given a policy's inception and reports:
 - A rating is contingent exactly when a year has no report that counts, and it names just those years.
 - Reports are only refused for a reused filing number, a year before the inception, or a total too large to hold.
 
-It's also proved that every request waits for its own turn from the rate limiter, and that the gap that's worked out for a limit is long enough to keep within it.
+It's also proved that each call to the HTTP client first waits for a turn from the rate limiter, and that the gap that's worked out for a limit is long enough to keep within it.
 
 ## What's only tested
-- The timing itself: that requests reach the bureau within its limit, and never during a pause. The tests script slow connections, lost replies and pauses, and one uses a real server and clock.
+- The timing itself: that the client repeats nothing by itself, and that requests reach the bureau within its limit and never during a pause. The tests script slow connections, lost replies and pauses, and one uses a real server and clock.
 - Reading the list and the bureau's answers, trying again, and writing the ratings as CSV.
 - That a policy whose reports can't be fetched is left unrated.
