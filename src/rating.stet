@@ -57,11 +57,20 @@ spec fn is_faithful(experience: Experience, filed: [Report]) -> Bool {
   }
 }
 
+// Whether a year has no one report to go by, or has one that can't be added up.
+spec fn is_unratable(year: time.Year, filed: [Report]) -> Bool {
+  reports.is_tied(filed, year) or any report in filed {
+    report.policy_year == year and reports.counts(report, filed) and reports.is_too_large(report)
+  }
+}
+
+spec fn predates_inception(history: History) -> Bool {
+  any report in history.reports { report.policy_year < history.inception.year }
+}
+
 fn experience_of(year: PolicyYear, filed: [Report]) -> Experience {
   claim if succeeds { result.year == year and is_faithful(result, filed) }
-  claim if fails {
-    reports.reuses_a_filing(filed) or any report in filed { reports.is_too_large(report) }
-  }
+  claim fails == is_unratable(year.start.year, filed)
 
   report = reports.current_report(filed, year.name()) else return Experience { year, totals: none }
   Experience { year, totals: report.totals() }
@@ -83,10 +92,25 @@ pub fn rate(history: History, rating_date: Date) -> Rating {
     }
   }
 
-  // Sound reports always get a rating.
-  claim if fails {
-    reports.reuses_a_filing(history.reports) or any report in history.reports {
-      reports.is_too_large(report) or report.policy_year < history.inception.year
+  // It must refuse for these flaws, and for no others. A tie outside the period does no harm.
+  claim fails
+    == (predates_inception(history)
+      or any year in period.experience_period(history.inception, rating_date) {
+        is_unratable(year.start.year, history.reports)
+      })
+
+  // No figures come from a report that was corrected, or from one of two that share a number.
+  claim if succeeds {
+    every each in result.years {
+      if each.totals is some(totals) {
+        every report in history.reports {
+          if report.filing > totals.filing {
+            report.corrects != totals.filing and report.policy_year != each.year.start.year
+          } else if report.filing == totals.filing {
+            report.policy_year == each.year.start.year and reports.adds_up(totals, report)
+          }
+        }
+      }
     }
   }
 

@@ -36,3 +36,21 @@ test "years before a policy began aren't missing" {
 test "a report from before the policy began is refused" {
   expect rate_renewal([report(7, 2025)], inception: "2026-07-01") fails :before_inception(7)
 }
+
+test "a tie is refused only in a year of the period" {
+  year = each(2022..=2026)
+  filed = [report(1, year), report(1, year, incurred: 11)]
+  if 2023 <= year <= 2025 {
+    expect rate_renewal(filed) fails :reused_filing(1)
+  } else {
+    expect rate_renewal(filed).missing_years() == [2023, 2024, 2025]
+  }
+}
+
+test "a total that doesn't fit is refused only if its report counts" {
+  most = reports.Loss { incurred: reports.Amount(reports.Usd.units(Int.max_value())) }
+  huge = Report { ..report(1, 2024), losses: [most, most] }
+  expect rate_renewal([huge]) fails :total_too_large(1)
+  expect rate_renewal([huge, report(2, 2024)]).missing_years() == [2023, 2025]
+  expect rate_renewal([Report { ..huge, policy_year: 2022 }]).status == :contingent
+}

@@ -49,9 +49,12 @@ pub spec fn counts(report: Report, reports: [Report]) -> Bool {
   is_latest(report, reports) and not is_replaced(report, reports)
 }
 
-pub spec fn reuses_a_filing(reports: [Report]) -> Bool {
-  any a in reports {
-    any b in reports { a.filing == b.filing and a != b }
+// Whether a different report, for any year, shares the number of this year's latest.
+pub spec fn is_tied(reports: [Report], year: time.Year) -> Bool {
+  any latest in reports {
+    latest.policy_year == year
+      and is_latest(latest, reports)
+      and any other in reports { other.filing == latest.filing and other != latest }
   }
 }
 
@@ -73,7 +76,7 @@ pub fn current_report(reports: [Report], year: time.Year) -> Report? {
     }
   }
 
-  claim if fails { reuses_a_filing(reports) }
+  claim fails == is_tied(reports, year)
 
   filed = reports.filter(report => report.policy_year == year)
   latest = try filed.max_by(report => report.filing)

@@ -39,6 +39,14 @@ test "a report may be listed twice, but not with different figures" {
   ) fails :reused_filing(1)
 }
 
+test "a number that's reused is refused only if it's the year's latest" {
+  twins = [report(1, 2024), report(1, 2024, incurred: 11)]
+  expect current_filing(twins + [report(2, 2024)], 2024) == 2
+  expect current_filing(twins + [report(2, 2025)], 2025) == 2
+  expect current_filing(twins, 2025) is none
+  expect current_filing([report(1, 2024), report(1, 2010)], 2024) fails :reused_filing(1)
+}
+
 test "totals are exact to the cent" {
   filed = Report {
     ..report(1, 2024),
