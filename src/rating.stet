@@ -127,3 +127,33 @@ pub fn rate(history: History, rating_date: Date) -> Rating {
 
   Rating(years)
 }
+
+// Neither the order in which reports arrive nor an exact repeat changes a rating, or whether
+// there is one.
+pub proof fn arrival_is_ignored(one: History, other: History, rating_date: Date) {
+  require one.inception == other.inception
+  require every report in one.reports { other.reports.has(report) }
+  require every report in other.reports { one.reports.has(report) }
+
+  claim if rate(one, rating_date) returns issued { rate(other, rating_date) == issued }
+
+  if rate(one, rating_date) returns first and rate(other, rating_date) returns second {
+    prove first.years.size == second.years.size
+    prove every i in 0..first.years.size { first.years[i].year == second.years[i].year }
+    prove every i in 0..first.years.size { first.years[i] == second.years[i] } by {
+      is_settled(first.years[i], second.years[i], one.reports, other.reports)
+    }
+
+    prove first.years == second.years
+  }
+}
+
+// A year without a tie has only one faithful experience.
+proof fn is_settled(a: Experience, b: Experience, filed: [Report], refiled: [Report]) {
+  require every report in filed { refiled.has(report) }
+  require every report in refiled { filed.has(report) }
+  require a.year == b.year and not reports.is_tied(filed, a.year.start.year)
+  require is_faithful(a, filed) and is_faithful(b, refiled)
+
+  claim a == b
+}
