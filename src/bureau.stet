@@ -28,7 +28,23 @@ pub data Failure { reason: Text, is_general: Bool = false }
 
 data Answer is Json { policy: Text, inception: Date, reports: List<Report> }
 
+// Whether the body is an answer about this very policy, with just this inception and these reports.
+spec fn states(body: [u8], policy: Str, history: History) -> Bool {
+  json.means(json.unmarked(body), Answer {
+    policy,
+    inception: history.inception,
+    reports: history.reports,
+  })
+}
+
 fn parse_history(body: [u8], policy: Str) -> History {
+  claim if succeeds { states(body, policy, result) }
+
+  // A sound answer is never refused.
+  claim every history: History {
+    if is_utf8(json.unmarked(body)) and states(body, policy, history) { succeeds }
+  }
+
   answer = json.decode<Answer>(body) catch e {
     fail Failure { reason: "the bureau's answer can't be read: {e}" }
   }
@@ -40,10 +56,20 @@ fn parse_history(body: [u8], policy: Str) -> History {
   History { inception: answer.inception, reports: answer.reports }
 }
 
-fn read_history(result: web.SendResult, policy: Str) -> History {
-  :response(response) = result else fail Failure {
-    reason: "no answer from the bureau: {result.describe()}",
-    is_general: result is :not_sent(_),
+// Whether the bureau answered in full with a 200 that states this history.
+spec fn delivers(outcome: web.SendResult, policy: Str, history: History) -> Bool {
+  outcome is :response(response)
+    and response.status == 200
+    and not response.truncated
+    and states(response.body, policy, history)
+}
+
+fn read_history(outcome: web.SendResult, policy: Str) -> History {
+  claim if succeeds { delivers(outcome, policy, result) }
+
+  :response(response) = outcome else fail Failure {
+    reason: "no answer from the bureau: {outcome.describe()}",
+    is_general: outcome is :not_sent(_),
   }
 
   match response.status {
@@ -73,14 +99,19 @@ fn progress_of(result: web.SendResult) -> Progress {
 }
 
 pub fn Bureau.history(self, policy: Str) -> History {
+  // A history is never made up for a request that went wrong.
+  claim if succeeds {
+    last pace.send returned outcome and delivers(outcome, policy, result)
+  }
+
   // `truncate_body` keeps the Retry-After of an error whose body breaks off.
   call = web.Request { max_body: max_answer_bytes, truncate_body: true }
   var faults = backoff.Backoff.new(max_attempts: max_faults, first_delay: 2s), pauses = 0
   loop {
-    result = pace.send(@api, "/reports?policy={policy}", call, @limit)
-    match progress_of(result) {
-      :settled => return read_history(result, policy)
-      :faulted => if not faults.wait() { return read_history(result, policy) }
+    outcome = pace.send(@api, "/reports?policy={policy}", call, @limit)
+    match progress_of(outcome) {
+      :settled => return read_history(outcome, policy)
+      :faulted => if not faults.wait() { return read_history(outcome, policy) }
       :paused => pauses += 1
     }
 

@@ -78,6 +78,37 @@ test "another policy's reports are refused" {
   expect session.outcomes == ["the bureau sent another policy's reports"]
 }
 
+test "a policy number that's nearly the same is another policy's" {
+  sent = each("WC-10", "AWC-1", "WC-", "", "wc-1", "WC-1 ", "WC1", "WC-01")
+  expect play([reply(200, answer(one_report).replace("WC-1", sent))]).outcomes
+    == ["the bureau sent another policy's reports"]
+}
+
+// The claims take an answer's meaning from its types, so they wouldn't notice a new default.
+test "an answer that lacks a field is refused" {
+  field = each(
+    "policy",
+    "inception",
+    "reports",
+    "filing",
+    "policy_year",
+    "exposures",
+    "payroll",
+    "losses",
+    "incurred",
+  )
+  body = answer(one_report).replace("\"{field}\"", `"other"`)
+  expect play([reply(200, body)]).outcomes[0].starts_with("the bureau's answer can't be read: ")
+}
+
+test "an answer that's cut at the size limit is refused, even if what's left can be read" {
+  cut = web.Response { status: 200, body: copy answer().bytes, truncated: true }
+  expect read_history(:response(cut), "WC-1") fails Failure {
+    reason: "the bureau's answer is too large",
+    is_general: false,
+  }
+}
+
 test "a damaged answer isn't taken for a year with no losses" {
   whole = answer(one_report)
   body = each(
@@ -86,7 +117,12 @@ test "a damaged answer isn't taken for a year with no losses" {
     whole.replace("reports", "items"),
     whole.replace(`[{"incurred": 2}]`, "null"),
     whole.replace(`"incurred": 2`, `"incurred": -2`),
+    whole.replace("9.50", "-9.50"),
     whole.replace("9.50", "9.505"),
+    whole.replace("9.50", "null"),
+    whole.replace(`"filing": 1`, `"filing": -1`),
+    whole.replace(`"filing": 1`, `"filing": 1, "corrects": "first"`),
+    whole.replace(`2}]`, `2}], "losses": []`),
     whole.replace("2015-07-01", "2015-02-30"),
     whole[..whole.size - 2],
   )
