@@ -180,12 +180,24 @@ test "a pause is waited out even if the rest of its response is lost" {
 
 // ## Trying again
 
-type Trouble = error | unavailable | hung_up | reset | silent | cut_off
+type Trouble =
+  | request_timeout
+  | error
+  | bad_gateway
+  | unavailable
+  | gateway_timeout
+  | hung_up
+  | reset
+  | silent
+  | cut_off
 
 fn Trouble.steps(self) -> Reply {
   match self {
+    :request_timeout => reply(408)
     :error => reply(500)
+    :bad_gateway => reply(502)
     :unavailable => reply(503)
+    :gateway_timeout => reply(504)
     :hung_up => hang_up
     :reset => [Step { action: :reset }]
     :silent => []
@@ -211,6 +223,51 @@ test "a policy that keeps failing is tried four times, and doesn't speak for the
 
 test "a refusal isn't tried again" {
   expect play([reply(each(301, 400, 401, 403, 404))]).arrivals.size == 1
+}
+
+test "every status gets its number of tries, and only a 200 gives reports" {
+  for status in 200..600 {
+    session = play([reply(status, if status is 204 | 304 { "" } else { answer() })])
+    tries = match status {
+      408 | 500 | 502 | 503 | 504 => 4
+      429 => 20
+      else => 1
+    }
+
+    expect (status, session.arrivals.size) == (status, tries)
+    expect session.outcomes[0].starts_with("filings") == (status == 200)
+    expect session.outcomes[0].starts_with("general") == (status is 401 | 429)
+  }
+}
+
+test "a connection that's refused is tried four times" {
+  refusals = each(3, 4)
+  dials = List.filled(refusals, fake_net.ConnectOutcome.refused(:not_listening)) + [:delay(0)]
+  outcome = play([reply(200, answer())], dials: dials).outcomes[0]
+  expect outcome.starts_with(if refusals == 3 { "filings" } else { "general" })
+}
+
+test "a request has 30 seconds" {
+  expect play([reply(200, answer(), after_ms: 29_900)]).outcomes == ["filings []"]
+  expect play([reply(200, answer(), after_ms: 30_100)]).outcomes[0].starts_with("no answer")
+}
+
+test "an answer that trickles in has no longer" {
+  head = "HTTP/1.1 200 OK\r\ncontent-length: {answer().size + 1}\r\n\r\n"
+  trickle: Reply = [
+    test_peers.send(10, head),
+    test_peers.send(20_000, " "),
+    test_peers.send(20_000, answer()),
+  ]
+  expect play([trickle]).outcomes[0].starts_with("no answer")
+}
+
+test "faults and pauses are counted apart, and anew for each policy" {
+  (fault, busy) = (reply(500), reply(each(429, 503), "", ["retry-after: 3"]))
+  ordeal = [fault, fault] + List.filled(19, busy) + [fault, reply(200, answer())]
+  expect play(ordeal + ordeal, policies: twice).outcomes == ["filings []", "filings []"]
+  expect play([fault, busy, fault, busy, fault, busy, fault, reply(200, answer())]).outcomes
+    == ["the bureau answered with status 500"]
 }
 
 test "pauses don't use up the tries, but don't go on forever" {
