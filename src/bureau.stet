@@ -67,13 +67,15 @@ spec fn delivers(outcome: web.SendResult, policy: Str, history: History) -> Bool
 fn read_history(outcome: web.SendResult, policy: Str) -> History {
   claim if succeeds { delivers(outcome, policy, result) }
 
+  too_large = Failure { reason: "the bureau's answer is too large" }
+  if outcome is :too_large(200, :body) { fail too_large }
   :response(response) = outcome else fail Failure {
     reason: "no answer from the bureau: {outcome.describe()}",
     is_general: outcome is :not_sent(_),
   }
 
   match response.status {
-    200 if response.truncated => fail Failure { reason: "the bureau's answer is too large" }
+    200 if response.truncated => fail too_large
     200 => parse_history(response.body, policy)
     401 => fail Failure { reason: "the bureau needs a valid BUREAU_TOKEN", is_general: true }
     404 => fail Failure { reason: "the bureau doesn't know this policy" }
@@ -93,6 +95,7 @@ fn progress_of(result: web.SendResult) -> Progress {
       else => :settled
     }
     :not_sent(cause) => if cause.is_lasting() { :settled } else { :faulted }
+    :too_large(429, _) => :paused
     :truncated(_, _) | :lost(_) | :timed_out => :faulted
     :too_large(_, _) | :invalid(_) | :canceled(_) => :settled
   }

@@ -67,6 +67,16 @@ test "it fetches a policy's reports" {
   expect session.arrivals[0].request.starts_with("GET /reports?policy=WC-1 ")
 }
 
+test "an answer may come in chunks, or end when its connection closes" {
+  body = answer(one_report)
+  rest = each(
+    "transfer-encoding: chunked\r\n\r\n5\r\n{body[..5]}\r\n{(body.size - 5).hex(1)}\r\n{body[5..]}\r\n0\r\n\r\n",
+    "\r\n{body}",
+  )
+  response: Reply = [test_peers.send(10, "HTTP/1.1 200 OK\r\n{rest}")]
+  expect play([response + hang_up]).outcomes == ["filings [1]"]
+}
+
 test "a policy number can't change the request" {
   session = play([reply(404)], policies: ["../a b&c"])
   expect session.arrivals[0].request.starts_with("GET /reports?policy=..%2Fa%20b%26c ")
@@ -172,10 +182,41 @@ test "a 429 that doesn't say how long to wait gets a whole window" {
 }
 
 test "a pause is waited out even if the rest of its response is lost" {
-  head = "HTTP/1.1 429 Slow down\r\nretry-after: 90\r\ncontent-length: 50\r\n\r\n"
+  status = each(200, 404, 429, 500, 503)
+  head = "HTTP/1.1 {status} Status\r\nretry-after: 90\r\ncontent-length: 50\r\n\r\n"
   var broken: Reply = [test_peers.send(10, head)]
   if each(true, false) { broken.append(hang_up) }  // Otherwise it stalls.
   expect play([broken, reply(200, answer())], policies: twice).gaps()[0] >= 90_000
+}
+
+test "a 503 whose pause can't be read gets a whole window" {
+  replies = [reply(503, "", ["retry-after: soon"]), reply(200, answer())]
+  expect 60_000 <= play(replies).gaps()[0] < 60_100
+}
+
+test "a response whose headers can't be read gets a whole window, in case they ask for a pause" {
+  status = each(200, 429, 503)
+  bloated = reply(status, "", ["retry-after: 50", "padding: {"x".repeat(270_000)}"])
+  session = play([bloated, reply(200, answer())], policies: twice)
+  expect 60_000 <= session.gaps()[0] < 60_100
+  expect (session.outcomes[0] == "filings []") == (status == 429)
+}
+
+test "so does a redirect that breaks off, since the client drops its headers" {
+  head = "HTTP/1.1 301 Moved\r\nretry-after: 50\r\ncontent-length: 50\r\n\r\n"
+  broken: Reply = [test_peers.send(10, head), Step { action: :close }]
+
+  // It's a fault too, so up to two seconds more pass before the next try.
+  expect 60_000 <= play([broken, reply(200, answer())]).gaps()[0] < 62_100
+}
+
+test "of several pauses in one response, the longest is waited out" {
+  (first, second) = each((5, 90), (90, 5))
+  replies = [
+    reply(429, "", ["retry-after: {first}", "Retry-After: {second}"]),
+    reply(200, answer()),
+  ]
+  expect 90_000 <= play(replies).gaps()[0] < 90_100
 }
 
 // ## Trying again

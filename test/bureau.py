@@ -1,5 +1,6 @@
 #!/usr/bin/env python3
 """Runs the built program against a bureau on the loopback address, by the real clock."""
+import contextlib
 import csv
 import json
 import os
@@ -11,6 +12,7 @@ from urllib.parse import parse_qs, urlparse
 
 arrivals = []
 pauses = []  # The Retry-After values for the next requests.
+padded_sizes = {"AT-LIMIT": 256 << 20, "OVER-LIMIT": (256 << 20) + 1}
 
 
 def answer_for(policy):
@@ -35,17 +37,19 @@ class Bureau(BaseHTTPRequestHandler):
             self.send_response(429)
             self.send_header("Retry-After", pauses.pop())
         else:
-            body = json.dumps(answer_for(parse_qs(urlparse(self.path).query)["policy"][0])).encode()
+            policy = parse_qs(urlparse(self.path).query)["policy"][0]
+            body = json.dumps(answer_for(policy)).encode().ljust(padded_sizes.get(policy, 0))
             self.send_response(200)
         self.send_header("Content-Length", str(len(body)))
         self.end_headers()
-        self.wfile.write(body)
+        with contextlib.suppress(ConnectionError):  # It hangs up on an answer that's too large.
+            self.wfile.write(body)
 
     def log_message(self, *_):
         pass
 
 
-def rate(policies, limit):
+def rate(policies, limit, complaint=None):
     run = subprocess.run(
         [os.environ["PROGRAM"], "--limit", str(limit), "--per", "1s"],
         input="policy,rating_date\n" + "".join(f"{policy},2027-07-01\n" for policy in policies),
@@ -54,7 +58,10 @@ def rate(policies, limit):
         text=True,
         timeout=120,
     )
-    assert run.returncode == 0, run.stderr
+    if complaint:
+        assert (run.returncode, run.stderr) == (1, complaint), run.stderr
+    else:
+        assert run.returncode == 0, run.stderr
     return list(csv.DictReader(run.stdout.splitlines()))
 
 
@@ -77,3 +84,8 @@ assert {(row["status"], row["losses"]) for row in rows} == {("final", "0.14")}
 
 # An answer of over 30 MB.
 assert [row["losses"] for row in rate(["HUGE"], limit=10)] == ["21000.00"] * 3
+
+# An answer of 256 MiB is read, and one that's a byte longer isn't.
+too_large = "unitstat: OVER-LIMIT: the bureau's answer is too large\n"
+rows = rate(["OVER-LIMIT", "AT-LIMIT"], limit=10, complaint=too_large)
+assert [row["status"] for row in rows] == ["unrated", "final", "final", "final"]
