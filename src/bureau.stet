@@ -15,10 +15,9 @@ const max_faults = 4
 const max_pauses = 20
 
 pub type Bureau { api: web.Client, limit: pace.Limit }
+  claim pace.sends_only_once(@api)
 
 pub fn Bureau.new(site: web.Site, limit: pace.Limit, take auth: web.Auth? = none) -> Bureau {
-  // The client silently repeats a request that's lost on a reused connection, and that repeat
-  // wouldn't wait its turn. For the same reason, it has no `retry`.
   network = web.Network { reuse: :never }
   Bureau { api: web.Client { site, auth, timeout: request_timeout, network }, limit }
 }

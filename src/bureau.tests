@@ -2,6 +2,7 @@
 import client
 import fake_net
 import test_peers { Step, with_peers }
+import time
 
 with fake_net, Http = client.new_pool(quiet: true)
 
@@ -164,8 +165,13 @@ test "a request that's lost isn't repeated out of turn" {
   expect session.gaps().all(gap => gap > 1000)
 }
 
+test "a redirect isn't followed, which would be out of turn" {
+  moved = reply(each(301, 302, 307), "", ["location: /reports?policy=WC-1&moved"])
+  expect play([moved, reply(200, answer())]).arrivals.size == 1
+}
+
 test "a pause is waited out, whatever its status and however long it is" {
-  (status, seconds) = (each(200, 429, 503), each(7, 200_000))
+  (status, seconds) = (each(200, 301, 401, 404, 429, 503), each(7, 200_000))
   replies = [reply(status, answer(), ["retry-after: {seconds}"]), reply(200, answer())]
   expect seconds * 1000 <= play(replies, policies: twice).gaps()[0] < seconds * 1000 + 100
 }
@@ -174,6 +180,18 @@ test "a pause until a date is measured by the bureau's clock" {
   headers = ["date: Mon, 01 Jan 2001 00:00:00 GMT", "retry-after: Mon, 01 Jan 2001 00:05:00 GMT"]
   session = play([reply(503, "", headers), reply(200, answer())], policies: twice)
   expect 300_000 <= session.gaps()[0] < 300_100
+}
+
+test "a pause until a date is measured by our clock if the bureau doesn't give its own" {
+  until = time.format_http(Clock.now() + 5m)
+  session = play([reply(429, "", ["retry-after: {until}"]), reply(200, answer())])
+  expect 299_000 <= session.arrivals[1].at_ms < 300_100
+}
+
+test "a short pause doesn't shorten the gap" {
+  stated = each("0", "1", "Mon, 01 Jan 2001 00:00:00 GMT")
+  replies = [reply(429, "", ["retry-after: {stated}"]), reply(200, answer())]
+  expect 10_000 < play(replies, limit: pace.Limit { requests: 6, per: 1m }).gaps()[0] < 10_100
 }
 
 test "a 429 that doesn't say how long to wait gets a whole window" {
@@ -325,7 +343,26 @@ test "a bureau that's down or refuses the token is no use for any policy" {
 type Delay = Int where 0 <= it <= 3000
 type Seconds = Int where 0 <= it <= 9
 type SmallLimit = Int where 1 <= it <= 5
-type Conduct = answers(Delay) | pauses(Delay, Seconds) | goes_wrong(Trouble)
+type Conduct = answers(Delay) | pauses(Delay, Seconds, Pausing) | goes_wrong(Trouble)
+
+// The responses that a pause may come with.
+table Pausing   | status: Int | breaks_off: Bool {
+  too_many      | 429         | false
+  unavailable   | 503         | false
+  error         | 500         | false
+  answer        | 200         | false
+  broken_answer | 200         | true
+  broken_error  | 429         | true
+}
+
+fn Pausing.steps(self, delay: Delay, seconds: Seconds) -> Reply {
+  if not @breaks_off {
+    return reply(@status, answer(), ["retry-after: {seconds}"], after_ms: delay)
+  }
+
+  head = "HTTP/1.1 {@status} Status\r\nretry-after: {seconds}\r\ncontent-length: 50\r\n\r\n"
+  [test_peers.send(delay, head), Step { action: :close }]
+}
 
 test "whatever the bureau does, its limit and its pauses are kept" (
   script: List<Conduct>,
@@ -334,7 +371,7 @@ test "whatever the bureau does, its limit and its pauses are kept" (
 ) {
   replies = script.map(conduct => match conduct {
     :answers(delay) => reply(200, answer(), after_ms: delay)
-    :pauses(delay, seconds) => reply(429, "", ["retry-after: {seconds}"], after_ms: delay)
+    :pauses(delay, seconds, pausing) => pausing.steps(delay, seconds)
     :goes_wrong(trouble) => trouble.steps()
   })
 
@@ -351,6 +388,6 @@ test "whatever the bureau does, its limit and its pauses are kept" (
   }
 
   for i, gap in session.gaps() {
-    if script.get(i) is some(:pauses(delay, seconds)) { expect gap >= delay + seconds * 1000 }
+    if script.get(i) is some(:pauses(delay, seconds, _)) { expect gap >= delay + seconds * 1000 }
   }
 }

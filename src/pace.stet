@@ -31,22 +31,30 @@ data Exchange { outcome: web.SendResult, headers: web.Headers? }
 
 // It opens the call, because the client's `send` drops the headers of a 200 whose body breaks off.
 fn exchange(api: web.Client, path: Url, call: web.Request) -> Exchange {
+  // No headers that the client hands over are dropped, whatever becomes of the body.
+  claim every web.Client.open(_, _, _, _) returned opened {
+    result.headers == opened.response.headers
+  }
+
+  claim every web.Client.open(_, _, _, _) failed outcome {
+    result.outcome == outcome
+      and if outcome is :response(response) { result.headers == response.headers }
+  }
+
   var opened = api.open(path, call, time_limit: api.timeout else forever) catch outcome {
     headers = if outcome is :response(response) { response.headers } else { none }
     return Exchange { outcome, headers }
   }
 
+  headers = opened.response.headers
   var body = List<u8>(), piece = List<u8>()
   {
     while opened.next(edit piece) { body.extend(piece) }
   } catch outcome {
-    return Exchange { outcome, headers: opened.response.headers }
+    return Exchange { outcome, headers }
   }
 
-  Exchange {
-    outcome: :response(web.Response { ..opened.response, body }),
-    headers: opened.response.headers,
-  }
+  Exchange { outcome: :response(web.Response { ..opened.response, body }), headers }
 }
 
 // Returns the longest pause that a Retry-After asks for, or none if none can be read.
@@ -63,16 +71,39 @@ fn stated_pause(headers: web.Headers, now: Moment) -> Duration? {
 
 // Returns the pause that a response asks for. If its length isn't known, it's a whole window.
 fn Exchange.pause(self, limit: Limit, now: Moment) -> Duration? {
+  claim if @outcome.status() == 429 { result is not none }
+  claim if @outcome.status() is not none
+      and @headers is some(headers)
+      and stated_pause(headers, now) is some(pause) {
+    result == pause
+  }
+
   status = try @outcome.status()
   headers = @headers else return limit.per
   if stated_pause(headers, now) is some(pause) { return pause }
   if status == 429 or (status == 503 and headers.has("retry-after")) { limit.per } else { none }
 }
 
+// Whether the client is set never to send a request of its own, which wouldn't wait its turn. It
+// would after a fault if it had a `retry`, and silently if a reused connection were lost.
+pub spec fn sends_only_once(api: web.Client) -> Bool {
+  api.retry is none and api.network is some(network) and network.reuse == :never
+}
+
 // Sends one request in its turn, and waits out any pause that the response asks for.
 pub fn send(api: web.Client, path: Url, call: web.Request, limit: Limit) -> web.SendResult {
+  proved require sends_only_once(api) and call.max_redirects == 0
+
   claim web.Client.open.calls.size <= 1
   claim before web.Client.open(_, _, _, _) { rate_limit.wait_for_turn returned _ }
+  claim never uses network except [web.Client.open, web.Call.next, Http.close]
+
+  // Every request holds up the next for a gap, and for any pause that its response asks for.
+  claim after exchange(_, _, _) returned done {
+    Turns.pause(limit.gap()) called and Exchange.pause(done, limit, _) called
+  }
+
+  claim after Exchange.pause(_, _, _) returned some(pause) { Turns.pause(pause) called }
 
   rate_limit.wait_for_turn(Turns) catch reason { return :not_sent(:no_turn(reason)) }
   done = exchange(api, path, call)
