@@ -56,12 +56,49 @@ fn Row.with_experience(self, experience: Experience) -> Row {
   }
 }
 
+// Whether a row has a year's dates and figures. They're blank if its report is missing, and only
+// then.
+spec fn shows(row: Row, experience: Experience) -> Bool {
+  row.year_start == experience.year.start
+    and row.year_end == experience.year.end
+    and if experience.totals is some(totals) {
+      row.filing == totals.filing and row.payroll == totals.payroll and row.losses == totals.losses
+    } else {
+      has_no_figures(row)
+    }
+}
+
+spec fn has_no_figures(row: Row) -> Bool {
+  row.filing is none and row.payroll is none and row.losses is none
+}
+
+fn format_years(years: [time.Year]) -> Text { years.map(year => "{year}").join(" ") }
+
 // A rating has a row for each year, or a single row if it has no years.
-pub fn format_rating(policy: Str, rating_date: Date, issued: Rating) -> Text {
-  missing_years = issued.missing_years().map(year => "{year}").join(" ")
+fn rows_of(policy: Str, rating_date: Date, issued: Rating) -> List<Row> {
+  claim result.size == max(issued.years.size, 1)
+  claim every i, experience in issued.years { shows(result[i], experience) }
+  claim if issued.years.is_empty() { has_no_figures(result[0]) }
+  claim every row in result {
+    row.policy == policy
+      and row.rating_date == rating_date
+      and row.status == issued.status.name
+      and row.missing_years == format_years(issued.missing_years())
+  }
+
+  // No row says final with a blank where a figure should be.
+  claim every row in result {
+    if row.status == "final" { row.payroll is not none and row.losses is not none }
+  }
+
+  missing_years = format_years(issued.missing_years())
   row = Row { policy, rating_date, status: issued.status.name, missing_years }
-  if issued.years.is_empty() { return format_rows([row]) }
-  format_rows(issued.years.map(experience => row.with_experience(experience)))
+  if issued.years.is_empty() { return [row] }
+  issued.years.map(experience => row.with_experience(experience))
+}
+
+pub fn format_rating(policy: Str, rating_date: Date, issued: Rating) -> Text {
+  format_rows(rows_of(policy, rating_date, issued))
 }
 
 pub fn format_unrated(policy: Str, rating_date: Date) -> Text {

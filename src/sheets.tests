@@ -39,6 +39,24 @@ test "a contingent rating names its missing years on every row" {
     """
 }
 
+test "a figure of zero is written, and doesn't blank the other" {
+  filed = [
+    reports.Report { ..report(0, 2023), exposures: [] },
+    reports.Report { ..report(1, 2024), losses: [] },
+    reports.Report { ..report(2, 2025), exposures: [], losses: [] },
+  ]
+  expect rows_for("2015-07-01", filed) == """
+    "A,1",2027-07-01,final,,2023-07-01,2024-07-01,0,0.00,10.00
+    "A,1",2027-07-01,final,,2024-07-01,2025-07-01,1,1000.00,0.00
+    "A,1",2027-07-01,final,,2025-07-01,2026-07-01,2,0.00,0.00
+
+    """
+}
+
+test "any row reads back as it was written" (rows: List<Row>) {
+  expect csv.decode<Row>(header() + format_rows(rows), ',') == rows
+}
+
 test "a policy with no years still gets a row" {
   expect rows_for("2026-07-01", []) == "\"A,1\",2027-07-01,no_experience,,,,,,\n"
   expect format_unrated("A", date("2027-07-01")) == "A,2027-07-01,unrated,,,,,,\n"
