@@ -17,6 +17,12 @@ import ./sheets
 // Every request waits its turn, because there's no other way to send one.
 claim never uses network except [pace.send]
 
+// A rating is only written out if it's the rating, for that date, of what was just fetched for
+// that policy. So a policy whose fetch failed gets none.
+claim before sheets.format_rating(policy, rating_date, issued) {
+  last Bureau.history(_, policy) returned history and rating.rate(history, rating_date) == issued
+}
+
 // Rates each policy in FILE, a CSV with the columns policy and rating_date, or else in standard
 // input. BUREAU_URL is the bureau's address, and BUREAU_TOKEN its token, if it needs one.
 data Options {
