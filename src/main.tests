@@ -4,13 +4,17 @@ import server/scenarios {
   CommandResult, FakeResponse, PeerRequest, Peers, peer_address, run_command, set_peer,
   start_command, write_file,
 }
+import ./model
 import ./reports { Report }
 import ./samples { report }
 
 with scenarios
 
-// Every policy began on 2015-07-01.
-shared type FakeBureau { filed: Map<Text, List<Report>>, arrivals: List<Moment> = [] }
+shared type FakeBureau {
+  filed: Map<Text, List<Report>>,    // These policies began on 2015-07-01.
+  answers: Map<Text, Text> = Map(),  // These are answered with just this body.
+  arrivals: List<Moment> = [],
+}
 
 data Answer is json.Json { policy: Text, inception: Text = "2015-07-01", reports: List<Report> }
 
@@ -22,6 +26,7 @@ FakeBureau is Peers {
     }
 
     policy = request.query.get("policy") else return FakeResponse { status: 400 }
+    if @answers.get(policy) is some(body) { return FakeResponse { body } }
     filed = @filed.get(policy) else return FakeResponse { status: 404 }
     FakeResponse { body: json.encode(Answer { policy, reports: filed }) }
   }
@@ -79,6 +84,30 @@ test "it rates each policy in a file" {
     expect run_command("--limit 60 list.csv")
       == CommandResult { stdout: header + whole_rows + late_rows }
   })
+}
+
+test "varied policies get the model's rows, from the bureau's answer to the output" (seed: u64) {
+  with_bureau(() => {
+    var list = list_of([]), expected = "{header}"
+    for policy in model.any_policies(seed) {
+      Peers.answers[policy.number] = policy.answer()
+      for rating_date in policy.rating_dates {
+        list.add("{policy.number},{rating_date}\n")
+        expected.add(policy.rows(rating_date))
+      }
+    }
+
+    run = run_command("--limit 60", input: list)
+    expect run.stdout.lines() == expected.lines()
+    expect run.exit_code == if expected.contains(",unrated,") { 1 } else { 0 }
+  })
+}
+
+test "the model's policies get every kind of rating" {
+  rows = model.any_policies(1).flat_map(policy => policy.rating_dates.map(day => policy.rows(day)))
+  for status in ["final", "contingent", "no_experience", "unrated"] {
+    expect rows.count(rating => rating.contains(",{status},")) >= 3
+  }
 }
 
 test "a contingent rating is reissued as final once the late report arrives" {
