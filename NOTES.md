@@ -20,12 +20,12 @@
 - A policy that began on February 29 renews on February 28, even in a leap year.
 - A correction restates the whole year, so it counts even if its original never arrived.
 - A correction that's filed under another year replaces the report that it corrects too. If that was its year's latest, the year is missing until a new one is filed.
-- Filing numbers are unique within a policy. A policy is unrated if a different report shares the number of the latest one for a year in the period. An exact repeat is harmless.
-- A policy is unrated if any report is malformed or is for a year before its inception, or if the answer is over 256 MiB. Amounts can't be negative or have fractions of a cent.
+- Filing numbers are unique within a policy. A policy is unrated if a different report shares the number of the latest one for a year in the period. An exact repeat is harmless, and so is any other reuse of a number.
+- A policy is unrated if any report is malformed or is for a year before its inception, if a report that counts for the period adds up to more than 2^63 - 1 cents, or if the answer is over 256 MiB. Amounts can't be negative or have fractions of a cent.
 - The whole list is checked before the first request. Other columns, and spaces around cells, are ignored.
 - Each policy is fetched once, and a repeated row is rated once. Ratings are grouped by policy, in the order in which the policies are first listed.
 - Requests go one at a time. Each waits just over `--per` divided by `--limit` after the last answer, and the first waits that long too, in case another run has just ended. `--per` is a minute by default, and at most 24 hours.
 - `Retry-After` is obeyed on any response, even a run's last or one whose body breaks off. If there are several, the longest counts.
 - A pause of unknown length lasts one whole `--per`. That's a 429 with no readable `Retry-After`, a 503 with an unreadable one, or any response whose status came but whose headers were lost: those over 256 KiB, and those of a redirect that breaks off. A response that breaks off within its headers counts as lost.
-- A request has 30 seconds. One that's lost, or gets a 408, 500, 502, 503 or 504, is tried four times in all. A 429, or a 503 with `Retry-After`, doesn't count toward those.
-- If the bureau can't be reached in those tries, answers 401, or puts one request off 20 times, the rest of the list is left unrated without asking.
+- A request has 30 seconds. One that's lost, or gets a 408, 500, 502, 503 or 504, is tried four times in all. A 429, or a 503 with `Retry-After`, doesn't count toward those. A redirect isn't followed.
+- If the bureau can't be reached in those tries, can't make a secure connection at all, answers 401, or puts one request off 20 times, the rest of the list is left unrated without asking.

@@ -340,6 +340,12 @@ test "a bureau that's down or refuses the token is no use for any policy" {
   expect play([], dials: [:silent]).outcomes[0].starts_with("general: no answer from the bureau")
 }
 
+test "a connection that can never be secure isn't tried again, for this policy or any other" {
+  outcome = web.SendResult.not_sent(each(:tls_mismatch, :needs_client_certificate))
+  expect progress_of(outcome) == :settled
+  expect read_history(outcome, "WC-1") fails Failure { is_general: true, .. }
+}
+
 type Delay = Int where 0 <= it <= 3000
 type Seconds = Int where 0 <= it <= 9
 type SmallLimit = Int where 1 <= it <= 5

@@ -13,6 +13,7 @@ with scenarios
 shared type FakeBureau {
   filed: Map<Text, List<Report>>,    // These policies began on 2015-07-01.
   answers: Map<Text, Text> = Map(),  // These are answered with just this body.
+  token: Text? = "Bearer placeholder-token",
   arrivals: List<Moment> = [],
 }
 
@@ -21,9 +22,7 @@ data Answer is json.Json { policy: Text, inception: Text = "2015-07-01", reports
 FakeBureau is Peers {
   fn respond(edit self, request: PeerRequest) -> FakeResponse {
     @arrivals.push(request.at)
-    if request.header("authorization") != "Bearer placeholder-token" {
-      return FakeResponse { status: 401 }
-    }
+    if request.header("authorization") != @token { return FakeResponse { status: 401 } }
 
     policy = request.query.get("policy") else return FakeResponse { status: 400 }
     if @answers.get(policy) is some(body) { return FakeResponse { body } }
@@ -142,6 +141,20 @@ test "a policy that can't be rated doesn't hold up the rest" {
   })
 }
 
+test "standard error says which filing stopped a rating" {
+  with_bureau(() => {
+    most = reports.Loss { incurred: reports.Amount(reports.Usd.units(Int.max_value())) }
+    Peers.filed["EARLY"] = [report(7, 2014)]
+    Peers.filed["HUGE"] = [Report { ..report(8, 2024), losses: [most, most] }]
+    expect rate_renewals(["EARLY", "HUGE"]) == CommandResult {
+      exit_code: 1,
+      stdout: header + unrated_row("EARLY") + unrated_row("HUGE"),
+      stderr: "unitstat: EARLY: filing 7 is for a year before the policy began\n"
+        + "unitstat: HUGE: the amounts in filing 8 are too large to add up\n",
+    }
+  })
+}
+
 test "an outage leaves policies unrated, and not contingent" {
   with_bureau(() => {
     set_peer("bureau", each(:down, :stall, :drop, :status(500), :status(429)))
@@ -171,12 +184,24 @@ test "runs that follow one another stay within the limit together" {
   })
 }
 
+test "the limit is by the minute unless it says otherwise, with a token or without" {
+  with_bureau(() => {
+    Peers.token = each(none, "Bearer placeholder-token")
+    unset = if Peers.token is none { "BUREAU_TOKEN= " } else { "" }
+    expect run_command("{unset}--limit 2", input: list_of(["WHOLE", "LATE"])).exit_code == 0
+    expect 30s < Peers.arrivals[1] - Peers.arrivals[0] < 31s
+  })
+}
+
 test "a run doesn't end during a pause" {
   with_bureau(() => {
-    scenarios.set_peer_behavior("bureau", scenarios.Behavior { headers: [("retry-after", "600")] })
+    seconds = each(600, 7200)
+    behavior = scenarios.Behavior { headers: [("retry-after", "{seconds}")] }
+    scenarios.set_peer_behavior("bureau", behavior)
     started = Clock.now()
-    expect rate_renewals(["WHOLE"]).stderr == "unitstat: pausing for 600s, as the bureau asked\n"
-    expect Clock.now() - started >= 10m
+    expect rate_renewals(["WHOLE"]).stderr
+      == "unitstat: pausing for {seconds}s, as the bureau asked\n"
+    expect Clock.now() - started >= Duration.from_seconds(seconds)
   })
 }
 
@@ -195,11 +220,15 @@ test "whatever fails, a policy gets its true rating or none" {
 test "a mistake in the command or the list is reported before any request" {
   with_bureau(() => {
     good = list_of(["WHOLE"])
+    write_file("latin1.csv", concat([good, [0xc9], ",2027-07-01\n"]))
     for arguments in [
       "",
       "--limit 0",
       "--limit 1 --per 0s",
+      "--limit 1 --per 25h",
       "--limit 1 nowhere.csv",
+      "--limit 1 latin1.csv",
+      "BUREAU_URL=http://bureau.example --limit 1",  // The token would go unencrypted.
       "BUREAU_URL=x --limit 1",
     ] {
       run = run_command(arguments, input: good)

@@ -9,6 +9,12 @@ test "a policy's dates are gathered, and repeats are dropped" {
   expect listed(text) == ["B [2027-07-01, 2026-07-01]", "A [2027-01-01]"]
 }
 
+test "policy numbers that are nearly the same are kept apart" {
+  numbers: [Text] = ["WC-1", "wc-1", "WC-01", "WC 1", "WC-10"]
+  text = "policy,rating_date\n" + numbers.map(number => "{number},2027-07-01\n").join("")
+  expect parse_worklist(text).keys() == numbers
+}
+
 test "a spreadsheet's export is read" {
   text = "\u{feff}insured,rating_date,policy\r\n\"Acme, Inc.\", 2027-07-01, 007 \r\n\r\n"
   expect listed(text) == ["007 [2027-07-01]"]
