@@ -138,13 +138,9 @@ pub proof fn arrival_is_ignored(one: History, other: History, rating_date: Date)
   claim if rate(one, rating_date) returns issued { rate(other, rating_date) == issued }
 
   if rate(one, rating_date) returns first and rate(other, rating_date) returns second {
-    prove first.years.size == second.years.size
-    prove every i in 0..first.years.size { first.years[i].year == second.years[i].year }
     prove every i in 0..first.years.size { first.years[i] == second.years[i] } by {
       is_settled(first.years[i], second.years[i], one.reports, other.reports)
     }
-
-    prove first.years == second.years
   }
 }
 
