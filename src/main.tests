@@ -14,6 +14,7 @@ shared type FakeBureau {
   filed: Map<Text, List<Report>>,    // These policies began on 2015-07-01.
   answers: Map<Text, Text> = Map(),  // These are answered with just this body.
   token: Text? = "Bearer placeholder-token",
+  delay_ms: Int = 0,
   arrivals: List<Moment> = [],
 }
 
@@ -27,7 +28,7 @@ FakeBureau is Peers {
     policy = request.query.get("policy") else return FakeResponse { status: 400 }
     if @answers.get(policy) is some(body) { return FakeResponse { body } }
     filed = @filed.get(policy) else return FakeResponse { status: 404 }
-    FakeResponse { body: json.encode(Answer { policy, reports: filed }) }
+    FakeResponse { body: json.encode(Answer { policy, reports: filed }), delay_ms: @delay_ms }
   }
 }
 
@@ -186,10 +187,12 @@ test "runs that follow one another stay within the limit together" {
 
 test "the limit is by the minute unless it says otherwise, with a token or without" {
   with_bureau(() => {
+    Peers.delay_ms = each(0, 5000)  // The gap is counted from the answer.
     Peers.token = each(none, "Bearer placeholder-token")
     unset = if Peers.token is none { "BUREAU_TOKEN= " } else { "" }
     expect run_command("{unset}--limit 2", input: list_of(["WHOLE", "LATE"])).exit_code == 0
-    expect 30s < Peers.arrivals[1] - Peers.arrivals[0] < 31s
+    answered = Peers.arrivals[0] + Duration.from_ms(Peers.delay_ms)
+    expect 30s < Peers.arrivals[1] - answered < 31s
   })
 }
 
