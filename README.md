@@ -45,15 +45,28 @@ A run can't see other runs. If several use the bureau at once, divide the limit 
     ]}
 
 ## What's proved
-Given a policy's inception and reports:
+**From the answer to the reports**
+- A policy's inception and reports are just what the body of a 200 says, and that body names exactly this policy. Such a body is never refused as unreadable. What a body "says" is taken from the program's own field types, so which fields are required, and that bad amounts are refused, is only tested.
+
+**From the reports to a rating**
 - A rating has the latest complete policy years that end by the cutoff: three of them, or all that there are. None overlap, and none is skipped.
 - Each year's figures are the exact totals of its highest filing. A report that a later one corrects never counts.
 - A rating is contingent exactly when a year has no report that counts, and it names just those years.
-- Reports are only refused for a reused filing number, a year before the inception, or a total too large to hold.
+- Reports are refused when, and only when, one is for a year before the inception, or a year in the period has a tie for its latest filing or a total too large to hold.
+- Neither the order of the reports nor an exact repeat changes a rating, or whether there is one.
 
-It's also proved that each call to the HTTP client first waits for a turn from the rate limiter, and that the gap that's worked out for a limit is long enough to keep within it.
+**From a rating to its rows**
+- A rating is only passed on to be written if it was worked out for that date from the latest fetch, and that fetch was for the same policy and succeeded.
+- It has a row for each year, with the rating's status and missing years, and that year's dates and figures. A year's figures are blank exactly when its report is missing, so never in a `final` row. The proof stops before the cells become CSV text.
+
+**Requests**
+- Each call to the HTTP client first waits for a turn from the rate limiter, and nothing else uses the network. The client is set not to retry, reuse a connection or follow a redirect.
+- After each call the limiter is told to pause for a gap that's long enough to keep within the limit. It's also told to pause for any `Retry-After` that was read from the response, even if the body broke off, and for every 429. The proof stops at the limiter and the client, and says nothing of the clock.
 
 ## What's only tested
-- The timing itself: that the client repeats nothing by itself, and that requests reach the bureau within its limit and never during a pause. The tests script slow connections, lost replies and pauses, and one uses a real server and clock.
-- Reading the list and the bureau's answers, trying again, and writing the ratings as CSV.
-- That a policy whose reports can't be fetched is left unrated.
+- The timing itself: that the limiter is set up from `--limit` and `--per`, that the client repeats nothing by itself, that `Retry-After` is read rightly, and that requests reach the bureau within its limit and never during a pause. The tests script slow connections, lost replies and pauses, and one uses a real server and clock.
+- Asking for the right address, collecting the body, its limits of time and size, and trying again. The number of tries is tested for every status from 200 to 599.
+- Reading the list, writing rows as CSV, that each listed policy gets its rows or an `unrated` one, and the exit code.
+- The whole way from the bureau's JSON to the output, against a plain model in src/model.tests, on made-up policies with varied dates, corrections, ties and amounts.
+
+Nothing has been tried against a real bureau.
