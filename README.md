@@ -33,7 +33,7 @@ To reissue ratings later, give their rows back as the list:
 
 It exits with 1 if any policy is unrated, 2 for a mistake in the options, settings or list, and 3 if the output couldn't be written.
 
-A run can't see other runs. If several use the bureau at once, divide the limit among them, and stop the others if one reports a pause. If you kill a run during a pause, wait for the rest of it before you start another.
+A run can't see other runs. If several use the bureau at once, divide the limit among them, and stop the others if one reports a pause. If you kill a run during a pause, wait for the rest of it before you start another. If a response's headers are lost on the way, any pause in them can't be known, and NOTES.md says what's done then.
 
 ## The bureau's API
 `GET $BUREAU_URL/reports?policy=WC-1` returns every report on file, in any order, or 404 for an unknown policy. Amounts are in dollars, other fields are ignored, and `Retry-After` asks for a pause.
@@ -46,7 +46,7 @@ A run can't see other runs. If several use the bureau at once, divide the limit 
 
 ## What's proved
 **From the answer to the reports**
-- A policy's inception and reports are just what the body of a 200 says, and that body names exactly this policy. Such a body is never refused as unreadable. What a body "says" is taken from the program's own field types, so which fields are required, and that bad amounts are refused, is only tested.
+- A policy's inception and reports are just what the body of a 200 says, and that body names exactly this policy. A well-formed body for this policy is never refused as unreadable. What a body "says" is taken from the program's own field types, so which fields are required, and that bad amounts are refused, is only tested.
 
 **From the reports to a rating**
 - A rating has the latest complete policy years that end by the cutoff: three of them, or all that there are. None overlap, and none is skipped.

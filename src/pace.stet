@@ -72,14 +72,12 @@ fn stated_pause(headers: web.Headers, now: Moment) -> Duration? {
 // Returns the pause that a response asks for. If its length isn't known, it's a whole window.
 fn Exchange.pause(self, limit: Limit, now: Moment) -> Duration? {
   claim if @outcome.status() == 429 { result is not none }
-  claim if @outcome.status() is not none
-      and @headers is some(headers)
-      and stated_pause(headers, now) is some(pause) {
+  claim if @headers is some(headers) and stated_pause(headers, now) is some(pause) {
     result == pause
   }
 
-  status = try @outcome.status()
-  headers = @headers else return limit.per
+  status = @outcome.status()
+  headers = @headers else return if status is none { none } else { limit.per }
   if stated_pause(headers, now) is some(pause) { return pause }
   if status == 429 or (status == 503 and headers.has("retry-after")) { limit.per } else { none }
 }
@@ -96,7 +94,12 @@ pub fn send(api: web.Client, path: Url, call: web.Request, limit: Limit) -> web.
 
   claim web.Client.open.calls.size <= 1
   claim before web.Client.open(_, _, _, _) { rate_limit.wait_for_turn returned _ }
+  claim before web.Client.open(client, _, request, _) {
+    sends_only_once(client) and request.max_redirects == 0
+  }
+
   claim never uses network except [web.Client.open, web.Call.next, Http.close]
+  claim never uses web.Client.open except [exchange]
 
   // Every request holds up the next for a gap, and for any pause that its response asks for.
   claim after exchange(_, _, _) returned done {
