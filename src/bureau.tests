@@ -228,6 +228,12 @@ test "so does a redirect that breaks off, since the client drops its headers" {
   expect 60_000 <= play([broken, reply(200, answer())]).gaps()[0] < 62_100
 }
 
+test "so does a response whose headers break off or contradict each other" {
+  cut: Reply = [test_peers.send(10, "HTTP/1.1 429 Status\r\nretry-after: 50\r\n")]
+  damaged = each(cut + hang_up, reply(429, "", ["retry-after: 50", "content-length: 3"]))
+  expect 60_000 <= play([damaged, reply(200, answer())]).gaps()[0] < 62_100
+}
+
 test "of several pauses in one response, the longest is waited out" {
   (first, second) = each((5, 90), (90, 5))
   replies = [
