@@ -234,6 +234,16 @@ test "so does a response whose headers break off or contradict each other" {
   expect 60_000 <= play([damaged, reply(200, answer())]).gaps()[0] < 62_100
 }
 
+test "wherever a response is cut, no request comes during its pause" {
+  head =
+    "HTTP/1.1 {each(200, 301, 429, 503)} Status\r\nretry-after: 50\r\ncontent-length: 2\r\n\r\n"
+  (whole, ending) = (head + "[]", each(test_peers.Action.close, test_peers.Action.reset))
+  for size in 1..=whole.size {
+    cut: Reply = [test_peers.send(10, whole[..size]), Step { after_ms: 10, action: ending }]
+    expect 50_000 <= play([cut, reply(200, answer())], policies: twice).gaps()[0] < 62_100
+  }
+}
+
 test "of several pauses in one response, the longest is waited out" {
   (first, second) = each((5, 90), (90, 5))
   replies = [

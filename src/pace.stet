@@ -72,6 +72,12 @@ fn stated_pause(headers: web.Headers, now: Moment) -> Duration? {
 // Returns the pause that a response asks for. If its length isn't known, it's a whole window.
 fn Exchange.pause(self, limit: Limit, now: Moment) -> Duration? {
   claim if @outcome.status() == 429 { result is not none }
+
+  // With no headers to go by, it carries on only if no response is known to have begun.
+  claim if @headers is none and result is none {
+    @outcome is :not_sent(_) | :invalid(_) | :lost(:no_response) | :timed_out | :canceled(none)
+  }
+
   claim if @headers is some(headers) and stated_pause(headers, now) is some(pause) {
     result == pause
   }
