@@ -69,6 +69,11 @@ fn stated_pause(headers: web.Headers, now: Moment) -> Duration? {
     .max()
 }
 
+// Whether any of a response came, as far as the client can tell.
+fn Exchange.has_response(self) -> Bool {
+  if @outcome is :lost(cause) { cause is not :no_response } else { @outcome.status() is not none }
+}
+
 // Returns the pause that a response asks for. If its length isn't known, it's a whole window.
 fn Exchange.pause(self, limit: Limit, now: Moment) -> Duration? {
   claim if @outcome.status() == 429 { result is not none }
@@ -83,7 +88,7 @@ fn Exchange.pause(self, limit: Limit, now: Moment) -> Duration? {
   }
 
   status = @outcome.status()
-  headers = @headers else return if status is none { none } else { limit.per }
+  headers = @headers else return if @has_response() { limit.per } else { none }
   if stated_pause(headers, now) is some(pause) { return pause }
   if status == 429 or (status == 503 and headers.has("retry-after")) { limit.per } else { none }
 }
@@ -121,7 +126,12 @@ pub fn send(api: web.Client, path: Url, call: web.Request, limit: Limit) -> web.
   Turns.pause(limit.gap())
 
   if done.pause(limit, Clock.now()) is some(pause) {
-    Log.line("unitstat: pausing for {pause}, as the bureau asked")
+    if done.headers is none {
+      Log.line("unitstat: pausing for {pause}, in case the bureau's damaged response asked to")
+    } else {
+      Log.line("unitstat: pausing for {pause}, as the bureau asked")
+    }
+
     Turns.pause(pause)
 
     // The next run wouldn't know of this pause, so this one mustn't end before it's over.
