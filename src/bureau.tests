@@ -253,6 +253,19 @@ test "of several pauses in one response, the longest is waited out" {
   expect 90_000 <= play(replies).gaps()[0] < 90_100
 }
 
+test "so it is if a proxy has joined them into one line" {
+  replies = [reply(each(200, 429), answer(), ["retry-after: 5, 90"]), reply(200, answer())]
+  expect 90_000 <= play(replies, policies: twice).gaps()[0] < 90_100
+}
+
+test "a pause that can't be read isn't dropped for its status, or for a shorter one" {
+  first = each(
+    reply(200, answer(), ["retry-after: 30s"]),
+    reply(429, "", ["retry-after: 0", "retry-after: 30s"]),
+  )
+  expect 60_000 <= play([first, reply(200, answer())], policies: twice).gaps()[0] < 60_100
+}
+
 // ## Trying again
 
 type Trouble =
