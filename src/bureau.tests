@@ -266,6 +266,50 @@ test "a pause that can't be read isn't dropped for its status, or for a shorter 
   expect 60_000 <= play([first, reply(200, answer())], policies: twice).gaps()[0] < 60_100
 }
 
+type PauseSeconds = Int where 0 <= it <= 200
+type Spelling = seconds | date | old_date | unreadable
+type Status = Int where 200 <= it <= 599
+
+// One value of Retry-After. It's on a line of its own unless something joins it to the last one.
+data Asked { seconds: PauseSeconds, spelling: Spelling, joiner: Joiner? }
+
+table Joiner      | text: Str {
+  comma           | ","
+  comma_and_space | ", "
+}
+
+fn Asked.value(self) -> Text {
+  clock = "00:{(@seconds / 60).zero_pad(2)}:{(@seconds % 60).zero_pad(2)}"
+  match @spelling {
+    :seconds => "{@seconds}"
+    :date => "Mon, 01 Jan 2001 {clock} GMT"
+    :old_date => "Monday, 01-Jan-01 {clock} GMT"
+    :unreadable => "in a while"
+  }
+}
+
+test "however a response asks for pauses, the longest is waited out" (
+  status: Status,
+  first: Asked,
+  others: List<Asked>,
+) {
+  var fields = "retry-after: {first.value()}"
+  for asked in others {
+    fields.add((asked.joiner?.text else "\r\nretry-after: ") + asked.value())
+  }
+
+  lengths = ([first] + others).map(asked => {
+    if asked.spelling is :unreadable { 60_000 } else { asked.seconds * 1000 }
+  })
+
+  replies = [reply(status, "", ["date: Mon, 01 Jan 2001 00:00:00 GMT", fields]), reply(404)]
+  wait = max(lengths.max() else panic("there's a first"), 1000)
+
+  // After a fault, up to two seconds more pass before the next try.
+  slack = if status is 408 | 500 | 502 | 504 { 2100 } else { 100 }
+  expect wait <= play(replies, policies: twice).gaps()[0] < wait + slack
+}
+
 // ## Trying again
 
 type Trouble =
