@@ -57,16 +57,29 @@ fn exchange(api: web.Client, path: Url, call: web.Request) -> Exchange {
   Exchange { outcome: :response(web.Response { ..opened.response, body }), headers }
 }
 
-// Returns the longest pause that a Retry-After asks for, or none if none can be read.
-fn stated_pause(headers: web.Headers, now: Moment) -> Duration? {
+// A proxy may join a header's lines with commas, but a date has a comma of its own.
+fn split_values(line: Str, now: Moment) -> List<Text> {
+  var values = List<Text>()
+  for part in line.split(',') {
+    if edit values.last() is some(last)
+        and time.parse_http("{last},{part}".trim(), now) is not none {
+      last.add(",{part.trim_end()}")
+    } else {
+      values.push(part.trim())
+    }
+  }
+
+  values
+}
+
+// Returns the length of each pause that Retry-After asks for, which is none if it can't be read.
+fn stated_pauses(headers: web.Headers, now: Moment) -> List<Duration?> {
   // A date is measured by the bureau's clock, as ours may be ahead of it.
   sent_at = time.parse_http(headers.get("date") else "", now) else now
-  headers.all("retry-after")
-    .filter_map(value => {
-      alone = web.Response { status: 429, headers: web.Headers.of([("retry-after", value)]) }
-      alone.retry_after(sent_at, limit: forever)
-    })
-    .max()
+  headers.all("retry-after").flat_map(line => split_values(line, now)).map(value => {
+    alone = web.Response { status: 429, headers: web.Headers.of([("retry-after", value)]) }
+    alone.retry_after(sent_at, limit: forever)
+  })
 }
 
 // Whether any of a response came, as far as the client can tell.
@@ -83,14 +96,16 @@ fn Exchange.pause(self, limit: Limit, now: Moment) -> Duration? {
     @outcome is :not_sent(_) | :invalid(_) | :lost(:no_response) | :timed_out | :canceled(none)
   }
 
-  claim if @headers is some(headers) and stated_pause(headers, now) is some(pause) {
-    result == pause
+  // It's the longest of those that were asked for.
+  claim if @headers is some(headers) and not stated_pauses(headers, now).is_empty() {
+    result is some(pause)
+      and stated_pauses(headers, now).all(stated => (stated else limit.per) <= pause)
+      and stated_pauses(headers, now).any(stated => (stated else limit.per) == pause)
   }
 
-  status = @outcome.status()
   headers = @headers else return if @has_response() { limit.per } else { none }
-  if stated_pause(headers, now) is some(pause) { return pause }
-  if status == 429 or (status == 503 and headers.has("retry-after")) { limit.per } else { none }
+  longest = stated_pauses(headers, now).map(stated => stated else limit.per).max()
+  if longest is none and @outcome.status() == 429 { limit.per } else { longest }
 }
 
 // Whether the client is set never to send a request of its own, which wouldn't wait its turn. It
