@@ -37,6 +37,12 @@ test "a report from before the policy began is refused" {
   expect rate_renewal([report(7, 2025)], inception: "2026-07-01") fails :before_inception(7)
 }
 
+test "once a correction has moved such a report to its right year, it does no harm" {
+  rating = rate_renewal([report(1, 2023), report(2, 2014), report(3, 2025), report(4, 2024, 2)])
+  expect rating.status == :final
+  expect rating.years.filter_map(experience => experience.totals?.filing) == [1, 4, 3]
+}
+
 test "a tie is refused only in a year of the period" {
   year = each(2022..=2026)
   filed = [report(1, year), report(1, year, incurred: 11)]
