@@ -62,7 +62,8 @@ fn Policy.is_tied(self, year: Int) -> Bool {
 pub fn Policy.rows(self, rating_date: Date) -> Text {
   (lead, period, on_file) = ("{@number},{rating_date}", @period(rating_date), @on_file())
   years = period.map(((start, _)) => Int(start.year))
-  if @filed.any(report => report.year < @inception.year) or years.any(year => @is_tied(year)) {
+  early = @filed.map(report => report.year).filter(year => year < @inception.year)
+  if early.any(year => on_file.has(year)) or (early + years).any(year => @is_tied(year)) {
     return "{lead},unrated,,,,,,\n"
   }
 

@@ -64,8 +64,13 @@ spec fn is_unratable(year: time.Year, filed: [Report]) -> Bool {
   }
 }
 
+// Whether a year before the inception has a report that counts, or has a tie for it.
 spec fn predates_inception(history: History) -> Bool {
-  any report in history.reports { report.policy_year < history.inception.year }
+  any report in history.reports {
+    report.policy_year < history.inception.year
+      and (reports.counts(report, history.reports)
+        or reports.is_tied(history.reports, report.policy_year))
+  }
 }
 
 fn experience_of(year: PolicyYear, filed: [Report]) -> Experience {
@@ -98,6 +103,13 @@ pub fn rate(history: History, rating_date: Date) -> Rating {
       or any year in period.experience_period(history.inception, rating_date) {
         is_unratable(year.start.year, history.reports)
       })
+
+  // Nobody goes unrated for a mistake that has since been corrected.
+  claim if fails reports.Flaw(:before_inception(filing) | :total_too_large(filing)) {
+    any report in history.reports {
+      report.filing == filing and not reports.is_replaced(report, history.reports)
+    }
+  }
 
   // No figures come from a report that was corrected, or from one of two that share a number.
   claim if succeeds {
