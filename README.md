@@ -52,7 +52,7 @@ A run can't see other runs. If several use the bureau at once, divide the limit 
 - A rating has the latest complete policy years that end by the cutoff: three of them, or all that there are. None overlap, and none is skipped.
 - Each year's figures are the exact totals of its highest filing. A report that a later one corrects never counts.
 - A rating is contingent exactly when a year has no report that counts, and it names just those years.
-- Reports are refused when, and only when, one is for a year before the inception, or a year in the period has a tie for its latest filing or a total too large to hold.
+- Reports are refused when, and only when, a year before the inception has a report that counts, a year in the period has a total too large to hold, or either kind of year has a tie for its latest filing.
 - Neither the order of the reports nor an exact repeat changes a rating, or whether there is one.
 
 **From a rating to its rows**

@@ -73,12 +73,38 @@ spec fn predates_inception(history: History) -> Bool {
   }
 }
 
+// Whether a report with this number is on file, and no correction has replaced it.
+spec fn stands(filing: reports.Filing, filed: [Report]) -> Bool {
+  any report in filed {
+    report.filing == filing and not reports.is_replaced(report, filed)
+  }
+}
+
 fn experience_of(year: PolicyYear, filed: [Report]) -> Experience {
   claim if succeeds { result.year == year and is_faithful(result, filed) }
   claim fails == is_unratable(year.start.year, filed)
+  claim if fails reports.Flaw(:before_inception(filing) | :total_too_large(filing)) {
+    stands(filing, filed)
+  }
 
   report = reports.current_report(filed, year.name()) else return Experience { year, totals: none }
   Experience { year, totals: report.totals() }
+}
+
+// A report for an earlier year suggests that the inception is wrong, and that years would be left
+// out, unless a correction has moved it.
+fn check_inception(history: History) {
+  claim fails == predates_inception(history)
+  claim if fails reports.Flaw(:before_inception(filing) | :total_too_large(filing)) {
+    stands(filing, history.reports)
+  }
+
+  years = history.reports.map(report => report.policy_year)
+  for year in Set.of(years.filter(year => year < history.inception.year)) {
+    if reports.current_report(history.reports, year) is some(early) {
+      fail reports.Flaw.before_inception(early.filing)
+    }
+  }
 }
 
 pub fn rate(history: History, rating_date: Date) -> Rating {
@@ -106,9 +132,7 @@ pub fn rate(history: History, rating_date: Date) -> Rating {
 
   // Nobody goes unrated for a mistake that has since been corrected.
   claim if fails reports.Flaw(:before_inception(filing) | :total_too_large(filing)) {
-    any report in history.reports {
-      report.filing == filing and not reports.is_replaced(report, history.reports)
-    }
+    stands(filing, history.reports)
   }
 
   // No figures come from a report that was corrected, or from one of two that share a number.
@@ -126,11 +150,7 @@ pub fn rate(history: History, rating_date: Date) -> Rating {
     }
   }
 
-  // Such a report suggests that the inception is wrong, and that years would be left out.
-  if history.reports.first_where(report => report.policy_year < history.inception.year)
-      is some(early) {
-    fail reports.Flaw.before_inception(early.filing)
-  }
+  check_inception(history)
 
   var years = List<Experience>()
   for year in period.experience_period(history.inception, rating_date) {
