@@ -379,6 +379,11 @@ test "a connection that's refused is tried four times" {
   expect outcome.starts_with(if refusals == 3 { "filings" } else { "general" })
 }
 
+test "one connection that's refused isn't taken for a bureau that's down" {
+  dials: [fake_net.ConnectOutcome] = [:delay(0), :delay(0), :delay(0), :refused(:not_listening)]
+  expect play([reply(500)], dials: dials).outcomes[0].starts_with("no answer from the bureau")
+}
+
 test "a request has 30 seconds" {
   expect play([reply(200, answer(), after_ms: 29_900)]).outcomes == ["filings []"]
   expect play([reply(200, answer(), after_ms: 30_100)]).outcomes[0].starts_with("no answer")
