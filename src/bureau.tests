@@ -384,6 +384,17 @@ test "one connection that's refused isn't taken for a bureau that's down" {
   expect play([reply(500)], dials: dials).outcomes[0].starts_with("no answer from the bureau")
 }
 
+test "whatever mix of faults a policy meets, the rest are given up only if no try got through" {
+  is_refused = List.filled_by(4, _ => each(true, false))
+  dials = is_refused.map(refused => {
+    if refused { fake_net.ConnectOutcome.refused(:not_listening) } else { :delay(0) }
+  })
+
+  session = play([each(Trouble.all).steps()], dials: dials)
+  expect session.arrivals.size == is_refused.count(refused => not refused)
+  expect session.outcomes[0].starts_with("general") == session.arrivals.is_empty()
+}
+
 test "a request has 30 seconds" {
   expect play([reply(200, answer(), after_ms: 29_900)]).outcomes == ["filings []"]
   expect play([reply(200, answer(), after_ms: 30_100)]).outcomes[0].starts_with("no answer")
