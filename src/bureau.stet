@@ -63,15 +63,17 @@ spec fn delivers(outcome: web.SendResult, policy: Str, history: History) -> Bool
     and states(response.body, policy, history)
 }
 
+fn no_answer(outcome: web.SendResult, is_general: Bool) -> Failure {
+  Failure { reason: "no answer from the bureau: {outcome.describe()}", is_general }
+}
+
 fn read_history(outcome: web.SendResult, policy: Str) -> History {
   claim if succeeds { delivers(outcome, policy, result) }
 
   too_large = Failure { reason: "the bureau's answer is too large" }
   if outcome is :too_large(200, :body) { fail too_large }
-  :response(response) = outcome else fail Failure {
-    reason: "no answer from the bureau: {outcome.describe()}",
-    is_general: outcome is :not_sent(_),
-  }
+  :response(response) = outcome
+    else fail no_answer(outcome, is_general: outcome is :not_sent(cause) and cause.is_lasting())
 
   match response.status {
     200 if response.truncated => fail too_large
@@ -109,11 +111,16 @@ pub fn Bureau.history(self, policy: Str) -> History {
   // `truncate_body` keeps the Retry-After of an error whose body breaks off.
   call = web.Request { max_body: max_answer_bytes, truncate_body: true }
   var faults = backoff.Backoff.new(max_attempts: max_faults, first_delay: 2s), pauses = 0
+  var was_reached = false
   loop {
     outcome = pace.send(@api, "/reports?policy={policy}", call, @limit)
+    if outcome is not :not_sent(_) { was_reached = true }
     match progress_of(outcome) {
       :settled => return read_history(outcome, policy)
-      :faulted => if not faults.wait() { return read_history(outcome, policy) }
+      :faulted => if not faults.wait() {
+        if not was_reached { fail no_answer(outcome, is_general: true) }
+        return read_history(outcome, policy)
+      }
       :paused => pauses += 1
     }
 
