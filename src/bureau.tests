@@ -340,10 +340,18 @@ fn Trouble.steps(self) -> Reply {
   }
 }
 
+const too_many_headers: [Str] = ["x: 1"; 1100]
+
 test "a request that goes wrong is tried again" {
   trouble = each(Trouble.all).steps()
   expect play([trouble, trouble, trouble, reply(200, answer(one_report))]).outcomes
     == ["filings [1]"]
+}
+
+test "so is an answer with no stated length that's cut off, or an error with too many headers" {
+  cut: Reply = [test_peers.send(10, "HTTP/1.0 200 OK\r\n\r\n{answer()[..20]}")]
+  trouble = each(cut + hang_up, reply(503, "", too_many_headers))
+  expect play([trouble, reply(200, answer())]).outcomes == ["filings []"]
 }
 
 test "a policy that keeps failing is tried four times, and doesn't speak for the others" {
