@@ -354,6 +354,25 @@ test "so is an answer with no stated length that's cut off, or an error with too
   expect play([trouble, reply(200, answer())]).outcomes == ["filings []"]
 }
 
+test "however an answer is framed, and wherever it's cut, it's asked for again" {
+  body = answer(one_report.replace("9.50", `9.50, "job": "café"`))
+  whole = "HTTP/1.1 200 OK\r\n" + each(
+    "content-length: {body.size}\r\n\r\n{body}",
+    "transfer-encoding: chunked\r\n\r\n{body.size.hex(1)}\r\n{body}\r\n",
+    "\r\n{body}",
+  )
+  for size in 1..whole.size {
+    cut: Reply = [Step { action: :send(copy whole.bytes[..size]) }]
+    expect play([cut + hang_up, reply(200, answer())]).outcomes == ["filings []"]
+  }
+}
+
+test "an answer that came whole isn't asked for again, even if it's refused" {
+  body = each(answer().replace("WC-1", "WC-2"), answer().replace("reports", "items"))
+  response: Reply = [test_peers.send(10, "HTTP/1.1 200 OK\r\n\r\n{body}")]
+  expect play([response + hang_up]).arrivals.size == 1
+}
+
 test "a policy that keeps failing is tried four times, and doesn't speak for the others" {
   session = play([each(Trouble.all).steps()])
   expect session.arrivals.size == 4
@@ -366,8 +385,10 @@ test "a refusal isn't tried again" {
 }
 
 test "every status gets its number of tries, and only a 200 gives reports" {
+  is_bloated = each(false, true)
+  headers = if is_bloated { too_many_headers } else { [] }
   for status in 200..600 {
-    session = play([reply(status, if status is 204 | 304 { "" } else { answer() })])
+    session = play([reply(status, if status is 204 | 304 { "" } else { answer() }, headers)])
     tries = match status {
       408 | 500 | 502 | 503 | 504 => 4
       429 => 20
@@ -375,7 +396,7 @@ test "every status gets its number of tries, and only a 200 gives reports" {
     }
 
     expect (status, session.arrivals.size) == (status, tries)
-    expect session.outcomes[0].starts_with("filings") == (status == 200)
+    expect session.outcomes[0].starts_with("filings") == (status == 200 and not is_bloated)
     expect session.outcomes[0].starts_with("general") == (status is 401 | 429)
   }
 }
