@@ -27,5 +27,5 @@
 - Requests go one at a time. Each waits just over `--per` divided by `--limit` after the last answer, and the first waits that long too, in case another run has just ended. `--per` is a minute by default, and at most 24 hours.
 - `Retry-After` is obeyed on any response, even a run's last or one whose body breaks off. If there are several, on their own lines or joined by commas, the longest counts.
 - A pause of unknown length lasts one whole `--per`. That's a `Retry-After` that can't be read, a 429 without one, or any response whose headers can't be read: those that break off, are malformed or are too large, and those of a redirect that breaks off. Headers that stall for the whole 30 seconds can't be told from silence, and get no pause.
-- A request has 30 seconds. One that's lost, or gets a 408, 500, 502, 503 or 504, is tried four times in all. A 429, or a 503 with `Retry-After`, doesn't count toward those. A redirect isn't followed.
+- A request has 30 seconds. One that's lost or cut off, or gets a 408, 500, 502, 503 or 504, is tried four times in all. A 429, or a 503 with `Retry-After`, doesn't count toward those. A redirect isn't followed.
 - If the bureau can't be reached in any of a policy's tries, can't make a secure connection at all, answers 401, or puts one request off 20 times, the rest of the list is left unrated without asking.

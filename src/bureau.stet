@@ -70,6 +70,10 @@ fn no_answer(outcome: web.SendResult, is_general: Bool) -> Failure {
 fn read_history(outcome: web.SendResult, policy: Str) -> History {
   claim if succeeds { delivers(outcome, policy, result) }
 
+  if outcome.status() == 401 {
+    fail Failure { reason: "the bureau needs a valid BUREAU_TOKEN", is_general: true }
+  }
+
   too_large = Failure { reason: "the bureau's answer is too large" }
   if outcome is :too_large(200, :body) { fail too_large }
   :response(response) = outcome
@@ -78,7 +82,6 @@ fn read_history(outcome: web.SendResult, policy: Str) -> History {
   match response.status {
     200 if response.truncated => fail too_large
     200 => parse_history(response.body, policy)
-    401 => fail Failure { reason: "the bureau needs a valid BUREAU_TOKEN", is_general: true }
     404 => fail Failure { reason: "the bureau doesn't know this policy" }
     else => fail Failure { reason: "the bureau answered with status {response.status}" }
   }
@@ -87,18 +90,30 @@ fn read_history(outcome: web.SendResult, policy: Str) -> History {
 // A request is `settled` if asking again wouldn't change its result.
 type Progress = settled | paused | faulted
 
+table progress_after(status: u16) -> Progress {
+  429                     => :paused
+  408 or 500 or 502..=504 => :faulted
+  else                    => :settled
+}
+
+// If an answer's end is only marked by the connection closing, only its JSON shows that it was cut.
+fn is_cut_off(response: web.Response) -> Bool {
+  if not response.maybe_truncated { return false }
+  _ = json.decode<Answer>(response.body) catch e { return e.cause is :not_json }
+  false
+}
+
 fn progress_of(result: web.SendResult) -> Progress {
   match result {
     :response(response) => match response.status {
-      429 => :paused
+      200 if is_cut_off(response) => :faulted
       503 if response.header("retry-after") is not none => :paused
-      408 | 500 | 502..=504 => :faulted
-      else => :settled
+      else => progress_after(response.status)
     }
+    :too_large(status, _) => progress_after(status)
     :not_sent(cause) => if cause.is_lasting() { :settled } else { :faulted }
-    :too_large(429, _) => :paused
     :truncated(_, _) | :lost(_) | :timed_out => :faulted
-    :too_large(_, _) | :invalid(_) | :canceled(_) => :settled
+    :invalid(_) | :canceled(_) => :settled
   }
 }
 

@@ -216,8 +216,10 @@ test "a response whose headers can't be read gets a whole window, in case they a
   status = each(200, 429, 503)
   bloated = reply(status, "", ["retry-after: 50", "padding: {"x".repeat(270_000)}"])
   session = play([bloated, reply(200, answer())], policies: twice)
-  expect 60_000 <= session.gaps()[0] < 60_100
-  expect (session.outcomes[0] == "filings []") == (status == 429)
+
+  // A 503 is a fault too, so up to two seconds more pass before the next try.
+  expect 60_000 <= session.gaps()[0] < if status == 503 { 62_100 } else { 60_100 }
+  expect (session.outcomes[0] == "filings []") == (status != 200)
 }
 
 test "so does a redirect that breaks off, since the client drops its headers" {
