@@ -20,6 +20,15 @@ test "a spreadsheet's export is read" {
   expect listed(text) == ["007 [2027-07-01]"]
 }
 
+test "other columns may share a name, and a quoted cell may have spaces around it" {
+  expect listed(
+    each(
+      "policy,rating_date,note,note\nA,2027-07-01,x,y\n",
+      "policy, rating_date, insured\nA, 2027-07-01, \"Acme, Inc.\"\n",
+    )
+  ) == ["A [2027-07-01]"]
+}
+
 test "a bad row is refused with its line" {
   row = each(" ,2027-07-01", "A,2027-02-29", "A,7/1/2027", "A,")
   expect listed("policy,rating_date\nA,2027-07-01\n{row}\n") fails csv.RecordError { line: 3, .. }
