@@ -29,6 +29,46 @@ test "other columns may share a name, and a quoted cell may have spaces around i
   ) == ["A [2027-07-01]"]
 }
 
+table Padding | text: Str {
+  bare        | ""
+  space       | " "
+  tab         | "\t"
+}
+
+table Heading | text: Str {
+  blank       | ""
+  note        | "note"
+  insured     | "insured"
+}
+
+data Layout { before: Padding, after: Padding, is_quoted: Bool }
+data Column { heading: Heading, cell: Text, layout: Layout }
+
+fn Layout.write(self, cell: Str) -> Text {
+  needs_quotes = @is_quoted or cell.bytes.any(byte => byte is ',' | '"' | '\r' | '\n')
+  written = if needs_quotes { "\"{cell.replace("\"", "\"\"")}\"" } else { cell }
+  "{@before.text}{written}{@after.text}"
+}
+
+test "other columns, quotes and spaces never change what a list says" (
+  leading: List<Column>,
+  layout: Layout,
+  trailing: List<Column>,
+) {
+  names = leading.map(column => column.layout.write(column.heading.text))
+    + [layout.write("policy"), layout.write("rating_date")]
+    + trailing.map(column => column.layout.write(column.heading.text))
+  cells = leading.map(column => column.layout.write(column.cell))
+    + [layout.write("A"), layout.write("2027-07-01")]
+    + trailing.map(column => column.layout.write(column.cell))
+  expect listed("{names.join(",")}\n{cells.join(",")}\n") == ["A [2027-07-01]"]
+}
+
+test "a list with two columns for the policy, or for the date, is refused" {
+  (name, cell) = each(("policy", "B"), ("rating_date", "2026-07-01"))
+  expect listed("policy,rating_date,{each("", " ")}{name}\nA,2027-07-01,{cell}\n") fails _
+}
+
 test "a bad row is refused with its line" {
   row = each(" ,2027-07-01", "A,2027-02-29", "A,7/1/2027", "A,")
   expect listed("policy,rating_date\nA,2027-07-01\n{row}\n") fails csv.RecordError { line: 3, .. }
