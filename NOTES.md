@@ -22,7 +22,7 @@
 - A correction that's filed under another year replaces the report that it corrects too. If that was its year's latest, the year is missing until a new one is filed.
 - Filing numbers are unique within a policy. A policy is unrated if a different report shares the number of the latest one for a year in the period. An exact repeat is harmless, and so is any other reuse of a number.
 - A policy is unrated if any report is malformed, if the latest report for a year before its inception hasn't been moved by a correction or shares its number, if a report that counts for the period adds up to more than 2^63 - 1 cents, or if the answer is over 256 MiB. Amounts can't be negative or have fractions of a cent.
-- The whole list is checked before the first request. Other columns, and spaces around cells, are ignored.
+- The whole list is checked before the first request. Other columns, and spaces around cells, are ignored. A second `policy` or `rating_date` column is refused.
 - Each policy is fetched once, and a repeated row is rated once. Ratings are grouped by policy, in the order in which the policies are first listed.
 - Requests go one at a time. Each waits just over `--per` divided by `--limit` after the last answer, and the first waits that long too, in case another run has just ended. `--per` is a minute by default, and at most 24 hours.
 - `Retry-After` is obeyed on any response, even a run's last or one whose body breaks off. If there are several, on their own lines or joined by commas, the longest counts.

@@ -11,9 +11,27 @@ data Wanted is csv.Csv { policy: PolicyNumber, rating_date: Date }
 // Each policy's rating dates, in the order in which they're first listed.
 pub type Worklist = Map<Text, Set<Date>>
 
+// Other columns may share a name, but it would be a guess which of two policies or dates was meant.
+fn check_header(text: Str) {
+  var rows = csv.reader(text, ',')
+  if not rows.next() { return }
+  for name in csv.column_names<Wanted>() {
+    if rows.row.count(heading => heading.trim() == name) > 1 {
+      fail csv.ParseError { line: rows.line, kind: :duplicate_column }
+    }
+  }
+}
+
 pub fn parse_worklist(text: Str) -> Worklist {
+  strict = csv.repair(text, ',', csv.Leniency { trim_around_quotes: true })
+  check_header(strict)
+
+  header_rules = csv.HeaderRules { duplicate_names: :first }
+  options = csv.Options { header_rules, max_row_bytes: strict.size }
   var worklist = Worklist()
-  for wanted in csv.decode<Wanted>(text, ',', csv.RecordOptions { trim_cells: true }) {
+  for wanted in csv.decode_with<Wanted>(strict, options, records: csv.RecordOptions {
+    trim_cells: true,
+  }) {
     worklist.get_or_insert(wanted.policy, Set()).add(wanted.rating_date)
   }
 
