@@ -125,11 +125,12 @@ pub fn Bureau.history(self, policy: Str) -> History {
 
   // `truncate_body` keeps the Retry-After of an error whose body breaks off.
   call = web.Request { max_body: max_answer_bytes, truncate_body: true }
-  var faults = backoff.Backoff.new(max_attempts: max_faults, first_delay: 2s), pauses = 0
-  var was_reached = false
+  var faults = backoff.Backoff.new(max_attempts: max_faults, first_delay: 2s)
+  var pauses = 0, was_reached = false
   loop {
     outcome = pace.send(@api, "/reports?policy={policy}", call, @limit)
     if outcome is not :not_sent(_) { was_reached = true }
+
     match progress_of(outcome) {
       :settled => return read_history(outcome, policy)
       :faulted => if not faults.wait() {

@@ -28,10 +28,10 @@ pub fn parse_worklist(text: Str) -> Worklist {
 
   header_rules = csv.HeaderRules { duplicate_names: :first }
   options = csv.Options { header_rules, max_row_bytes: strict.size }
+  records = csv.RecordOptions { trim_cells: true }
+
   var worklist = Worklist()
-  for wanted in csv.decode_with<Wanted>(strict, options, records: csv.RecordOptions {
-    trim_cells: true,
-  }) {
+  for wanted in csv.decode_with<Wanted>(strict, options, records: records) {
     worklist.get_or_insert(wanted.policy, Set()).add(wanted.rating_date)
   }
 
