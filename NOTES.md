@@ -6,6 +6,11 @@
 - **Can one policy year have several reports that add up,** such as one for each state? "A later filing number always wins" is taken to mean no. Each report is a whole year's, and only the latest counts.
 - **Can a policy have a short term, a lapse or a new anniversary?** It's assumed not. Its years run twelve months each from its inception, so a year without a report is always missing, and never skipped.
 - **What does a policy get if it has no complete year by the cutoff?** It's marked `no_experience`, since `final` would pass for a clean record.
+- **Should a malformed report stop a rating that doesn't need it?** It does now, even if it has been corrected or is outside the period. So one negative amount in 2016 leaves the policy unrated until the bureau removes it. The alternative is to check only the reports that count.
+- **What else does a correction that's filed under another year replace?** Now it's only the filing that it names. If filings 3 (for 2024) and 4 (for 2025) both correct filing 2, both count, and the same losses may be in a final rating twice. And if it moves a year's latest filing, an earlier one for that year doesn't come back. The alternatives are to follow each chain of corrections, or to leave such a policy unrated.
+- **Is one `--per` long enough for a pause of unknown length?** It's too short if the bureau wanted more, as it may with a date that ends in `UTC` or `+0000`, which HTTP doesn't allow and which isn't read. The alternative is to stop the run.
+- **Should a run give up on a very long pause, or on a bureau that connects and never answers?** It doesn't. A timestamp that's mistakenly sent as `Retry-After` holds it for 31 years, and silence costs over two minutes for each policy in the list.
+- **Must the limit and pauses hold across runs that overlap or are killed?** They don't: two runs at once send twice the limit, and a run forgets the pause of one that was killed. The alternative is a file that the runs share and lock.
 
 ## Rules that must always hold
 1. A rating uses the latest policy years that ended at least a year before its date. There are at most three, and no day is counted twice.

@@ -33,7 +33,7 @@ To reissue ratings later, give their rows back as the list:
 
 It exits with 1 if any policy is unrated, 2 for a mistake in the options, settings or list, and 3 if the output couldn't be written.
 
-A run can't see other runs. If several use the bureau at once, divide the limit among them, and stop the others if one reports a pause. If you kill a run during a pause, wait for the rest of it before you start another. If a response's headers are lost on the way, any pause in them can't be known, and NOTES.md says what's done then.
+A run can't see other runs. If several use the bureau at once, divide the limit among them, and stop the others if one reports a pause. If you kill a run during a pause, wait for the rest of it before you start another. If a response's headers are damaged on the way, or its `Retry-After` can't be read, the length of its pause is a guess, which NOTES.md gives.
 
 ## The bureau's API
 `GET $BUREAU_URL/reports?policy=WC-1` returns every report on file, in any order, or 404 for an unknown policy. Amounts are in dollars, other fields are ignored, and `Retry-After` asks for a pause.
@@ -46,7 +46,7 @@ A run can't see other runs. If several use the bureau at once, divide the limit 
 
 ## What's proved
 **From the answer to the reports**
-- A policy's inception and reports are just what the body of a 200 says, and that body names exactly this policy. A well-formed body for this policy is never refused as unreadable. What a body "says" is taken from the program's own field types, so which fields are required, and that bad amounts are refused, is only tested.
+- A policy's inception and reports are just what the body of a 200 says, and that body names exactly this policy. The JSON reader never refuses a well-formed body for this policy. What a body "says" is taken from the program's own field types, so which fields are required, and that bad amounts are refused, is only tested.
 
 **From the reports to a rating**
 - A rating has the latest complete policy years that end by the cutoff: three of them, or all that there are. None overlap, and none is skipped.
@@ -57,16 +57,16 @@ A run can't see other runs. If several use the bureau at once, divide the limit 
 
 **From a rating to its rows**
 - A rating is only passed on to be written if it was worked out for that date from the latest fetch, and that fetch was for the same policy and succeeded.
-- It has a row for each year, with the rating's status and missing years, and that year's dates and figures. A year's figures are blank exactly when its report is missing, so never in a `final` row. The proof stops before the cells become CSV text.
+- It has a row for each year, with the rating's status, and that year's dates and figures. A year's figures are blank exactly when its report is missing, so never in a `final` row. The proof stops before the cells become CSV text.
 
 **Requests**
 - Each call to the HTTP client first waits for a turn from the rate limiter, and nothing else uses the network. The client is set not to retry, reuse a connection or follow a redirect.
-- After each call the limiter is told to pause for a gap that's long enough to keep within the limit. It's also told to pause for any `Retry-After` that was read from the response, even if the body broke off, and for every 429. The proof stops at the limiter and the client, and says nothing of the clock.
+- After each call the limiter is told to pause for a gap that's long enough to keep within the limit. It's also told to pause for the longest `Retry-After` that was found in the response, even if the body broke off. A 429 that gives none, and a response whose headers are broken, always get a pause too, but its length is only tested. The proof stops at the limiter and the client, and says nothing of the clock.
 
 ## What's only tested
 - The timing itself: that the limiter is set up from `--limit` and `--per`, that the client repeats nothing by itself, that `Retry-After` is read rightly, and that requests reach the bureau within its limit and never during a pause. The tests script slow connections, lost replies and pauses, and one uses a real server and clock.
-- Asking for the right address, collecting the body, its limits of time and size, and trying again. The number of tries is tested for every status from 200 to 599.
-- Reading the list, writing rows as CSV, that each listed policy gets its rows or an `unrated` one, and the exit code.
+- Asking for the right address, collecting the body and handing it to the JSON reader, its limits of time and size, trying again, and when to give up on the rest of the list. The tests try every status from 200 to 599, and cut responses at every byte.
+- Reading the list, filling in `missing_years`, writing rows as CSV, that each listed policy gets its rows or an `unrated` one, and the exit code.
 - The whole way from the bureau's JSON to the output, against a plain model in src/model.tests, on made-up policies with varied dates, corrections, ties and amounts.
 
 Nothing has been tried against a real bureau.
