@@ -252,3 +252,59 @@ test "it stops asking once its output is closed" {
     expect process.wait_for_exit(1m) == 3 and Peers.arrivals.size <= 1
   })
 }
+
+// ## Corrections
+
+// A report as the bureau writes it, with one payroll and one loss.
+fn filed(
+  filing: Int,
+  year: Int,
+  corrects: Str = "null",
+  payroll: Str = "1000",
+  loss: Str = "10",
+) -> Text {
+  "\{\"filing\": {filing}, \"policy_year\": {year}, \"corrects\": {corrects}, "
+    + "\"exposures\": [\{\"payroll\": {payroll}\}], \"losses\": [\{\"incurred\": {loss}\}]\}"
+}
+
+// Rates WC-1, which began on 2015-07-01 and has these reports.
+fn rate_reports(
+  on_file: [Text],
+  list: Str = "policy,rating_date\nWC-1,2027-07-01\n",
+) -> CommandResult {
+  Peers.answers["WC-1"] =
+    `{"policy": "WC-1", "inception": "2015-07-01", "reports": [` + on_file.join(", ") + "]}"
+  run_command("--limit 60", input: list)
+}
+
+// A run that rates WC-1 with this status, and these figures for 2023 to 2025.
+fn rated(status: Str, figures: [Str], missing: Str = "") -> CommandResult {
+  var stdout = "{header}"
+  for i, cells in figures {
+    stdout.add("WC-1,2027-07-01,{status},{missing},{2023 + i}-07-01,{2024 + i}-07-01,{cells}\n")
+  }
+
+  CommandResult { stdout }
+}
+
+test "two corrections of one report don't put its losses in two years" {
+  with_bureau(() => {
+    expect rate_reports([
+      filed(1, 2023),
+      filed(2, 2024, loss: "90000"),
+      filed(3, 2024, corrects: "2", loss: "95000"),
+      filed(4, 2025, corrects: "2", loss: "95000"),
+    ]) == rated("contingent", ["1,1000.00,10.00", ",,", "4,1000.00,95000.00"], missing: "2024")
+  })
+}
+
+test "corrections of corrections are versions of one report, even if it never arrived" {
+  with_bureau(() => {
+    expect rate_reports([
+      filed(1, 2023),
+      filed(3, 2024, corrects: "2"),
+      filed(4, 2024, corrects: "3"),
+      filed(5, 2025, corrects: "2"),
+    ]) == rated("contingent", ["1,1000.00,10.00", ",,", "5,1000.00,10.00"], missing: "2024")
+  })
+}
