@@ -41,11 +41,27 @@ fn Policy.period(self, rating_date: Date) -> List<(Date, Date)> {
   complete.last_items(3)
 }
 
+// A report's own number, and that of each report that it corrects, at any remove.
+fn Policy.lineage(self, report: Filed) -> Set<Int> {
+  var numbers = Set.of([report.filing])
+  if report.corrects is some(corrected) and corrected < report.filing {
+    numbers.add(corrected)
+    for earlier in @filed {
+      if earlier.filing == corrected { numbers.add_all(@lineage(earlier)) }
+    }
+  }
+
+  numbers
+}
+
 // Each year's report, once they've all been applied in filing order.
 fn Policy.on_file(self) -> Map<Int, Filed> {
   var on_file = Map<Int, Filed>()
   for report in @filed.sorted_by(report => report.filing) {
-    on_file.retain((_, held) => held.filing == report.filing or held.filing != report.corrects)
+    on_file.retain((_, held) => {
+      held.filing == report.filing or not @lineage(held).has_any(@lineage(report))
+    })
+
     on_file[report.year] = report
   }
 

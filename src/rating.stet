@@ -150,6 +150,17 @@ pub fn rate(history: History, rating_date: Date) -> Rating {
     }
   }
 
+  // No losses are counted twice, through two versions of one report.
+  claim if succeeds {
+    every i, one in result.years {
+      every j, other in result.years {
+        if i != j and one.totals is some(first) and other.totals is some(second) {
+          not reports.are_versions(first.filing, second.filing, history.reports)
+        }
+      }
+    }
+  }
+
   check_inception(history)
 
   var years = List<Experience>()

@@ -38,9 +38,29 @@ pub spec fn is_latest(report: Report, reports: [Report]) -> Bool {
   }
 }
 
+// Whether `filing` is `original`, or corrects it, directly or through other corrections. A report
+// can only correct a lower number, which needn't be on file.
+pub spec fn stems_from(filing: Filing, original: Filing, reports: [Report]) -> Bool {
+  decreases filing
+
+  filing == original or any report in reports {
+    report.filing == filing
+      and report.corrects is some(corrected)
+      and corrected < filing
+      and stems_from(corrected, original, reports)
+  }
+}
+
+// Whether two filings are versions of one report.
+pub spec fn are_versions(one: Filing, other: Filing, reports: [Report]) -> Bool {
+  any original: Filing {
+    stems_from(one, original, reports) and stems_from(other, original, reports)
+  }
+}
+
 pub spec fn is_replaced(report: Report, reports: [Report]) -> Bool {
   any other in reports {
-    other.corrects == report.filing and other.filing > report.filing
+    other.filing > report.filing and are_versions(report.filing, other.filing, reports)
   }
 }
 

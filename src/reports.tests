@@ -72,10 +72,12 @@ test "matches a model that applies the reports in filing order" (
   history: List<(FewYears, FewFilings?)>,
   seed: u64,
 ) {
-  var filed = List<Report>(), on_file = Map<Int, Int>()
+  var filed = List<Report>(), originals = List<Int>(), on_file = Map<Int, Int>()
   for filing, (year, corrects) in history {
     filed.push(report(filing, year, corrects: corrects.map(number => Filing(number))))
-    if corrects is some(replaced) { on_file.retain((_, held) => held != replaced) }
+    original = if corrects is some(number) and number < filing { originals[number] } else { filing }
+    originals.push(original)
+    on_file.retain((_, held) => originals[held] != original)
     on_file[year] = filing
   }
 
