@@ -7,14 +7,14 @@
 - **Can a policy have a short term, a lapse or a new anniversary?** It's assumed not. Its years run twelve months each from its inception, so a year without a report is always missing, and never skipped.
 - **What does a policy get if it has no complete year by the cutoff?** It's marked `no_experience`, since `final` would pass for a clean record.
 - **Should a malformed report stop a rating that doesn't need it?** It does now, even if it has been corrected or is outside the period. So one negative amount in 2016 leaves the policy unrated until the bureau removes it. The alternative is to check only the reports that count.
-- **What else does a correction that's filed under another year replace?** Now it's only the filing that it names. If filings 3 (for 2024) and 4 (for 2025) both correct filing 2, both count, and the same losses may be in a final rating twice. And if it moves a year's latest filing, an earlier one for that year doesn't come back. The alternatives are to follow each chain of corrections, or to leave such a policy unrated.
+- **What else does a correction that's filed under another year replace?** If it moves a year's latest filing, an earlier one for that year doesn't come back.
 - **Is one `--per` long enough for a pause of unknown length?** It's too short if the bureau wanted more, as it may with a date that ends in `UTC` or `+0000`, which HTTP doesn't allow and which isn't read. The alternative is to stop the run.
 - **Should a run give up on a very long pause, or on a bureau that connects and never answers?** It doesn't. A timestamp that's mistakenly sent as `Retry-After` holds it for 31 years, and silence costs over two minutes for each policy in the list.
 - **Must the limit and pauses hold across runs that overlap or are killed?** They don't: two runs at once send twice the limit, and a run forgets the pause of one that was killed. The alternative is a file that the runs share and lock.
 
 ## Rules that must always hold
 1. A rating uses the latest policy years that ended at least a year before its date. There are at most three, and no day is counted twice.
-2. A year's figures come from its latest filing. A report that was corrected never counts, and the order in which reports arrive makes no difference.
+2. A year's figures come from its latest filing. No rating uses two versions of one report, or any version but the latest. The order in which reports arrive makes no difference.
 3. A year's payroll and losses are exact to the cent.
 4. A rating with a missing report is contingent, never final, and names every missing year.
 5. A policy whose reports couldn't be fetched or understood gets no rating at all.
@@ -23,8 +23,8 @@
 ## Other rules
 - The cutoff is the same day a year before the rating date, or February 28 for a 29th. A year that ends on the cutoff counts.
 - A policy that began on February 29 renews on February 28, even in a leap year.
-- A correction restates the whole year, so it counts even if its original never arrived.
-- A correction that's filed under another year replaces the report that it corrects too. If that was its year's latest, the year is missing until a new one is filed.
+- A report and all its corrections, including corrections of corrections, are versions of one report, even if the original never arrived. Only the version with the highest filing number stands, under the year that it gives. A `corrects` that names the report's own number or a higher one replaces nothing, and one that names a reused number corrects each report that has it.
+- If a correction moves a year's latest filing to another year, the year is missing until a new one is filed.
 - Filing numbers are unique within a policy. A policy is unrated if a different report shares the number of the latest one for a year in the period. An exact repeat is harmless, and so is any other reuse of a number.
 - A policy is unrated if any report is malformed, if the latest report for a year before its inception hasn't been moved by a correction or shares its number, if a report that counts for the period adds up to more than 2^63 - 1 cents, or if the answer is over 256 MiB. Amounts can't be negative or have fractions of a cent.
 - The whole list is checked before the first request. Other columns, and spaces around cells, are ignored. A second `policy` or `rating_date` column is refused.

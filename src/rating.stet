@@ -2,6 +2,7 @@
 import time { Date }
 import ./period { PolicyYear }
 import ./reports { Report, Totals }
+import ./versions { Versions }
 
 // All that the bureau has on file for a policy.
 pub data History { inception: Date, reports: List<Report> }
@@ -76,24 +77,29 @@ spec fn predates_inception(history: History) -> Bool {
 // Whether a report with this number is on file, and no correction has replaced it.
 spec fn stands(filing: reports.Filing, filed: [Report]) -> Bool {
   any report in filed {
-    report.filing == filing and not reports.is_replaced(report, filed)
+    report.filing == filing and not versions.is_replaced(filing, filed)
   }
 }
 
-fn experience_of(year: PolicyYear, filed: [Report]) -> Experience {
+fn experience_of(year: PolicyYear, filed: [Report], known: Versions) -> Experience {
+  proved require known.describes(filed)
+
   claim if succeeds { result.year == year and is_faithful(result, filed) }
   claim fails == is_unratable(year.start.year, filed)
   claim if fails reports.Flaw(:before_inception(filing) | :total_too_large(filing)) {
     stands(filing, filed)
   }
 
-  report = reports.current_report(filed, year.name()) else return Experience { year, totals: none }
+  report = reports.current_report(filed, known, year.name())
+    else return Experience { year, totals: none }
   Experience { year, totals: report.totals() }
 }
 
 // A report for an earlier year suggests that the inception is wrong, and that years would be left
 // out, unless a correction has moved it.
-fn check_inception(history: History) {
+fn check_inception(history: History, known: Versions) {
+  proved require known.describes(history.reports)
+
   claim fails == predates_inception(history)
   claim if fails reports.Flaw(:before_inception(filing) | :total_too_large(filing)) {
     stands(filing, history.reports)
@@ -101,7 +107,7 @@ fn check_inception(history: History) {
 
   years = history.reports.map(report => report.policy_year)
   for year in Set.of(years.filter(year => year < history.inception.year)) {
-    if reports.current_report(history.reports, year) is some(early) {
+    if reports.current_report(history.reports, known, year) is some(early) {
       fail reports.Flaw.before_inception(early.filing)
     }
   }
@@ -155,17 +161,18 @@ pub fn rate(history: History, rating_date: Date) -> Rating {
     every i, one in result.years {
       every j, other in result.years {
         if i != j and one.totals is some(first) and other.totals is some(second) {
-          not reports.are_versions(first.filing, second.filing, history.reports)
+          not versions.are_versions(first.filing, second.filing, history.reports)
         }
       }
     }
   }
 
-  check_inception(history)
+  known = Versions(history.reports)
+  check_inception(history, known)
 
   var years = List<Experience>()
   for year in period.experience_period(history.inception, rating_date) {
-    years.push(experience_of(year, history.reports))
+    years.push(experience_of(year, history.reports, known))
   }
 
   Rating(years)
@@ -180,6 +187,7 @@ pub proof fn arrival_is_ignored(one: History, other: History, rating_date: Date)
 
   claim if rate(one, rating_date) returns issued { rate(other, rating_date) == issued }
 
+  versions.same_are_replaced(one.reports, other.reports)
   if rate(one, rating_date) returns first and rate(other, rating_date) returns second {
     prove every i in 0..first.years.size { first.years[i] == second.years[i] } by {
       is_settled(first.years[i], second.years[i], one.reports, other.reports)
@@ -195,4 +203,6 @@ proof fn is_settled(a: Experience, b: Experience, filed: [Report], refiled: [Rep
   require is_faithful(a, filed) and is_faithful(b, refiled)
 
   claim a == b
+
+  versions.same_are_replaced(filed, refiled)
 }

@@ -1,5 +1,6 @@
 // Unit statistical reports: which one counts for a policy year, and what it adds up to.
 import time
+import ./versions { Versions, is_replaced }
 
 pub type Usd = Decimal(2)
 pub type Amount = Usd where it >= 0
@@ -38,35 +39,9 @@ pub spec fn is_latest(report: Report, reports: [Report]) -> Bool {
   }
 }
 
-// Whether `filing` is `original`, or corrects it, directly or through other corrections. A report
-// can only correct a lower number, which needn't be on file.
-pub spec fn stems_from(filing: Filing, original: Filing, reports: [Report]) -> Bool {
-  decreases filing
-
-  filing == original or any report in reports {
-    report.filing == filing
-      and report.corrects is some(corrected)
-      and corrected < filing
-      and stems_from(corrected, original, reports)
-  }
-}
-
-// Whether two filings are versions of one report.
-pub spec fn are_versions(one: Filing, other: Filing, reports: [Report]) -> Bool {
-  any original: Filing {
-    stems_from(one, original, reports) and stems_from(other, original, reports)
-  }
-}
-
-pub spec fn is_replaced(report: Report, reports: [Report]) -> Bool {
-  any other in reports {
-    other.filing > report.filing and are_versions(report.filing, other.filing, reports)
-  }
-}
-
 // Whether this is the report that its policy year is rated on.
 pub spec fn counts(report: Report, reports: [Report]) -> Bool {
-  is_latest(report, reports) and not is_replaced(report, reports)
+  is_latest(report, reports) and not is_replaced(report.filing, reports)
 }
 
 // Whether a different report, for any year, shares the number of this year's latest.
@@ -80,7 +55,9 @@ pub spec fn is_tied(reports: [Report], year: time.Year) -> Bool {
 
 // Returns the report that counts for this year, or none if it's missing. Each report is whole, so
 // applying the corrections in filing order leaves the one with the highest number.
-pub fn current_report(reports: [Report], year: time.Year) -> Report? {
+pub fn current_report(reports: [Report], known: Versions, year: time.Year) -> Report? {
+  proved require known.describes(reports)
+
   claim if succeeds and result is some(current) {
     reports.has(current) and current.policy_year == year and counts(current, reports)
   }
@@ -105,9 +82,7 @@ pub fn current_report(reports: [Report], year: time.Year) -> Report? {
   }
 
   // A correction may move a report that was filed under the wrong year.
-  if reports.any(other => other.corrects == latest.filing and other.filing > latest.filing) {
-    return none
-  }
+  if known.has_later(latest.filing) { return none }
 
   latest
 }

@@ -2,7 +2,7 @@ import random
 import ./samples { report }
 
 fn current_filing(reports: [Report], year: time.Year) -> Filing? {
-  current_report(reports, year)?.filing
+  current_report(reports, Versions(reports), year)?.filing
 }
 
 test "a year with no report is missing" {

@@ -26,6 +26,9 @@ def answer_for(policy):
         }
         for year in (2023, 2024, 2025)
     ]
+    if policy == "CHAIN":  # Each filing corrects the one before, and the last corrects the first.
+        chain = [{**reports[1], "filing": n + 1, "corrects": n} for n in range(3000, 203_000)]
+        reports = [reports[0], *chain, {**reports[2], "filing": 300_000, "corrects": 3000}]
     return {"policy": policy, "inception": "2015-07-01", "reports": reports}
 
 
@@ -84,6 +87,9 @@ assert {(row["status"], row["losses"]) for row in rows} == {("final", "0.14")}
 
 # An answer of over 30 MB.
 assert [row["losses"] for row in rate(["HUGE"], limit=10)] == ["21000.00"] * 3
+
+# A report with 200,000 corrections.
+assert [row["filing"] for row in rate(["CHAIN"], limit=10)] == ["2023", "", "300000"]
 
 # An answer of 256 MiB is read, and one that's a byte longer isn't.
 too_large = "unitstat: OVER-LIMIT: the bureau's answer is too large\n"
