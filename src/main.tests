@@ -308,3 +308,25 @@ test "corrections of corrections are versions of one report, even if it never ar
     ]) == rated("contingent", ["1,1000.00,10.00", ",,", "5,1000.00,10.00"], missing: "2024")
   })
 }
+
+test "a year's report counts again once a misfiled one has been moved away" {
+  with_bureau(() => {
+    expect rate_reports([
+      filed(1, 2023),
+      filed(2, 2024),
+      filed(3, 2024, payroll: "7700"),
+      filed(4, 2025, corrects: "3", payroll: "7700"),
+    ]) == rated("final", ["1,1000.00,10.00", "2,1000.00,10.00", "4,7700.00,10.00"])
+  })
+}
+
+test "it doesn't if the one that was moved was its own correction" {
+  with_bureau(() => {
+    expect rate_reports([
+      filed(1, 2023),
+      filed(2, 2024),
+      filed(3, 2024, corrects: "2", payroll: "7700"),
+      filed(4, 2025, corrects: "3", payroll: "7700"),
+    ]) == rated("contingent", ["1,1000.00,10.00", ",,", "4,7700.00,10.00"], missing: "2024")
+  })
+}

@@ -43,6 +43,14 @@ test "once a correction has moved such a report to its right year, it does no ha
   expect rating.years.filter_map(experience => experience.totals?.filing) == [1, 4, 3]
 }
 
+test "moving one such report doesn't hide another" {
+  expect rate_renewal([
+    report(1, 2014),
+    report(2, 2014),
+    report(3, 2024, 2),
+  ]) fails :before_inception(1)
+}
+
 test "a tie is refused only in a year of the period" {
   year = each(2022..=2026)
   filed = [report(1, year), report(1, year, incurred: 11)]
