@@ -54,24 +54,26 @@ fn Policy.lineage(self, report: Filed) -> Set<Int> {
   numbers
 }
 
-// Each year's report, once they've all been applied in filing order.
+fn Policy.stands(self, report: Filed) -> Bool {
+  lineage = @lineage(report)
+  not @filed.any(other => other.filing > report.filing and @lineage(other).has_any(lineage))
+}
+
+// Each year's highest filing that stands.
 fn Policy.on_file(self) -> Map<Int, Filed> {
   var on_file = Map<Int, Filed>()
   for report in @filed.sorted_by(report => report.filing) {
-    on_file.retain((_, held) => {
-      held.filing == report.filing or not @lineage(held).has_any(@lineage(report))
-    })
-
-    on_file[report.year] = report
+    if @stands(report) { on_file[report.year] = report }
   }
 
   on_file
 }
 
 fn Policy.is_tied(self, year: Int) -> Bool {
-  filings = @filed.filter(report => report.year == year).map(report => report.filing)
-  latest = filings.max() else return false
-  Set.of(@filed.filter(report => report.filing == latest)).size > 1
+  lowest = @on_file().get(year)?.filing else 0
+  @filed.filter(report => report.year == year and report.filing >= lowest).any(report => {
+    Set.of(@filed.filter(other => other.filing == report.filing)).size > 1
+  })
 }
 
 // The rows that the program should write for this policy on this date.

@@ -129,6 +129,17 @@ pub fn rate(history: History, rating_date: Date) -> Rating {
     }
   }
 
+  // No carrier is asked for a report that's on file and stands.
+  claim if succeeds {
+    every each in result.years {
+      every report in history.reports {
+        if each.totals is none and report.policy_year == each.year.start.year {
+          versions.is_replaced(report.filing, history.reports)
+        }
+      }
+    }
+  }
+
   // It must refuse for these flaws, and for no others. A tie outside the period does no harm.
   claim fails
     == (predates_inception(history)
@@ -147,7 +158,9 @@ pub fn rate(history: History, rating_date: Date) -> Rating {
       if each.totals is some(totals) {
         every report in history.reports {
           if report.filing > totals.filing {
-            report.corrects != totals.filing and report.policy_year != each.year.start.year
+            report.corrects != totals.filing
+              and (report.policy_year != each.year.start.year
+                or versions.is_replaced(report.filing, history.reports))
           } else if report.filing == totals.filing {
             report.policy_year == each.year.start.year and reports.adds_up(totals, report)
           }

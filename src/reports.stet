@@ -33,23 +33,27 @@ Flaw is Shown {
   }
 }
 
-pub spec fn is_latest(report: Report, reports: [Report]) -> Bool {
-  every other in reports {
-    if other.policy_year == report.policy_year { other.filing <= report.filing }
+// Whether a later filing stands for the same year.
+spec fn is_outranked(report: Report, reports: [Report]) -> Bool {
+  any other in reports {
+    other.policy_year == report.policy_year
+      and other.filing > report.filing
+      and not is_replaced(other.filing, reports)
   }
 }
 
 // Whether this is the report that its policy year is rated on.
 pub spec fn counts(report: Report, reports: [Report]) -> Bool {
-  is_latest(report, reports) and not is_replaced(report.filing, reports)
+  not is_replaced(report.filing, reports) and not is_outranked(report, reports)
 }
 
-// Whether a different report, for any year, shares the number of this year's latest.
+// Whether a different report, for any year, shares the number of the one that counts for this year
+// or of a later one that's filed under it. If none counts, that's any of the year's reports.
 pub spec fn is_tied(reports: [Report], year: time.Year) -> Bool {
-  any latest in reports {
-    latest.policy_year == year
-      and is_latest(latest, reports)
-      and any other in reports { other.filing == latest.filing and other != latest }
+  any report in reports {
+    report.policy_year == year
+      and not is_outranked(report, reports)
+      and any other in reports { other.filing == report.filing and other != report }
   }
 }
 

@@ -47,6 +47,28 @@ test "a number that's reused is refused only if it's the year's latest" {
   expect current_filing([report(1, 2024), report(1, 2010)], 2024) fails :reused_filing(1)
 }
 
+test "if that one was moved away, the numbers down to the one that counts mustn't be reused" {
+  reused = each(1..=4)
+  filed = [
+    report(1, 2024),
+    report(2, 2024),
+    report(3, 2024),
+    report(4, 2024, 3),
+    report(5, 2025, 4),
+    report(reused, 2020),
+  ]
+  if reused == 1 {
+    expect current_filing(filed, 2024) == 2
+  } else {
+    expect current_filing(filed, 2024) fails :reused_filing(reused)
+  }
+}
+
+test "if none counts, none of the year's numbers may be reused" {
+  filed = [report(1, 2024), report(2, 2024, 1), report(3, 2025, 2), report(1, 2020)]
+  expect current_filing(filed, 2024) fails :reused_filing(1)
+}
+
 test "totals are exact to the cent" {
   filed = Report {
     ..report(1, 2024),
@@ -72,16 +94,19 @@ test "matches a model that applies the reports in filing order" (
   history: List<(FewYears, FewFilings?)>,
   seed: u64,
 ) {
-  var filed = List<Report>(), originals = List<Int>(), on_file = Map<Int, Int>()
+  var filed = List<Report>(), originals = List<Int>(), standing = List<Report>()
   for filing, (year, corrects) in history {
     filed.push(report(filing, year, corrects: corrects.map(number => Filing(number))))
     original = if corrects is some(number) and number < filing { originals[number] } else { filing }
     originals.push(original)
-    on_file.retain((_, held) => originals[held] != original)
-    on_file[year] = filing
+    standing.retain(held => originals[held.filing] != original)
+    standing.push(filed[filing])
   }
 
   var rng = random.new(seed)
   rng.shuffle(edit filed)
-  for year in 2023..=2025 { expect current_filing(filed, year) == on_file.get(year) }
+  for year in 2023..=2025 {
+    expect current_filing(filed, year)
+      == standing.last_where(held => held.policy_year == year)?.filing
+  }
 }
