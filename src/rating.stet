@@ -53,7 +53,7 @@ spec fn is_faithful(experience: Experience, filed: [Report]) -> Bool {
     }
   } else {
     every report in filed {
-      not (report.policy_year == year and reports.counts(report, filed))
+      if report.policy_year == year { versions.is_replaced(report.filing, filed) }
     }
   }
 }
@@ -188,6 +188,7 @@ pub fn rate(history: History, rating_date: Date) -> Rating {
     years.push(experience_of(year, history.reports, known))
   }
 
+  proof versions.stands_alone(history.reports)
   Rating(years)
 }
 

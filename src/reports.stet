@@ -57,8 +57,35 @@ pub spec fn is_tied(reports: [Report], year: time.Year) -> Bool {
   }
 }
 
+// Returns the highest number in `filed`, from `lowest` up, that a different report has too.
+fn highest_reused(filed: [Report], lowest: Filing, reports: [Report]) -> Filing? {
+  proved require every report in filed { reports.has(report) }
+
+  claim (result is none) == every report in filed {
+    every other in reports {
+      if report.filing >= lowest and other.filing == report.filing { other == report }
+    }
+  }
+
+  var by_number = Map<Filing, read Report>()
+  for report in filed {
+    if report.filing >= lowest { by_number[report.filing] = report }
+  }
+
+  prove every report in filed {
+    if report.filing >= lowest { by_number.has(report.filing) }
+  }
+
+  prove every number, report in by_number {
+    report.filing == number and number >= lowest and filed.has(report)
+  }
+
+  rivals = reports.filter(other => by_number.get(other.filing) is some(report) and other != report)
+  rivals.map(rival => rival.filing).max()
+}
+
 // Returns the report that counts for this year, or none if it's missing. Each report is whole, so
-// applying the corrections in filing order leaves the one with the highest number.
+// it's the highest filing that hasn't been replaced.
 pub fn current_report(reports: [Report], known: Versions, year: time.Year) -> Report? {
   proved require known.describes(reports)
 
@@ -67,7 +94,9 @@ pub fn current_report(reports: [Report], known: Versions, year: time.Year) -> Re
   }
 
   claim if succeeds and result is none {
-    every report in reports { not (report.policy_year == year and counts(report, reports)) }
+    every report in reports {
+      if report.policy_year == year { is_replaced(report.filing, reports) }
+    }
   }
 
   // A tie is never settled by the order of arrival, and nothing but a tie is refused.
@@ -80,15 +109,19 @@ pub fn current_report(reports: [Report], known: Versions, year: time.Year) -> Re
   claim fails == is_tied(reports, year)
 
   filed = reports.filter(report => report.policy_year == year)
-  latest = try filed.max_by(report => report.filing)
-  if reports.any(other => other.filing == latest.filing and other != latest) {
-    fail Flaw.reused_filing(latest.filing)
+  highest = filed.map(report => report.filing).filter(filing => not known.has_later(filing)).max()
+
+  // A later filing was moved away. But if its number is reused, the correction may have meant the
+  // other report.
+  lowest = highest else 0
+  prove every report in reports {
+    if report.policy_year == year {
+      (report.filing >= lowest) == not is_outranked(report, reports)
+    }
   }
 
-  // A correction may move a report that was filed under the wrong year.
-  if known.has_later(latest.filing) { return none }
-
-  latest
+  if highest_reused(filed, lowest, reports) is some(reused) { fail Flaw.reused_filing(reused) }
+  filed.first_where(report => report.filing == highest)
 }
 
 pub data Totals { filing: Filing, payroll: Usd, losses: Usd }

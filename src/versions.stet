@@ -18,6 +18,7 @@ pub spec fn stems_from(filing: Filing, original: Filing, filed: [Report]) -> Boo
 
 // Whether two filings are versions of one report.
 pub spec fn are_versions(one: Filing, other: Filing, filed: [Report]) -> Bool {
+  opaque
   any original: Filing {
     stems_from(one, original, filed) and stems_from(other, original, filed)
   }

@@ -98,3 +98,18 @@ pub proof fn same_are_replaced(filed: [Report], refiled: [Report]) {
     if stems_from(filing, original, refiled) { stems_anyhow(filing, original, refiled, filed) }
   }
 }
+
+// What it means for a filing to stand, for proofs that don't look inside these terms.
+pub proof fn stands_alone(filed: [Report]) {
+  claim every report in filed {
+    every other in filed {
+      if other.filing > report.filing and not is_replaced(report.filing, filed) {
+        other.corrects != report.filing
+          and not are_versions(report.filing, other.filing, filed)
+          and not are_versions(other.filing, report.filing, filed)
+      }
+    }
+  }
+
+  prove every report in filed { stems_from(report.filing, report.filing, filed) }
+}
