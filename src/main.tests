@@ -330,3 +330,51 @@ test "it doesn't if the one that was moved was its own correction" {
     ]) == rated("contingent", ["1,1000.00,10.00", ",,", "4,7700.00,10.00"], missing: "2024")
   })
 }
+
+// ## Bad figures
+
+test "bad figures that were corrected, or are outside the period, stop nothing" {
+  with_bureau(() => {
+    expect rate_reports([
+      filed(1, 2016, loss: "-5"),
+      filed(2, 2023),
+      filed(3, 2024),
+      filed(4, 2025, payroll: "-5"),
+      filed(5, 2025, corrects: "4", payroll: "500"),
+      filed(6, 2026, loss: "null"),
+    ]) == rated("final", ["2,1000.00,10.00", "3,1000.00,10.00", "5,500.00,10.00"])
+  })
+}
+
+test "bad figures stop the rating that would use them, and not the policy's others" {
+  with_bureau(() => {
+    on_file = [
+      filed(1, 2023),
+      filed(2, 2024),
+      filed(3, 2025),
+      filed(4, 2026),
+      filed(5, 2026, corrects: "4", loss: "10.005"),
+    ]
+    first = rated("final", ["1,1000.00,10.00", "2,1000.00,10.00", "3,1000.00,10.00"])
+    expect rate_reports(on_file, list: list_of(["WC-1"]) + "WC-1,2028-07-01\n") == CommandResult {
+      exit_code: 1,
+      stdout: first.stdout + "WC-1,2028-07-01,unrated,,,,,,\n",
+      stderr: "unitstat: WC-1: filing 5 has bad figures: losses[0].incurred must have at most 2 digits after the point\n",
+    }
+
+    expect Peers.arrivals.size == 1
+  })
+}
+
+test "a report that can't be placed leaves the policy unrated, whatever its year" {
+  with_bureau(() => {
+    unplaced = each(
+      filed(4, 2016, corrects: `"three"`),
+      filed(4, 2016, corrects: `"three"`, loss: "-5"),
+      filed(-4, 2016),
+      filed(4, 2016).replace("2016", "null"),
+    )
+    run = rate_reports([filed(1, 2023), filed(2, 2024), filed(3, 2025), unplaced])
+    expect run.exit_code == 1 and run.stdout == header + unrated_row("WC-1")
+  })
+}
