@@ -3,8 +3,9 @@
 import random { Rng }
 import time { Date }
 
-// Amounts are in cents.
-pub data Filed { filing: Int, year: Int, corrects: Int?, payrolls: List<Int>, losses: List<Int> }
+// Amounts are in cents. A bad list is given as its JSON, with NAME for the amount's field.
+pub type Figures = amounts(List<Int>) | bad(Text) | absent
+pub data Filed { filing: Int, year: Int, corrects: Int?, payrolls: Figures, losses: Figures }
 pub data Policy { number: Text, inception: Date, filed: List<Filed>, rating_dates: List<Date> }
 
 fn dollars(cents: Int) -> Text { "{cents / 100}.{(cents % 100).zero_pad(2)}" }
@@ -13,13 +14,28 @@ fn lines_json(name: Str, amounts: [Int]) -> Text {
   amounts.map(cents => "\{\"{name}\": {dollars(cents)}, \"class\": \"8810\"\}").join(", ")
 }
 
+fn Figures.json(self, name: Str) -> Text? {
+  match self {
+    :amounts(amounts) => "[{lines_json(name, amounts)}]"
+    :bad(list) => list.replace("NAME", name)
+    :absent => none
+  }
+}
+
+fn Figures.total(self) -> Text? {
+  if self is :amounts(amounts) { dollars(amounts.sum()) } else { none }
+}
+
+// A report's cells in a row, or none if it has bad figures.
+fn Filed.cells(self) -> Text? {
+  (payroll, losses) = (try @payrolls.total(), try @losses.total())
+  "{@filing},{payroll},{losses}"
+}
+
 fn Filed.json(self) -> Text {
-  var fields: List<Text> = [
-    "\"filing\": {@filing}",
-    "\"policy_year\": {@year}",
-    "\"exposures\": [{lines_json("payroll", @payrolls)}]",
-    "\"losses\": [{lines_json("incurred", @losses)}]",
-  ]
+  var fields: List<Text> = ["\"filing\": {@filing}", "\"policy_year\": {@year}"]
+  if @payrolls.json("payroll") is some(list) { fields.push("\"exposures\": {list}") }
+  if @losses.json("incurred") is some(list) { fields.push("\"losses\": {list}") }
   if @corrects is some(corrected) { fields.push("\"corrects\": {corrected}") }
   "\{{fields.join(", ")}\}"
 }
@@ -90,11 +106,13 @@ pub fn Policy.rows(self, rating_date: Date) -> Text {
   status = if missing.is_empty() { "final" } else { "contingent" }
   var rows = ""
   for (start, end) in period {
-    figures = on_file.get(start.year).map(report => {
-      "{report.filing},{dollars(report.payrolls.sum())},{dollars(report.losses.sum())}"
-    })
+    figures = if on_file.get(start.year) is some(report) {
+      report.cells() else return "{lead},unrated,,,,,,\n"
+    } else {
+      ",,"
+    }
 
-    rows.add("{lead},{status},{missing},{start},{end},{figures else ",,"}\n")
+    rows.add("{lead},{status},{missing},{start},{end},{figures}\n")
   }
 
   rows
@@ -122,16 +140,55 @@ fn any_amounts(edit rng: Rng) -> List<Int> {
   List.filled_by(rng.below(4), _ => rng.below(bounds[rng.below(bounds.size)]))
 }
 
+const bad_lists: [Str] = [
+  "null",
+  "7",
+  `"none"`,
+  `{"NAME": 7}`,
+  "[7]",
+  "[null]",
+  `[{"class": "8810"}]`,
+]
+
+const bad_amounts: [Str] = [
+  "-5",
+  "-0.01",
+  "null",
+  "true",
+  `"lots"`,
+  "[7]",
+  "0.001",
+  "92233720368547758.08",
+  "1e400",
+]
+
+fn any_bad_figures(edit rng: Rng) -> Figures {
+  match rng.below(8) {
+    0 => :absent
+    1..=3 => :bad(bad_lists[rng.below(bad_lists.size)])
+    else => :bad(`[{"NAME": 7}, {"NAME": ` + bad_amounts[rng.below(bad_amounts.size)] + "}]")
+  }
+}
+
+fn any_figures(edit rng: Rng, may_be_bad: Bool) -> Figures {
+  if may_be_bad and rng.below(8) == 0 {
+    any_bad_figures(edit rng)
+  } else {
+    :amounts(any_amounts(edit rng))
+  }
+}
+
 fn any_reports(edit rng: Rng, first_year: Int) -> List<Filed> {
   var filed = List<Filed>()
+  is_careless = rng.below(2) == 0
   for next in 0..rng.below(16) {
     // Now and then a number is reused, a year is too early, or a report is sent twice.
     report = Filed {
       filing: if rng.below(20) == 0 { rng.below(next + 1) } else { next },
       year: first_year + if rng.below(100) == 0 { -1 } else { rng.below(6) },
       corrects: if rng.below(4) == 0 { rng.below(next + 2) } else { none },
-      payrolls: any_amounts(edit rng),
-      losses: any_amounts(edit rng),
+      payrolls: any_figures(edit rng, is_careless),
+      losses: any_figures(edit rng, is_careless),
     }
 
     filed.grow_by(if rng.below(10) == 0 { 2 } else { 1 }, report)
@@ -144,7 +201,7 @@ fn any_reports(edit rng: Rng, first_year: Int) -> List<Filed> {
 // Their numbers include some that start with another's, such as WC-1 and WC-10.
 pub fn any_policies(seed: u64) -> List<Policy> {
   var rng = random.new(seed)
-  List.filled_by(40, n => {
+  List.filled_by(60, n => {
     year = 2016 + rng.below(12)
     Policy {
       number: "WC-{n}",
