@@ -6,7 +6,6 @@
 - **Can one policy year have several reports that add up,** such as one for each state? "A later filing number always wins" is taken to mean no. Each report is a whole year's, and only the latest counts.
 - **Can a policy have a short term, a lapse or a new anniversary?** It's assumed not. Its years run twelve months each from its inception, so a year without a report is always missing, and never skipped.
 - **What does a policy get if it has no complete year by the cutoff?** It's marked `no_experience`, since `final` would pass for a clean record.
-- **Should a malformed report stop a rating that doesn't need it?** It does now, even if it has been corrected or is outside the period. So one negative amount in 2016 leaves the policy unrated until the bureau removes it. The alternative is to check only the reports that count.
 - **Is one `--per` long enough for a pause of unknown length?** It's too short if the bureau wanted more, as it may with a date that ends in `UTC` or `+0000`, which HTTP doesn't allow and which isn't read. The alternative is to stop the run.
 - **Should a run give up on a very long pause, or on a bureau that connects and never answers?** It doesn't. A timestamp that's mistakenly sent as `Retry-After` holds it for 31 years, and silence costs over two minutes for each policy in the list.
 - **Must the limit and pauses hold across runs that overlap or are killed?** They don't: two runs at once send twice the limit, and a run forgets the pause of one that was killed. The alternative is a file that the runs share and lock.
@@ -16,15 +15,18 @@
 2. A year's figures come from its highest filing that stands. No rating uses two versions of one report, or any version but the latest. The order in which reports arrive makes no difference.
 3. A year's payroll and losses are exact to the cent.
 4. A rating with a missing report is contingent, never final, and names every missing year. A year is missing only if no report stands for it.
-5. A policy whose reports couldn't be fetched or understood gets no rating at all.
-6. The bureau never gets more requests than its limit allows, and gets none during a pause that it asked for.
+5. A policy whose answer couldn't be fetched or read gets no rating at all.
+6. Bad figures stop exactly those ratings that would use them. They never become a zero, a missing year, or an earlier report's figures.
+7. The bureau never gets more requests than its limit allows, and gets none during a pause that it asked for.
 
 ## Other rules
 - The cutoff is the same day a year before the rating date, or February 28 for a 29th. A year that ends on the cutoff counts.
 - A policy that began on February 29 renews on February 28, even in a leap year.
 - A report and all its corrections, including corrections of corrections, are versions of one report, even if the original never arrived. Only the version with the highest filing number stands, under the year that it gives. A `corrects` that names the report's own number or a higher one replaces nothing, and one that names a reused number corrects each report that has it.
-- Filing numbers are unique within a policy. A policy is unrated if a different report shares the number of the one that counts for a year in the period or before the inception, or of a later one that's filed under that year. If none counts, that goes for any of the year's reports. An exact repeat is harmless, and so is any other reuse of a number.
-- A policy is unrated if any report is malformed, if a report stands for a year before its inception, if a report that counts for the period adds up to more than 2^63 - 1 cents, or if the answer is over 256 MiB. Amounts can't be negative or have fractions of a cent.
+- Filing numbers are unique within a policy. A policy is unrated if a different report shares the number of the one that counts for a year in the period or before the inception, or of a later one that's filed under that year. If none counts, that goes for any of the year's reports. An exact repeat is harmless, even of bad amounts, and so is any other reuse of a number.
+- A policy is unrated if any report's `filing`, `policy_year` or `corrects` can't be read, if a report gives one of those or one of its lists twice, if a report stands for a year before its inception, or if the answer isn't JSON or is over 256 MiB.
+- A report has bad figures if its `exposures` or `losses` is absent or isn't a list, or an amount is absent, negative, not a number, over 2^63 - 1 cents, or has a fraction of a cent. It still replaces what it corrects, and outranks earlier filings.
+- A rating is unrated if a report that counts in its period has bad figures, or adds up to more than 2^63 - 1 cents. Standard error names the policy, the filing number and the first thing that's wrong. The policy's other rating dates are judged on their own.
 - The whole list is checked before the first request. Other columns, and spaces around cells, are ignored. A second `policy` or `rating_date` column is refused.
 - Each policy is fetched once, and a repeated row is rated once. Ratings are grouped by policy, in the order in which the policies are first listed.
 - Requests go one at a time. Each waits just over `--per` divided by `--limit` after the last answer, and the first waits that long too, in case another run has just ended. `--per` is a minute by default, and at most 24 hours.

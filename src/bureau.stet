@@ -1,11 +1,10 @@
 // The rating bureau's API, which README.md describes.
 import backoff
-import json { Json }
-import time { Date }
+import json
 import web
+import ./answers { Answer }
 import ./pace
 import ./rating { History }
-import ./reports { Report }
 
 const request_timeout = 30s
 const max_answer_bytes = 256 << 20
@@ -25,26 +24,20 @@ pub fn Bureau.new(site: web.Site, limit: pace.Limit, take auth: web.Auth? = none
 // Why a policy's reports couldn't be fetched. If `is_general`, no other policy would fare better.
 pub data Failure { reason: Text, is_general: Bool = false }
 
-data Answer is Json { policy: Text, inception: Date, reports: List<Report> }
-
 // Whether the body is an answer about this very policy, with just this inception and these reports.
 spec fn states(body: [u8], policy: Str, history: History) -> Bool {
-  json.means(json.unmarked(body), Answer {
-    policy,
-    inception: history.inception,
-    reports: history.reports,
-  })
+  answers.says(body, Answer { policy, inception: history.inception, reports: history.reports })
 }
 
 fn parse_history(body: [u8], policy: Str) -> History {
   claim if succeeds { states(body, policy, result) }
 
-  // A sound answer is never refused.
-  claim every history: History {
-    if is_utf8(json.unmarked(body)) and states(body, policy, history) { succeeds }
+  // An answer for this policy that can be read is never refused.
+  claim if answers.read(body) returns answer and answer.policy == policy {
+    succeeds and result.inception == answer.inception and result.reports == answer.reports
   }
 
-  answer = json.decode<Answer>(body) catch e {
+  answer = answers.read(body) catch e {
     fail Failure { reason: "the bureau's answer can't be read: {e}" }
   }
 
@@ -99,7 +92,7 @@ table progress_after(status: u16) -> Progress {
 // If an answer's end is only marked by the connection closing, only its JSON shows that it was cut.
 fn is_cut_off(response: web.Response) -> Bool {
   if not response.maybe_truncated { return false }
-  _ = json.decode<Answer>(response.body) catch e { return e.cause is :not_json }
+  _ = json.decode<Answer<answers.SoundEntry>>(response.body) catch e { return e.cause is :not_json }
   false
 }
 

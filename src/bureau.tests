@@ -97,17 +97,7 @@ test "a policy number that's nearly the same is another policy's" {
 
 // The claims take an answer's meaning from its types, so they wouldn't notice a new default.
 test "an answer that lacks a field is refused" {
-  field = each(
-    "policy",
-    "inception",
-    "reports",
-    "filing",
-    "policy_year",
-    "exposures",
-    "payroll",
-    "losses",
-    "incurred",
-  )
+  field = each("policy", "inception", "reports", "filing", "policy_year")
   body = answer(one_report).replace("\"{field}\"", `"other"`)
   expect play([reply(200, body)]).outcomes[0].starts_with("the bureau's answer can't be read: ")
 }
@@ -124,13 +114,7 @@ test "a damaged answer isn't taken for a year with no losses" {
   whole = answer(one_report)
   body = each(
     "<html>",
-    whole.replace("losses", "claims"),
     whole.replace("reports", "items"),
-    whole.replace(`[{"incurred": 2}]`, "null"),
-    whole.replace(`"incurred": 2`, `"incurred": -2`),
-    whole.replace("9.50", "-9.50"),
-    whole.replace("9.50", "9.505"),
-    whole.replace("9.50", "null"),
     whole.replace(`"filing": 1`, `"filing": -1`),
     whole.replace(`"filing": 1`, `"filing": 1, "corrects": "first"`),
     whole.replace(`2}]`, `2}], "losses": []`),
@@ -138,6 +122,27 @@ test "a damaged answer isn't taken for a year with no losses" {
     whole[..whole.size - 2],
   )
   expect play([reply(200, body)]).outcomes[0].starts_with("the bureau's answer can't be read: ")
+}
+
+test "nor are bad figures, which say what's wrong with them" {
+  (sound, bad, problem) = each(
+    ("exposures", "other", "exposures is needed"),
+    ("losses", "claims", "losses is needed"),
+    ("payroll", "other", "exposures[0].payroll is needed"),
+    ("incurred", "other", "losses[0].incurred is needed"),
+    (`[{"incurred": 2}]`, "null", "losses must be a list"),
+    (`[{"incurred": 2}]`, `{"incurred": 2}`, "losses must be a list"),
+    (`{"incurred": 2}`, `{"incurred": 2}, 3`, "losses[1] must be an object"),
+    (`"incurred": 2`, `"incurred": -2`, "losses[0].incurred must be at least 0"),
+    (`"incurred": 2`, `"incurred": 2, "incurred": 3`, "losses[0].incurred appears twice"),
+    ("9.50", "-9.50", "exposures[0].payroll must be at least 0"),
+    ("9.50", "9.505", "exposures[0].payroll must have at most 2 digits after the point"),
+    ("9.50", "null", "exposures[0].payroll is null"),
+    ("9.50", "true", "exposures[0].payroll must be a number"),
+    ("9.50", "92233720368547758.08", "exposures[0].payroll is out of range"),
+  )
+  history = parse_history(answer(one_report.replace(sound, bad)), "WC-1")
+  expect history.reports[0].totals() fails :bad_figures(1, problem)
 }
 
 // ## The limit and pauses
@@ -357,7 +362,7 @@ test "so is an answer with no stated length that's cut off, or an error with too
 }
 
 test "however an answer is framed, and wherever it's cut, it's asked for again" {
-  body = answer(one_report.replace("9.50", `9.50, "job": "café"`))
+  body = answer(one_report.replace("9.50", each("9.50", "-5") + `, "job": "café"`))
   whole = "HTTP/1.1 200 OK\r\n" + each(
     "content-length: {body.size}\r\n\r\n{body}",
     "transfer-encoding: chunked\r\n\r\n{body.size.hex(1)}\r\n{body}\r\n",

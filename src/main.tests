@@ -4,9 +4,10 @@ import server/scenarios {
   CommandResult, FakeResponse, PeerRequest, Peers, peer_address, run_command, set_peer,
   start_command, write_file,
 }
+import ./answers
 import ./model
 import ./reports { Report }
-import ./samples { report }
+import ./samples { date, report }
 
 with scenarios
 
@@ -18,7 +19,17 @@ shared type FakeBureau {
   arrivals: List<Moment> = [],
 }
 
-data Answer is json.Json { policy: Text, inception: Text = "2015-07-01", reports: List<Report> }
+fn entry_of(filed: Report) -> answers.SoundEntry {
+  (:sound(exposures), :sound(losses)) =
+    (filed.exposures, filed.losses) else panic("bad figures go in `answers`")
+  answers.Entry {
+    filing: filed.filing,
+    policy_year: filed.policy_year,
+    corrects: filed.corrects,
+    exposures,
+    losses,
+  }
+}
 
 FakeBureau is Peers {
   fn respond(edit self, request: PeerRequest) -> FakeResponse {
@@ -28,7 +39,8 @@ FakeBureau is Peers {
     policy = request.query.get("policy") else return FakeResponse { status: 400 }
     if @answers.get(policy) is some(body) { return FakeResponse { body } }
     filed = @filed.get(policy) else return FakeResponse { status: 404 }
-    FakeResponse { body: json.encode(Answer { policy, reports: filed }), delay_ms: @delay_ms }
+    answer = answers.Answer { policy, inception: date("2015-07-01"), reports: filed.map(entry_of) }
+    FakeResponse { body: json.encode(answer), delay_ms: @delay_ms }
   }
 }
 
@@ -146,7 +158,7 @@ test "standard error says which filing stopped a rating" {
   with_bureau(() => {
     most = reports.Loss { incurred: reports.Amount(reports.Usd.units(Int.max_value())) }
     Peers.filed["EARLY"] = [report(7, 2014)]
-    Peers.filed["HUGE"] = [Report { ..report(8, 2024), losses: [most, most] }]
+    Peers.filed["HUGE"] = [Report { ..report(8, 2024), losses: :sound([most, most]) }]
     expect rate_renewals(["EARLY", "HUGE"]) == CommandResult {
       exit_code: 1,
       stdout: header + unrated_row("EARLY") + unrated_row("HUGE"),
@@ -376,5 +388,23 @@ test "a report that can't be placed leaves the policy unrated, whatever its year
     )
     run = rate_reports([filed(1, 2023), filed(2, 2024), filed(3, 2025), unplaced])
     expect run.exit_code == 1 and run.stdout == header + unrated_row("WC-1")
+  })
+}
+
+test "a repeat of a bad report is harmless, and different bad figures under its number aren't" {
+  with_bureau(() => {
+    (twin, is_repeat) = each(("-5", true), (` -5, "claim": "C1"`, true), ("-6", false))
+    run = rate_reports([
+      filed(1, 2023),
+      filed(2, 2024),
+      filed(3, 2024, loss: "-5"),
+      filed(3, 2024, loss: twin),
+      filed(4, 2025, corrects: "3"),
+    ])
+    if is_repeat {
+      expect run == rated("final", ["1,1000.00,10.00", "2,1000.00,10.00", "4,1000.00,10.00"])
+    } else {
+      expect run.stderr == "unitstat: WC-1: two different reports have filing number 3\n"
+    }
   })
 }

@@ -58,10 +58,10 @@ spec fn is_faithful(experience: Experience, filed: [Report]) -> Bool {
   }
 }
 
-// Whether a year has no one report to go by, or has one that can't be added up.
+// Whether a year has no one report to go by, or has one whose figures are bad or can't be added up.
 spec fn is_unratable(year: time.Year, filed: [Report]) -> Bool {
   reports.is_tied(filed, year) or any report in filed {
-    report.policy_year == year and reports.counts(report, filed) and reports.is_too_large(report)
+    report.policy_year == year and reports.counts(report, filed) and reports.has_no_totals(report)
   }
 }
 
@@ -86,7 +86,9 @@ fn experience_of(year: PolicyYear, filed: [Report], known: Versions) -> Experien
 
   claim if succeeds { result.year == year and is_faithful(result, filed) }
   claim fails == is_unratable(year.start.year, filed)
-  claim if fails reports.Flaw(:before_inception(filing) | :total_too_large(filing)) {
+  claim if fails reports.Flaw(
+    :before_inception(filing) | :total_too_large(filing) | :bad_figures(filing, _)
+  ) {
     stands(filing, filed)
   }
 
@@ -101,7 +103,9 @@ fn check_inception(history: History, known: Versions) {
   proved require known.describes(history.reports)
 
   claim fails == predates_inception(history)
-  claim if fails reports.Flaw(:before_inception(filing) | :total_too_large(filing)) {
+  claim if fails reports.Flaw(
+    :before_inception(filing) | :total_too_large(filing) | :bad_figures(filing, _)
+  ) {
     stands(filing, history.reports)
   }
 
@@ -148,7 +152,9 @@ pub fn rate(history: History, rating_date: Date) -> Rating {
       })
 
   // Nobody goes unrated for a mistake that has since been corrected.
-  claim if fails reports.Flaw(:before_inception(filing) | :total_too_large(filing)) {
+  claim if fails reports.Flaw(
+    :before_inception(filing) | :total_too_large(filing) | :bad_figures(filing, _)
+  ) {
     stands(filing, history.reports)
   }
 
@@ -164,6 +170,19 @@ pub fn rate(history: History, rating_date: Date) -> Rating {
           } else if report.filing == totals.filing {
             report.policy_year == each.year.start.year and reports.adds_up(totals, report)
           }
+        }
+      }
+    }
+  }
+
+  // Bad figures never become a zero, a missing year or an earlier report's figures.
+  claim if succeeds {
+    every each in result.years {
+      every report in history.reports {
+        if report.policy_year == each.year.start.year
+            and (report.exposures is :bad(_) or report.losses is :bad(_)) {
+          versions.is_replaced(report.filing, history.reports)
+            or (each.totals is some(totals) and totals.filing > report.filing)
         }
       }
     }

@@ -61,9 +61,20 @@ test "a tie is refused only in a year of the period" {
   }
 }
 
+test "a report with bad figures still replaces and outranks others, and stops only where it counts" {
+  lines = reports.BadLines { problem: "losses is needed", amounts: "" }
+  bad = Report { ..report(2, 2024, each(none, 1)), losses: :bad(Box.of(lines)) }
+  expect rate_renewal([report(1, 2024), bad]) fails :bad_figures(2, _)
+  expect rate_renewal([bad, report(3, 2024)]).missing_years() == [2023, 2025]
+
+  moved = Report { ..bad, policy_year: 2026, corrects: 1 }
+  expect rate_renewal([report(1, 2024), moved]).missing_years() == [2023, 2024, 2025]
+  expect rate_renewal([Report { ..bad, policy_year: 2014 }]) fails :before_inception(2)
+}
+
 test "a total that doesn't fit is refused only if its report counts" {
   most = reports.Loss { incurred: reports.Amount(reports.Usd.units(Int.max_value())) }
-  huge = Report { ..report(1, 2024), losses: [most, most] }
+  huge = Report { ..report(1, 2024), losses: :sound([most, most]) }
   expect rate_renewal([huge]) fails :total_too_large(1)
   expect rate_renewal([huge, report(2, 2024)]).missing_years() == [2023, 2025]
   expect rate_renewal([Report { ..huge, policy_year: 2022 }]).status == :contingent

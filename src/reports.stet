@@ -1,4 +1,5 @@
 // Unit statistical reports: which one counts for a policy year, and what it adds up to.
+import json { Json }
 import time
 import ./versions { Versions, is_replaced }
 
@@ -8,20 +9,30 @@ pub type Amount = Usd where it >= 0
 // Filing numbers rise through the life of a policy, and no two of its reports share one.
 pub type Filing = Size
 
-pub data Exposure { payroll: Amount }
-pub data Loss { incurred: Amount }
+pub data Exposure is Json { payroll: Amount }
+pub data Loss is Json { incurred: Amount }
+
+// A report's exposures or its losses. If anything is wrong with them, they have no figures at all.
+pub type Lines<T> = sound(List<T>) | bad(Box<BadLines>)
+
+// `amounts` is text that only serves to tell a repeat of a report from a different one.
+pub data BadLines { problem: Text, amounts: Text }
 
 // A report covers a whole policy year. A correction restates all of it, and not just what changed.
 pub data Report {
   filing: Filing,
   policy_year: time.Year,
   corrects: Filing? = none,
-  exposures: List<Exposure>,
-  losses: List<Loss>,
+  exposures: Lines<Exposure>,
+  losses: Lines<Loss>,
 }
 
 // Why a policy's reports can't be trusted for a rating.
-pub type Flaw = reused_filing(Filing) | total_too_large(Filing) | before_inception(Filing)
+pub type Flaw =
+  | reused_filing(Filing)
+  | total_too_large(Filing)
+  | before_inception(Filing)
+  | bad_figures(Filing, problem: Text)
 
 Flaw is Shown {
   fn text(self) -> Text {
@@ -29,6 +40,7 @@ Flaw is Shown {
       :reused_filing(filing) => "two different reports have filing number {filing}"
       :total_too_large(filing) => "the amounts in filing {filing} are too large to add up"
       :before_inception(filing) => "filing {filing} is for a year before the policy began"
+      :bad_figures(filing, problem) => "filing {filing} has bad figures: {problem}"
     }
   }
 }
@@ -131,24 +143,38 @@ spec fn loss_cents(losses: [Loss]) -> Int { losses.sum(loss => loss.incurred.uni
 
 pub spec fn adds_up(totals: Totals, report: Report) -> Bool {
   totals.filing == report.filing
-    and totals.payroll.units == payroll_cents(report.exposures)
-    and totals.losses.units == loss_cents(report.losses)
+    and report.exposures is :sound(exposures)
+    and report.losses is :sound(losses)
+    and totals.payroll.units == payroll_cents(exposures)
+    and totals.losses.units == loss_cents(losses)
 }
 
-pub spec fn is_too_large(report: Report) -> Bool {
-  max(payroll_cents(report.exposures), loss_cents(report.losses)) > Int.max_value()
+// Whether a report has bad figures, or a total that's too large to hold.
+pub spec fn has_no_totals(report: Report) -> Bool {
+  if report.exposures is :sound(exposures) and report.losses is :sound(losses) {
+    max(payroll_cents(exposures), loss_cents(losses)) > Int.max_value()
+  } else {
+    true
+  }
+}
+
+fn Lines.items<T>(self, filing: Filing) -> [T] {
+  match self {
+    :sound(items) => items
+    :bad(lines) => fail Flaw.bad_figures(filing, lines.problem)
+  }
 }
 
 pub fn Report.totals(self) -> Totals {
   claim if succeeds { adds_up(result, self) }
-  claim fails == is_too_large(self)
+  claim fails == has_no_totals(self)
 
   var payroll: Usd = 0, losses: Usd = 0
-  for exposure in @exposures {
+  for exposure in @exposures.items(@filing) {
     payroll = payroll.checked_add(exposure.payroll) else fail Flaw.total_too_large(@filing)
   }
 
-  for loss in @losses {
+  for loss in @losses.items(@filing) {
     losses = losses.checked_add(loss.incurred) else fail Flaw.total_too_large(@filing)
   }
 

@@ -72,8 +72,8 @@ test "if none counts, none of the year's numbers may be reused" {
 test "totals are exact to the cent" {
   filed = Report {
     ..report(1, 2024),
-    exposures: [Exposure { payroll: 0.10 }, Exposure { payroll: 0.20 }],
-    losses: [],
+    exposures: :sound([Exposure { payroll: 0.10 }, Exposure { payroll: 0.20 }]),
+    losses: :sound([]),
   }
 
   expect filed.totals() == Totals { filing: 1, payroll: 0.30, losses: 0 }
@@ -83,8 +83,10 @@ test "a total that doesn't fit is refused" {
   most = Amount(Usd.units(Int.max_value()))
   exposures: List<Exposure> = [Exposure { payroll: most }, Exposure { payroll: 0.01 }]
   losses: List<Loss> = [Loss { incurred: most }, Loss { incurred: 0.01 }]
-  expect Report { ..report(1, 2024), exposures }.totals() fails :total_too_large(1)
-  expect Report { ..report(1, 2024), losses }.totals() fails :total_too_large(1)
+  expect Report { ..report(1, 2024), exposures: :sound(exposures) }.totals() fails :total_too_large(
+    1
+  )
+  expect Report { ..report(1, 2024), losses: :sound(losses) }.totals() fails :total_too_large(1)
 }
 
 type FewYears = Int where 2023 <= it <= 2025

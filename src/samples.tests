@@ -15,7 +15,7 @@ pub fn report(
     filing,
     policy_year,
     corrects,
-    exposures: [Exposure { payroll: 1000 }],
-    losses: [Loss { incurred }],
+    exposures: :sound([Exposure { payroll: 1000 }]),
+    losses: :sound([Loss { incurred }]),
   }
 }

@@ -96,9 +96,9 @@ test "a contingent rating names its missing years on every row" {
 
 test "a figure of zero is written, and doesn't blank the other" {
   filed = [
-    reports.Report { ..report(0, 2023), exposures: [] },
-    reports.Report { ..report(1, 2024), losses: [] },
-    reports.Report { ..report(2, 2025), exposures: [], losses: [] },
+    reports.Report { ..report(0, 2023), exposures: :sound([]) },
+    reports.Report { ..report(1, 2024), losses: :sound([]) },
+    reports.Report { ..report(2, 2025), exposures: :sound([]), losses: :sound([]) },
   ]
   expect rows_for("2015-07-01", filed) == """
     "A,1",2027-07-01,final,,2023-07-01,2024-07-01,0,0.00,10.00

@@ -16,7 +16,7 @@ padded_sizes = {"AT-LIMIT": 256 << 20, "OVER-LIMIT": (256 << 20) + 1}
 
 
 def answer_for(policy):
-    loss_count = 300_000 if policy == "HUGE" else 2
+    loss_count = 300_000 if policy.startswith("HUGE") else 2
     reports = [
         {
             "filing": year,
@@ -26,6 +26,9 @@ def answer_for(policy):
         }
         for year in (2023, 2024, 2025)
     ]
+    if policy == "HUGE-BAD":  # An old report's last loss is negative.
+        losses = [*reports[0]["losses"], {"incurred": -5}]
+        reports.append({**reports[0], "filing": 2016, "policy_year": 2016, "losses": losses})
     if policy == "CHAIN":  # Each filing corrects the one before, and the last corrects the first.
         chain = [{**reports[1], "filing": n + 1, "corrects": n} for n in range(3000, 203_000)]
         reports = [reports[0], *chain, {**reports[2], "filing": 300_000, "corrects": 3000}]
@@ -85,8 +88,8 @@ rows = rate(policies, limit=10_000)
 assert [row["policy"] for row in rows] == [policy for policy in policies for _ in range(3)]
 assert {(row["status"], row["losses"]) for row in rows} == {("final", "0.14")}
 
-# An answer of over 30 MB.
-assert [row["losses"] for row in rate(["HUGE"], limit=10)] == ["21000.00"] * 3
+# Answers of over 30 MB.
+assert [row["losses"] for row in rate(["HUGE", "HUGE-BAD"], limit=10)] == ["21000.00"] * 6
 
 # A report with 200,000 corrections.
 assert [row["filing"] for row in rate(["CHAIN"], limit=10)] == ["2023", "", "300000"]

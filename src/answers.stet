@@ -1,0 +1,133 @@
+// Reads the JSON of the bureau's answer, which README.md describes.
+import json { Json, RawJson }
+import time { Date }
+import ./reports { BadLines, Exposure, Filing, Lines, Loss, Report }
+
+pub data Answer<R> { policy: Text, inception: Date, reports: List<R> }
+pub Answer<R: Json> is Json
+
+// A report as it's sent. A raw one has its lists still as JSON, so that one may be bad.
+pub data Entry<E, L> {
+  filing: Filing,
+  policy_year: time.Year,
+  corrects: Filing? = none,
+  exposures: E,
+  losses: L,
+}
+
+pub type SoundEntry = Entry<List<Exposure>, List<Loss>>
+type RawEntry = Entry<RawJson?, RawJson?>
+
+data RawLine is Json { payroll: RawJson?, incurred: RawJson? }
+
+// What a bad list says, less its spacing and the fields that are ignored.
+fn amounts_in(list: RawJson) -> Text {
+  json.encode(list.decode<List<RawLine>>()) catch _ { list.json() }
+}
+
+// Whether these are the lines that a raw list means, or are bad and it means none.
+spec fn is_read_as<T: Json>(raw: RawJson?, lines: Lines<T>) -> Bool {
+  match lines {
+    :sound(items) => raw is some(list) and json.means(json.unmarked(list.text()), items)
+    :bad(_) => if raw is some(list) {
+      every items: List<T> { not json.means(json.unmarked(list.text()), items) }
+    }
+  }
+}
+
+fn read_lines<T: Json + Owned>(raw: RawJson?, name: Str) -> Lines<T> {
+  claim is_read_as(raw, result)
+
+  list = raw else return :bad(Box.of(BadLines { problem: "{name} is needed", amounts: "" }))
+  :sound(json.decode<List<T>>(list.text()) catch e {
+    reason = if e.path.is_empty() { "must be a list" } else { "{e.reason}" }
+    return :bad(Box.of(BadLines { problem: "{name}{e.path} {reason}", amounts: amounts_in(list) }))
+  })
+}
+
+// Whether an answer is just what these sound entries say.
+pub spec fn matches_sound(answer: Answer<Report>, sent: Answer<SoundEntry>) -> Bool {
+  answer.policy == sent.policy
+    and answer.inception == sent.inception
+    and answer.reports.size == sent.reports.size
+    and every i, entry in sent.reports {
+      report = answer.reports[i]
+      report.filing == entry.filing
+        and report.policy_year == entry.policy_year
+        and report.corrects == entry.corrects
+        and report.exposures == :sound(entry.exposures)
+        and report.losses == :sound(entry.losses)
+    }
+}
+
+spec fn matches_raw(answer: Answer<Report>, sent: Answer<RawEntry>) -> Bool {
+  answer.policy == sent.policy
+    and answer.inception == sent.inception
+    and answer.reports.size == sent.reports.size
+    and every i, entry in sent.reports {
+      report = answer.reports[i]
+      report.filing == entry.filing
+        and report.policy_year == entry.policy_year
+        and report.corrects == entry.corrects
+        and is_read_as(entry.exposures, report.exposures)
+        and is_read_as(entry.losses, report.losses)
+    }
+}
+
+// Whether the body has just this policy, inception and reports.
+pub spec fn says(body: [u8], answer: Answer<Report>) -> Bool {
+  (any sent: Answer<SoundEntry> {
+    json.means(json.unmarked(body), sent) and matches_sound(answer, sent)
+  }) or (json.decode<Answer<RawEntry>>(body) returns sent and matches_raw(answer, sent))
+}
+
+fn read_raw(body: [u8]) -> Answer<Report> {
+  claim if succeeds {
+    json.decode<Answer<RawEntry>>(body) returns sent and matches_raw(result, sent)
+  }
+
+  claim if json.decode<Answer<RawEntry>>(body) returns _ { succeeds }
+
+  sent = json.decode<Answer<RawEntry>>(body)
+  Answer {
+    policy: sent.policy,
+    inception: sent.inception,
+    reports: sent.reports.map(entry => Report {
+      filing: entry.filing,
+      policy_year: entry.policy_year,
+      corrects: entry.corrects,
+      exposures: read_lines<Exposure>(entry.exposures, "exposures"),
+      losses: read_lines<Loss>(entry.losses, "losses"),
+    }),
+  }
+}
+
+// A sound answer is read in one pass. Only one that isn't has each list read by itself.
+pub fn read(body: [u8]) -> Answer<Report> {
+  claim if succeeds { says(body, result) }
+
+  // A sound answer is never refused, and none of its figures are called bad.
+  claim every sent: Answer<SoundEntry> {
+    if is_utf8(json.unmarked(body)) and json.means(json.unmarked(body), sent) {
+      succeeds and matches_sound(result, sent)
+    }
+  }
+
+  // Nor is an answer refused for its bad figures.
+  claim if json.decode<Answer<RawEntry>>(body) returns _ { succeeds }
+
+  sent = json.decode<Answer<SoundEntry>>(body) catch _ { return read_raw(body) }
+  var filed = List<Report>()
+  filed.reserve(sent.reports.size)
+  for entry in take sent.reports {
+    filed.push(Report {
+      filing: entry.filing,
+      policy_year: entry.policy_year,
+      corrects: entry.corrects,
+      exposures: :sound(take entry.exposures),
+      losses: :sound(take entry.losses),
+    })
+  }
+
+  Answer { policy: sent.policy, inception: sent.inception, reports: filed }
+}
