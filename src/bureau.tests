@@ -187,6 +187,18 @@ test "a pause until a date is measured by the bureau's clock" {
   expect 300_000 <= session.gaps()[0] < 300_100
 }
 
+test "a date in either header may end in UTC, +0000 or -0000" {
+  zones: [Str] = ["UTC", "+0000", "-0000", "GMT"]
+  headers = [
+    "date: Wed, 01 Jan 2020 00:00:00 {each(zones)}",
+    "retry-after: {each("", "2, ")}Wed, 01 Jan 2020 00:00:04 {each(zones)}",
+  ]
+  replies = [reply(429, "", [headers[0], headers[1]]), reply(200, answer(one_report))]
+  session = play(replies, limit: pace.Limit { requests: 100, per: 1s })
+  expect 4000 <= session.gaps()[0] < 4100
+  expect session.outcomes == ["filings [1]"]
+}
+
 test "a pause until a date is measured by our clock if the bureau doesn't give its own" {
   until = time.format_http(Clock.now() + 5m)
   session = play([reply(429, "", ["retry-after: {until}"]), reply(200, answer())])
