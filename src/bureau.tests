@@ -199,6 +199,12 @@ test "a date in either header may end in UTC, +0000 or -0000" {
   expect session.outcomes == ["filings [1]"]
 }
 
+test "a date in another zone isn't taken for GMT" {
+  until = "Mon, 01 Jan 2001 00:00:04 {each("-0500", "+0100", "EST", "UTC-5", "+00000")}"
+  headers = ["date: Mon, 01 Jan 2001 00:00:00 GMT", "retry-after: {until}"]
+  expect 60_000 <= play([reply(429, "", headers), reply(200, answer())]).gaps()[0] < 60_100
+}
+
 test "a pause until a date is measured by our clock if the bureau doesn't give its own" {
   until = time.format_http(Clock.now() + 5m)
   session = play([reply(429, "", ["retry-after: {until}"]), reply(200, answer())])
@@ -286,8 +292,16 @@ test "a pause that can't be read isn't dropped for its status, or for a shorter 
 }
 
 type PauseSeconds = Int where 0 <= it <= 200
-type Spelling = seconds | date | old_date | unreadable
+type Spelling = seconds | date(Zone) | old_date(Zone) | unreadable
 type Status = Int where 200 <= it <= 599
+
+table Zone   | text: Str {
+  gmt        | "GMT"
+  utc        | "UTC"
+  lower_utc  | "utc"
+  plus_zero  | "+0000"
+  minus_zero | "-0000"
+}
 
 // One value of Retry-After. It's on a line of its own unless something joins it to the last one.
 data Asked { seconds: PauseSeconds, spelling: Spelling, joiner: Joiner? }
@@ -301,14 +315,15 @@ fn Asked.value(self) -> Text {
   clock = "00:{(@seconds / 60).zero_pad(2)}:{(@seconds % 60).zero_pad(2)}"
   match @spelling {
     :seconds => "{@seconds}"
-    :date => "Mon, 01 Jan 2001 {clock} GMT"
-    :old_date => "Monday, 01-Jan-01 {clock} GMT"
+    :date(zone) => "Mon, 01 Jan 2001 {clock} {zone.text}"
+    :old_date(zone) => "Monday, 01-Jan-01 {clock} {zone.text}"
     :unreadable => "in a while"
   }
 }
 
 test "however a response asks for pauses, the longest is waited out" (
   status: Status,
+  zone: Zone,
   first: Asked,
   others: List<Asked>,
 ) {
@@ -321,7 +336,7 @@ test "however a response asks for pauses, the longest is waited out" (
     if asked.spelling is :unreadable { 60_000 } else { asked.seconds * 1000 }
   })
 
-  replies = [reply(status, "", ["date: Mon, 01 Jan 2001 00:00:00 GMT", fields]), reply(404)]
+  replies = [reply(status, "", ["date: Mon, 01 Jan 2001 00:00:00 {zone.text}", fields]), reply(404)]
   wait = max(lengths.max() else panic("there's a first"), 1000)
 
   // After a fault, up to two seconds more pass before the next try.
