@@ -6,7 +6,7 @@
 - **Can one policy year have several reports that add up,** such as one for each state? "A later filing number always wins" is taken to mean no. Each report is a whole year's, and only the latest counts.
 - **Can a policy have a short term, a lapse or a new anniversary?** It's assumed not. Its years run twelve months each from its inception, so a year without a report is always missing, and never skipped.
 - **What does a policy get if it has no complete year by the cutoff?** It's marked `no_experience`, since `final` would pass for a clean record.
-- **Is one `--per` long enough for a pause of unknown length?** It's too short if the bureau wanted more, as it may with a date that ends in `UTC` or `+0000`, which HTTP doesn't allow and which isn't read. The alternative is to stop the run.
+- **Is one `--per` long enough for a pause of unknown length?** It's too short if the bureau wanted more. The alternative is to stop the run.
 - **Should a run give up on a very long pause, or on a bureau that connects and never answers?** It doesn't. A timestamp that's mistakenly sent as `Retry-After` holds it for 31 years, and silence costs over two minutes for each policy in the list.
 - **Must the limit and pauses hold across runs that overlap or are killed?** They don't: two runs at once send twice the limit, and a run forgets the pause of one that was killed. The alternative is a file that the runs share and lock.
 
@@ -31,6 +31,7 @@
 - Each policy is fetched once, and a repeated row is rated once. Ratings are grouped by policy, in the order in which the policies are first listed.
 - Requests go one at a time. Each waits just over `--per` divided by `--limit` after the last answer, and the first waits that long too, in case another run has just ended. `--per` is a minute by default, and at most 24 hours.
 - `Retry-After` is obeyed on any response, even a run's last or one whose body breaks off. If there are several, on their own lines or joined by commas, the longest counts.
+- A date that ends in `UTC`, `+0000` or `-0000` is read like one that ends in `GMT`, in `Retry-After` and in `Date`.
 - A pause of unknown length lasts one whole `--per`. That's a `Retry-After` that can't be read, a 429 without one, or any response whose headers can't be read: those that break off, are malformed or are too large, and those of a redirect that breaks off. Headers that stall for the whole 30 seconds can't be told from silence, and get no pause.
 - A request has 30 seconds. One that's lost or cut off, or gets a 408, 500, 502, 503 or 504, is tried four times in all. A 429, or a 503 with `Retry-After`, doesn't count toward those. A redirect isn't followed.
 - If the bureau can't be reached in any of a policy's tries, can't make a secure connection at all, answers 401, or puts one request off 20 times, the rest of the list is left unrated without asking.
