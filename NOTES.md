@@ -1,14 +1,9 @@
 # Notes
 
 ## Open questions
-- **What is the bureau's API?** SPEC.md doesn't give one, so this program assumes the one in README.md. A real bureau's will differ.
-- **Should a rating include the modification factor?** SPEC.md gives no formula, expected loss rates or credibility tables. So a rating is its status and each year's payroll and losses, and no factor is made up.
-- **Can one policy year have several reports that add up,** such as one for each state? "A later filing number always wins" is taken to mean no. Each report is a whole year's, and only the latest counts.
-- **Can a policy have a short term, a lapse or a new anniversary?** It's assumed not. Its years run twelve months each from its inception, so a year without a report is always missing, and never skipped.
-- **What does a policy get if it has no complete year by the cutoff?** It's marked `no_experience`, since `final` would pass for a clean record.
-- **Is one `--per` long enough for a pause of unknown length?** It's too short if the bureau wanted more. The alternative is to stop the run.
-- **Should a run give up on a very long pause, or on a bureau that connects and never answers?** It doesn't. A timestamp that's mistakenly sent as `Retry-After` holds it for 31 years, and silence costs over two minutes for each policy in the list.
-- **Must the limit and pauses hold across runs that overlap or are killed?** They don't: two runs at once send twice the limit, and a run forgets the pause of one that was killed. The alternative is a file that the runs share and lock.
+- **Is an amount in quotes, such as `"1000"`, "not a number"?** It's taken as the number that it spells, to the cent. Other text, such as `"lots"`, is bad figures. The alternative would stop ratings that come out right now.
+- **Should a bare `NaN`, or a report with two `losses` or `exposures` fields, stop only the ratings that use that report?** It leaves the whole policy unrated, since the answer can't be read: `NaN` isn't JSON.
+- **What does a correction replace if two different reports have the number that it names?** It's taken as a version of both, so that no loss can count twice. If the reuse is in a year that isn't rated, that may leave another year missing with no warning. The alternative is to leave such a policy unrated.
 
 ## Rules that must always hold
 1. A rating uses the latest policy years that ended at least a year before its date. There are at most three, and no day is counted twice.
@@ -20,9 +15,11 @@
 7. The bureau never gets more requests than its limit allows, and gets none during a pause that it asked for.
 
 ## Other rules
+- A rating is its status and each year's payroll and losses. No modification factor is made up without rating values.
+- Policy years run twelve months each from the inception, so a year without a report is always missing, and never skipped.
 - The cutoff is the same day a year before the rating date, or February 28 for a 29th. A year that ends on the cutoff counts.
 - A policy that began on February 29 renews on February 28, even in a leap year.
-- A report and all its corrections, including corrections of corrections, are versions of one report, even if the original never arrived. Only the version with the highest filing number stands, under the year that it gives. A `corrects` that names the report's own number or a higher one replaces nothing, and one that names a reused number corrects each report that has it.
+- A report and all its corrections, including corrections of corrections, are versions of one report, even if the original never arrived. Only the version with the highest filing number stands, under the year that it gives. A `corrects` that names the report's own number or a higher one replaces nothing.
 - Filing numbers are unique within a policy. A policy is unrated if a different report shares the number of the one that counts for a year in the period or before the inception, or of a later one that's filed under that year. If none counts, that goes for any of the year's reports. An exact repeat is harmless, even of bad amounts, and so is any other reuse of a number.
 - A policy is unrated if any report's `filing`, `policy_year` or `corrects` can't be read, if a report gives one of those or one of its lists twice, if a report stands for a year before its inception, or if the answer isn't JSON or is over 256 MiB.
 - A report has bad figures if its `exposures` or `losses` is absent or isn't a list, or an amount is absent, negative, not a number, over 2^63 - 1 cents, or has a fraction of a cent. It still replaces what it corrects, and outranks earlier filings.
@@ -30,8 +27,8 @@
 - The whole list is checked before the first request. Other columns, and spaces around cells, are ignored. A second `policy` or `rating_date` column is refused.
 - Each policy is fetched once, and a repeated row is rated once. Ratings are grouped by policy, in the order in which the policies are first listed.
 - Requests go one at a time. Each waits just over `--per` divided by `--limit` after the last answer, and the first waits that long too, in case another run has just ended. `--per` is a minute by default, and at most 24 hours.
-- `Retry-After` is obeyed on any response, even a run's last or one whose body breaks off. If there are several, on their own lines or joined by commas, the longest counts.
+- `Retry-After` is obeyed on any response, even a run's last or one whose body breaks off. If there are several, on their own lines or joined by commas, the longest counts. It's waited out however long it is.
 - A date that ends in `UTC`, `+0000` or `-0000` is read like one that ends in `GMT`, in `Retry-After` and in `Date`.
 - A pause of unknown length lasts one whole `--per`. That's a `Retry-After` that can't be read, a 429 without one, or any response whose headers can't be read: those that break off, are malformed or are too large, and those of a redirect that breaks off. Headers that stall for the whole 30 seconds can't be told from silence, and get no pause.
 - A request has 30 seconds. One that's lost or cut off, or gets a 408, 500, 502, 503 or 504, is tried four times in all. A 429, or a 503 with `Retry-After`, doesn't count toward those. A redirect isn't followed.
-- If the bureau can't be reached in any of a policy's tries, can't make a secure connection at all, answers 401, or puts one request off 20 times, the rest of the list is left unrated without asking.
+- If the bureau can't be reached in any of a policy's tries, can't make a secure connection at all, answers 401, or puts one request off 20 times, the rest of the list is left unrated without asking. A bureau that connects and never answers is tried for each policy.

@@ -23,15 +23,15 @@ If the bureau needs a bearer token, set BUREAU_TOKEN. It's only sent by https, o
 | Status | Meaning |
 |-|-|
 | `final` | Every year has its report. |
-| `contingent` | The reports for `missing_years` haven't arrived. A year is named for the calendar year in which it starts. |
+| `contingent` | No report stands for `missing_years`: none has arrived, or a correction moved it to another year. A year is named for the calendar year in which it starts. |
 | `no_experience` | The policy is too new to have a complete year by the cutoff. |
-| `unrated` | The reports couldn't be fetched or trusted. Standard error says why. |
+| `unrated` | The reports couldn't be fetched or trusted, or one that this rating needs has bad figures. Standard error says why. |
 
 To reissue ratings later, give their rows back as the list:
 
     grep -E '^policy,|,(contingent|unrated),' ratings.csv | tmp/main --limit 60 > reissued.csv
 
-It exits with 1 if any policy is unrated, 2 for a mistake in the options, settings or list, and 3 if the output couldn't be written.
+It exits with 1 if any row is unrated, 2 for a mistake in the options, settings or list, and 3 if the output couldn't be written.
 
 A run can't see other runs. If several use the bureau at once, divide the limit among them, and stop the others if one reports a pause. If you kill a run during a pause, wait for the rest of it before you start another. If a response's headers are damaged on the way, or its `Retry-After` can't be read, the length of its pause is a guess, which NOTES.md gives.
 
@@ -44,15 +44,21 @@ A run can't see other runs. If several use the bureau at once, divide the limit 
       {"filing": 3, "policy_year": 2023, "corrects": 1, "exposures": [{"payroll": 250000}], "losses": [{"incurred": 1800.50}]}
     ]}
 
+A report and all its corrections are versions of one report, and only the latest stands. Each year is rated on its highest filing that stands.
+
+**Separate reports for several states don't add up.** Each report is taken as a whole year's. If a year has one for each state, only the highest filing counts, and the rating can still be `final`, with no warning.
+
 ## What's proved
 **From the answer to the reports**
-- A policy's inception and reports are just what the body of a 200 says, and that body names exactly this policy. The JSON reader never refuses a well-formed body for this policy. What a body "says" is taken from the program's own field types, so which fields are required, and that bad amounts are refused, is only tested.
+- A policy's inception and reports are just what the body of a 200 says, and that body names exactly this policy. A list of exposures or losses is bad exactly when it isn't a list of valid amounts.
+- The JSON reader never refuses a well-formed body for this policy, nor one for its bad figures. What a body "says" is taken from the program's own field types, so which fields are required, and which amounts are valid, is only tested. So is how a body with bad figures is split into reports and lists, which the proof takes from the JSON library.
 
 **From the reports to a rating**
 - A rating has the latest complete policy years that end by the cutoff: three of them, or all that there are. None overlap, and none is skipped.
-- Each year's figures are the exact totals of its highest filing. A report that a later one corrects never counts.
-- A rating is contingent exactly when a year has no report that counts, and it names just those years.
-- Reports are refused when, and only when, a year before the inception has a report that counts, a year in the period has a total too large to hold, or either kind of year has a tie for its latest filing.
+- Each year's figures are the exact totals of its highest filing that stands. No rating uses two versions of one report, or any version but the latest, however long the chain of corrections.
+- A rating is contingent exactly when no report stands for one of its years, and it names just those years.
+- A rating is refused when, and only when, a report stands for a year before the inception, a report that counts in the period has bad figures or a total too large to hold, or either kind of year has a tie. A tie is a different report with the number of the one that counts or of a later one under that year, or of any of the year's reports if none counts.
+- Bad figures never become a zero, a missing year, or an earlier report's figures.
 - Neither the order of the reports nor an exact repeat changes a rating, or whether there is one.
 
 **From a rating to its rows**
@@ -64,9 +70,10 @@ A run can't see other runs. If several use the bureau at once, divide the limit 
 - After each call the limiter is told to pause for a gap that's long enough to keep within the limit. It's also told to pause for the longest `Retry-After` that was found in the response, even if the body broke off. A 429 that gives none, and a response whose headers are broken, always get a pause too, but its length is only tested. The proof stops at the limiter and the client, and says nothing of the clock.
 
 ## What's only tested
-- The timing itself: that the limiter is set up from `--limit` and `--per`, that the client repeats nothing by itself, that `Retry-After` is read rightly, and that requests reach the bureau within its limit and never during a pause. The tests script slow connections, lost replies and pauses, and one uses a real server and clock.
+- The timing itself: that the limiter is set up from `--limit` and `--per`, that the client repeats nothing by itself, that `Retry-After` and `Date` are read rightly, and that requests reach the bureau within its limit and never during a pause. The tests script slow connections, lost replies and pauses, and one uses a real server and clock.
 - Asking for the right address, collecting the body and handing it to the JSON reader, its limits of time and size, trying again, and when to give up on the rest of the list. The tests try every status from 200 to 599, and cut responses at every byte.
+- What standard error says is wrong with bad figures, and telling a repeat of a bad report from a different one.
 - Reading the list, filling in `missing_years`, writing rows as CSV, that each listed policy gets its rows or an `unrated` one, and the exit code.
-- The whole way from the bureau's JSON to the output, against a plain model in src/model.tests, on made-up policies with varied dates, corrections, ties and amounts.
+- The whole way from the bureau's JSON to the output, against a plain model in src/model.tests, on made-up policies with varied dates, corrections, ties, amounts and bad figures.
 
 Nothing has been tried against a real bureau.
