@@ -1,4 +1,4 @@
-// Inductions along a chain of corrections.
+// Lemmas about chains of corrections.
 part of versions
 
 // The number that `filing` corrects on its way back to `original`.
@@ -72,17 +72,6 @@ proof fn flows_on(versions: Versions, filing: Filing, original: Filing, filed: [
   }
 }
 
-proof fn stems_anyhow(filing: Filing, original: Filing, filed: [Report], refiled: [Report]) {
-  require stems_from(filing, original, filed)
-  require every report in filed { refiled.has(report) }
-  claim stems_from(filing, original, refiled)
-  decreases filing
-
-  if filing != original {
-    stems_anyhow(next_toward(filing, original, filed), original, filed, refiled)
-  }
-}
-
 // Neither the order of the reports nor a repeat changes which are replaced.
 pub proof fn same_are_replaced(filed: [Report], refiled: [Report]) {
   require every report in filed { refiled.has(report) }
@@ -93,9 +82,6 @@ pub proof fn same_are_replaced(filed: [Report], refiled: [Report]) {
     every original: Filing {
       stems_from(filing, original, filed) == stems_from(filing, original, refiled)
     }
-  } by {
-    if stems_from(filing, original, filed) { stems_anyhow(filing, original, filed, refiled) }
-    if stems_from(filing, original, refiled) { stems_anyhow(filing, original, refiled, filed) }
   }
 }
 
@@ -110,6 +96,4 @@ pub proof fn stands_alone(filed: [Report]) {
       }
     }
   }
-
-  prove every report in filed { stems_from(report.filing, report.filing, filed) }
 }
