@@ -1,9 +1,8 @@
 # Notes
 
 ## Open questions
-- **Is an amount in quotes, such as `"1000"`, "not a number"?** It's taken as the number that it spells, to the cent. Other text, such as `"lots"`, is bad figures. The alternative would stop ratings that come out right now.
-- **Should a bare `NaN`, or a report with two `losses` or `exposures` fields, stop only the ratings that use that report?** It leaves the whole policy unrated, since the answer can't be read: `NaN` isn't JSON.
-- **What does a correction replace if two different reports have the number that it names?** It's taken as a version of both, so that no loss can count twice. If the reuse is in a year that isn't rated, that may leave another year missing with no warning. The alternative is to leave such a policy unrated.
+- **Is a field that the values file doesn't define a mistake?** It's ignored, as in the bureau's answers, so a file may carry notes. A misspelled field is still caught, since every field is needed.
+- **Is a report that's sent twice, with its lines reordered or split another way, a repeat?** It's a different report, as it is without `--values`, so the rating is unrated, even though both would give the same mod.
 
 ## Rules that must always hold
 1. A rating uses the latest policy years that ended at least a year before its date. There are at most three, and no day is counted twice.
@@ -13,17 +12,24 @@
 5. A policy whose answer couldn't be fetched or read gets no rating at all.
 6. Bad figures stop exactly those ratings that would use them. They never become a zero, a missing year, or an earlier report's figures.
 7. The bureau never gets more requests than its limit allows, and gets none during a pause that it asked for.
+8. With all else the same, adding or raising a loss never lowers the mod.
+9. A mod comes from exactly the reports that its rows show. A missing year adds neither expected nor actual losses, and an unknown class never counts as zero.
+10. A mod doesn't depend on how a class's payroll is split into lines, or on the order of any list.
+11. A mod is exact, however large the amounts, until it's rounded once.
 
 ## Other rules
-- A rating is its status and each year's payroll and losses. No modification factor is made up without rating values.
+- Without `--values` there's no mod, and `class` and `medical_only` are ignored, even in telling a repeat of a report from a different one.
 - Policy years run twelve months each from the inception, so a year without a report is always missing, and never skipped.
 - The cutoff is the same day a year before the rating date, or February 28 for a 29th. A year that ends on the cutoff counts.
 - A policy that began on February 29 renews on February 28, even in a leap year.
-- A report and all its corrections, including corrections of corrections, are versions of one report, even if the original never arrived. Only the version with the highest filing number stands, under the year that it gives. A `corrects` that names the report's own number or a higher one replaces nothing.
+- A report and all its corrections, including corrections of corrections, are versions of one report, even if the original never arrived. Only the version with the highest filing number stands, under the year that it gives. A `corrects` that names the report's own number or a higher one replaces nothing. A correction that names a reused number is a version of each report that has it.
 - Filing numbers are unique within a policy. A policy is unrated if a different report shares the number of the one that counts for a year in the period or before the inception, or of a later one that's filed under that year. If none counts, that goes for any of the year's reports. An exact repeat is harmless, even of bad amounts, and so is any other reuse of a number.
-- A policy is unrated if any report's `filing`, `policy_year` or `corrects` can't be read, if a report gives one of those or one of its lists twice, if a report stands for a year before its inception, or if the answer isn't JSON or is over 256 MiB.
-- A report has bad figures if its `exposures` or `losses` is absent or isn't a list, or an amount is absent, negative, not a number, over 2^63 - 1 cents, or has a fraction of a cent. It still replaces what it corrects, and outranks earlier filings.
+- A policy is unrated if any report's `filing`, `policy_year` or `corrects` can't be read, if a report gives one of those or one of its lists twice, if a report stands for a year before its inception, or if the answer isn't JSON (as with a bare `NaN`) or is over 256 MiB.
+- A report has bad figures if its `exposures` or `losses` is absent or isn't a list, or an amount is absent, negative, not a number, over 2^63 - 1 cents, or has a fraction of a cent. An amount in quotes, such as `"1000"`, is the number that it spells. A report with bad figures still replaces what it corrects, and outranks earlier filings.
 - A rating is unrated if a report that counts in its period has bad figures, or adds up to more than 2^63 - 1 cents. Standard error names the policy, the filing number and the first thing that's wrong. The policy's other rating dates are judged on their own.
+- With `--values`, a rating is also unrated if a report that counts in its period has a `class` that's absent, isn't text or isn't in the rating's set, even on a payroll of 0, or a `medical_only` that isn't true, false or null. So is one with either field twice in a line. Whenever a policy's reports stop a rating, standard error then names the rating date too.
+- With `--values`, reports that share a number are different if a line differs in its class, or in whether it's medical-only. An absent `medical_only`, null and false are the same.
+- The values file is checked in full before the first request, even its sets that no rating uses, and its first mistake is named. Its numbers may be in quotes, like the bureau's amounts.
 - The whole list is checked before the first request. Other columns, and spaces around cells, are ignored. A second `policy` or `rating_date` column is refused.
 - Each policy is fetched once, and a repeated row is rated once. Ratings are grouped by policy, in the order in which the policies are first listed.
 - Requests go one at a time. Each waits just over `--per` divided by `--limit` after the last answer, and the first waits that long too, in case another run has just ended. `--per` is a minute by default, and at most 24 hours.
