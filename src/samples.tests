@@ -19,3 +19,15 @@ pub fn report(
     losses: :sound([Loss { incurred }]),
   }
 }
+
+// Two sets of rating values, with every list out of order.
+pub const values_file = `
+  [{"effective": "2028-01-01", "split": 25000, "loss_limit": 250000,
+    "classes": [{"class": "5403", "rate": 2, "primary_share": 0.5}],
+    "bands": [{"from": 0, "weight": 0.1, "ballast": 30000, "max_mod": 2}]},
+   {"effective": "2027-01-01", "split": 20000, "loss_limit": 250000,
+    "classes": [{"class": "8810", "rate": 0.1, "primary_share": 0.5},
+                {"class": "5403", "rate": 2.5, "primary_share": 0.4}],
+    "bands": [{"from": 75000, "weight": 0.2, "ballast": 40000, "max_mod": 3},
+              {"from": 5000, "weight": 0.1, "ballast": 30000, "max_mod": 1.6}]}]
+  `
