@@ -1,7 +1,10 @@
 // Reads the JSON of the bureau's answer, which README.md describes.
 import json { Json, RawJson }
 import time { Date }
-import ./reports { BadLines, Exposure, Filing, Lines, Loss, Report }
+import ./reports { BadLines, Class, Codes, Exposure, Filing, Lines, Loss, LossKind, Report }
+
+// How much of each line is read: just its amount, or its class or medical_only too.
+pub type Detail = amounts | codes
 
 pub data Answer<R> { policy: Text, inception: Date, reports: List<R> }
 pub Answer<R: Json> is Json
@@ -45,6 +48,47 @@ fn read_lines<T: Json + Owned>(raw: RawJson?, name: Str) -> Lines<T> {
   })
 }
 
+data RawClass is Json { class: RawJson? }
+data RawKind is Json { medical_only: RawJson? }
+
+fn class_of(line: RawClass) -> Class {
+  class = line.class else return :absent
+  if class.text() == "null" { return :absent }
+
+  // A lenient reader would take half a surrogate pair for another character.
+  :named(json.decode_strict<Text>(class.text()) catch _ { return :not_text(class.json()) })
+}
+
+fn kind_of(line: RawKind) -> LossKind {
+  match line.medical_only?.text() else "null" {
+    "true" => :medical_only
+    "false" | "null" => :ordinary
+    else => :unreadable
+  }
+}
+
+// These are only bad if the list has bad amounts too, or a line gives its code twice.
+fn read_codes<S: Json + Owned, T: Owned>(
+  raw: RawJson?,
+  name: Str,
+  code_of: fn(S) -> T,
+) -> Lines<T> {
+  list = raw else return :sound([])
+  lines = list.decode<List<S>>() catch e {
+    return :bad(Box.of(BadLines { problem: "{name}{e.path} {e.reason}", amounts: list.json() }))
+  }
+
+  :sound(lines.map(code_of))
+}
+
+fn codes_of(entry: RawEntry, detail: Detail) -> Box<Codes>? {
+  if detail is :amounts { return none }
+  Box.of(Codes {
+    classes: read_codes(entry.exposures, "exposures", class_of),
+    kinds: read_codes(entry.losses, "losses", kind_of),
+  })
+}
+
 // Whether an answer is just what these sound entries say.
 pub spec fn matches_sound(answer: Answer<Report>, sent: Answer<SoundEntry>) -> Bool {
   answer.policy == sent.policy
@@ -57,10 +101,11 @@ pub spec fn matches_sound(answer: Answer<Report>, sent: Answer<SoundEntry>) -> B
         and report.corrects == entry.corrects
         and report.exposures == :sound(entry.exposures)
         and report.losses == :sound(entry.losses)
+        and report.codes is none
     }
 }
 
-spec fn matches_raw(answer: Answer<Report>, sent: Answer<RawEntry>) -> Bool {
+spec fn matches_raw(answer: Answer<Report>, sent: Answer<RawEntry>, detail: Detail) -> Bool {
   answer.policy == sent.policy
     and answer.inception == sent.inception
     and answer.reports.size == sent.reports.size
@@ -71,19 +116,20 @@ spec fn matches_raw(answer: Answer<Report>, sent: Answer<RawEntry>) -> Bool {
         and report.corrects == entry.corrects
         and is_read_as(entry.exposures, report.exposures)
         and is_read_as(entry.losses, report.losses)
+        and (report.codes is none) == (detail is :amounts)
     }
 }
 
 // Whether the body has just this policy, inception and reports.
-pub spec fn says(body: [u8], answer: Answer<Report>) -> Bool {
-  (any sent: Answer<SoundEntry> {
+pub spec fn says(body: [u8], answer: Answer<Report>, detail: Detail) -> Bool {
+  (detail is :amounts and any sent: Answer<SoundEntry> {
     json.means(json.unmarked(body), sent) and matches_sound(answer, sent)
-  }) or (json.decode<Answer<RawEntry>>(body) returns sent and matches_raw(answer, sent))
+  }) or (json.decode<Answer<RawEntry>>(body) returns sent and matches_raw(answer, sent, detail))
 }
 
-fn read_raw(body: [u8]) -> Answer<Report> {
+fn read_raw(body: [u8], detail: Detail) -> Answer<Report> {
   claim if succeeds {
-    json.decode<Answer<RawEntry>>(body) returns sent and matches_raw(result, sent)
+    json.decode<Answer<RawEntry>>(body) returns sent and matches_raw(result, sent, detail)
   }
 
   claim if json.decode<Answer<RawEntry>>(body) returns _ { succeeds }
@@ -98,25 +144,29 @@ fn read_raw(body: [u8]) -> Answer<Report> {
       corrects: entry.corrects,
       exposures: read_lines<Exposure>(entry.exposures, "exposures"),
       losses: read_lines<Loss>(entry.losses, "losses"),
+      codes: codes_of(entry, detail),
     }),
   }
 }
 
-// A sound answer is read in one pass. Only one that isn't has each list read by itself.
-pub fn read(body: [u8]) -> Answer<Report> {
-  claim if succeeds { says(body, result) }
+// The amounts of a sound answer are read in one pass. Otherwise each list is read by itself.
+pub fn read(body: [u8], detail: Detail) -> Answer<Report> {
+  claim if succeeds { says(body, result, detail) }
 
-  // A sound answer is never refused, and none of its figures are called bad.
+  // Without codes, a sound answer is never refused, and none of its figures are called bad.
   claim every sent: Answer<SoundEntry> {
-    if is_utf8(json.unmarked(body)) and json.means(json.unmarked(body), sent) {
+    if detail is :amounts
+        and is_utf8(json.unmarked(body))
+        and json.means(json.unmarked(body), sent) {
       succeeds and matches_sound(result, sent)
     }
   }
 
-  // Nor is an answer refused for its bad figures.
+  // No answer is refused for its bad figures or its codes.
   claim if json.decode<Answer<RawEntry>>(body) returns _ { succeeds }
 
-  sent = json.decode<Answer<SoundEntry>>(body) catch _ { return read_raw(body) }
+  if detail is :codes { return read_raw(body, detail) }
+  sent = json.decode<Answer<SoundEntry>>(body) catch _ { return read_raw(body, detail) }
   var filed = List<Report>()
   filed.reserve(sent.reports.size)
   for entry in take sent.reports {

@@ -2,7 +2,7 @@
 import backoff
 import json
 import web
-import ./answers { Answer }
+import ./answers { Answer, Detail }
 import ./pace
 import ./rating { History }
 
@@ -25,19 +25,23 @@ pub fn Bureau.new(site: web.Site, limit: pace.Limit, take auth: web.Auth? = none
 pub data Failure { reason: Text, is_general: Bool = false }
 
 // Whether the body is an answer about this very policy, with just this inception and these reports.
-spec fn states(body: [u8], policy: Str, history: History) -> Bool {
-  answers.says(body, Answer { policy, inception: history.inception, reports: history.reports })
+spec fn states(body: [u8], policy: Str, history: History, detail: Detail) -> Bool {
+  answers.says(
+    body,
+    Answer { policy, inception: history.inception, reports: history.reports },
+    detail,
+  )
 }
 
-fn parse_history(body: [u8], policy: Str) -> History {
-  claim if succeeds { states(body, policy, result) }
+fn parse_history(body: [u8], policy: Str, detail: Detail) -> History {
+  claim if succeeds { states(body, policy, result, detail) }
 
   // An answer for this policy that can be read is never refused.
-  claim if answers.read(body) returns answer and answer.policy == policy {
+  claim if answers.read(body, detail) returns answer and answer.policy == policy {
     succeeds and result.inception == answer.inception and result.reports == answer.reports
   }
 
-  answer = answers.read(body) catch e {
+  answer = answers.read(body, detail) catch e {
     fail Failure { reason: "the bureau's answer can't be read: {e}" }
   }
 
@@ -49,19 +53,19 @@ fn parse_history(body: [u8], policy: Str) -> History {
 }
 
 // Whether the bureau answered in full with a 200 that states this history.
-spec fn delivers(outcome: web.SendResult, policy: Str, history: History) -> Bool {
+spec fn delivers(outcome: web.SendResult, policy: Str, history: History, detail: Detail) -> Bool {
   outcome is :response(response)
     and response.status == 200
     and not response.truncated
-    and states(response.body, policy, history)
+    and states(response.body, policy, history, detail)
 }
 
 fn no_answer(outcome: web.SendResult, is_general: Bool) -> Failure {
   Failure { reason: "no answer from the bureau: {outcome.describe()}", is_general }
 }
 
-fn read_history(outcome: web.SendResult, policy: Str) -> History {
-  claim if succeeds { delivers(outcome, policy, result) }
+fn read_history(outcome: web.SendResult, policy: Str, detail: Detail) -> History {
+  claim if succeeds { delivers(outcome, policy, result, detail) }
 
   if outcome.status() == 401 {
     fail Failure { reason: "the bureau needs a valid BUREAU_TOKEN", is_general: true }
@@ -74,7 +78,7 @@ fn read_history(outcome: web.SendResult, policy: Str) -> History {
 
   match response.status {
     200 if response.truncated => fail too_large
-    200 => parse_history(response.body, policy)
+    200 => parse_history(response.body, policy, detail)
     404 => fail Failure { reason: "the bureau doesn't know this policy" }
     else => fail Failure { reason: "the bureau answered with status {response.status}" }
   }
@@ -110,10 +114,10 @@ fn progress_of(result: web.SendResult) -> Progress {
   }
 }
 
-pub fn Bureau.history(self, policy: Str) -> History {
+pub fn Bureau.history(self, policy: Str, detail: Detail) -> History {
   // A history is never made up for a request that went wrong.
   claim if succeeds {
-    last pace.send returned outcome and delivers(outcome, policy, result)
+    last pace.send returned outcome and delivers(outcome, policy, result, detail)
   }
 
   // `truncate_body` keeps the Retry-After of an error whose body breaks off.
@@ -125,10 +129,10 @@ pub fn Bureau.history(self, policy: Str) -> History {
     if outcome is not :not_sent(_) { was_reached = true }
 
     match progress_of(outcome) {
-      :settled => return read_history(outcome, policy)
+      :settled => return read_history(outcome, policy, detail)
       :faulted => if not faults.wait() {
         if not was_reached { fail no_answer(outcome, is_general: true) }
-        return read_history(outcome, policy)
+        return read_history(outcome, policy, detail)
       }
       :paused => pauses += 1
     }

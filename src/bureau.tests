@@ -30,7 +30,7 @@ data Arrival { at_ms: Int, request: Text }
 data Session { outcomes: List<Text>, arrivals: List<Arrival> }
 
 fn outcome_of(bureau: Bureau, policy: Str) -> Text {
-  history = bureau.history(policy) catch e {
+  history = bureau.history(policy, :amounts) catch e {
     return if e.is_general { "general: {e.reason}" } else { e.reason }
   }
 
@@ -104,7 +104,7 @@ test "an answer that lacks a field is refused" {
 
 test "an answer that's cut at the size limit is refused, even if what's left can be read" {
   cut = web.Response { status: 200, body: copy answer().bytes, truncated: true }
-  expect read_history(:response(cut), "WC-1") fails Failure {
+  expect read_history(:response(cut), "WC-1", :amounts) fails Failure {
     reason: "the bureau's answer is too large",
     is_general: false,
   }
@@ -141,7 +141,7 @@ test "nor are bad figures, which say what's wrong with them" {
     ("9.50", "true", "exposures[0].payroll must be a number"),
     ("9.50", "92233720368547758.08", "exposures[0].payroll is out of range"),
   )
-  history = parse_history(answer(one_report.replace(sound, bad)), "WC-1")
+  history = parse_history(answer(one_report.replace(sound, bad)), "WC-1", each(Detail.all))
   expect history.reports[0].totals() fails :bad_figures(1, problem)
 }
 
@@ -495,7 +495,7 @@ test "a bureau that's down or refuses the token is no use for any policy" {
 test "a connection that can never be secure isn't tried again, for this policy or any other" {
   outcome = web.SendResult.not_sent(each(:tls_mismatch, :needs_client_certificate))
   expect progress_of(outcome) == :settled
-  expect read_history(outcome, "WC-1") fails Failure { is_general: true, .. }
+  expect read_history(outcome, "WC-1", :amounts) fails Failure { is_general: true, .. }
 }
 
 type Delay = Int where 0 <= it <= 3000

@@ -20,7 +20,7 @@ claim never uses network except [pace.send]
 // A rating is only written out if it's the rating, for that date, of what was just fetched for
 // that policy. So a policy whose fetch failed gets none.
 claim before sheets.format_rating(policy, rating_date, issued) {
-  last Bureau.history(_, policy) returned history and rating.rate(history, rating_date) == issued
+  last Bureau.history(_, policy, _) returned history and rating.rate(history, rating_date) == issued
 }
 
 // Rates each policy in FILE, a CSV with the columns policy and rating_date, or else in standard
@@ -52,7 +52,7 @@ type Run { bureau: Bureau, has_given_up: Bool = false, has_unrated: Bool = false
 // Returns none if the reports can't be had, which isn't the same as their being missing.
 fn Run.fetch(edit self, policy: Str) -> History? {
   if @has_given_up { return none }
-  @bureau.history(policy) catch failure {
+  @bureau.history(policy, :amounts) catch failure {
     complain("{policy}: {failure.reason}")
     if failure.is_general {
       complain("any policies after this one are left unrated")

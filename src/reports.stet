@@ -18,6 +18,14 @@ pub type Lines<T> = sound(List<T>) | bad(Box<BadLines>)
 // `amounts` is text that only serves to tell a repeat of a report from a different one.
 pub data BadLines { problem: Text, amounts: Text }
 
+// A class that isn't text keeps its JSON, to tell a repeat of a report from a different one.
+pub type Class = named(Text) | not_text(Text) | absent
+pub type LossKind = ordinary | medical_only | unreadable
+
+// Each exposure's class and each loss's kind, in the order of the report's lines. They're kept
+// apart from the amounts, because only a mod needs them, and a wrong one spoils no amount.
+pub data Codes { classes: Lines<Class>, kinds: Lines<LossKind> }
+
 // A report covers a whole policy year. A correction restates all of it, and not just what changed.
 pub data Report {
   filing: Filing,
@@ -25,6 +33,7 @@ pub data Report {
   corrects: Filing? = none,
   exposures: Lines<Exposure>,
   losses: Lines<Loss>,
+  codes: Box<Codes>? = none,  // They're only read if mods are wanted.
 }
 
 // Why a policy's reports can't be trusted for a rating.

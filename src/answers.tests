@@ -1,0 +1,78 @@
+// The one report of an answer, with this exposure and this loss.
+fn report_with(exposure: Str, loss: Str, detail: Detail) -> Report {
+  body = `{"policy": "WC-1", "inception": "2015-07-01", "reports": [`
+    + "\{\"filing\": 1, \"policy_year\": 2024, \"exposures\": [\{{exposure}\}], \"losses\": [\{{loss}\}]\}]\}"
+  read(body, detail).reports[0]
+}
+
+test "a class is text, and anything else leaves the payroll sound" {
+  (field, class) = each(
+    (`"class": "5403"`, Class.named("5403")),
+    (`"class": "\u0035403"`, Class.named("5403")),
+    (`"class": " 5403"`, Class.named(" 5403")),
+    (`"class": 5403`, Class.not_text("5403")),
+    (`"class": [ "5403" ]`, Class.not_text(`["5403"]`)),
+    (`"class": "\ud800"`, Class.not_text(`"\ud800"`)),
+    (`"class": null`, Class.absent),
+    (`"medical_only": 7`, Class.absent),
+  )
+  report = report_with(`"payroll": 9, ` + field, `"incurred": 2`, :codes)
+  expect report.exposures == :sound([Exposure { payroll: 9 }])
+  expect report.codes?.classes == some(:sound([class]))
+}
+
+test "medical_only is true, false, null or absent, and anything else leaves the loss sound" {
+  (field, kind) = each(
+    (`"medical_only": true `, LossKind.medical_only),
+    (`"medical_only": false`, LossKind.ordinary),
+    (`"medical_only": null`, LossKind.ordinary),
+    (`"class": 7`, LossKind.ordinary),
+    (`"medical_only": "true"`, LossKind.unreadable),
+    (`"medical_only": 0`, LossKind.unreadable),
+  )
+  report = report_with(`"payroll": 9`, `"incurred": 2, ` + field, :codes)
+  expect report.losses == :sound([Loss { incurred: 2 }])
+  expect report.codes?.kinds == some(:sound([kind]))
+}
+
+test "codes are ignored unless they're asked for, even beside bad amounts" {
+  (payroll, incurred) = (`"payroll": ` + each("9", "-9"), `"incurred": ` + each("2", "-2"))
+  code = each(`"5403"`, "true", "7", `true, "class": 1, "medical_only": 1`)
+  expect report_with(
+    "{payroll}, \"class\": {code}",
+    "{incurred}, \"medical_only\": {code}",
+    :amounts,
+  ) == report_with(payroll, incurred, :amounts)
+}
+
+test "reports differ if their codes do, however they're spelled, even beside bad amounts" {
+  (payroll, incurred) = (`"payroll": ` + each("9", "-9"), `"incurred": ` + each("2", "-2"))
+  (class, medical_only, is_same) = each(
+    (`"\u0035403", "medical_only": true`, `false, "class": 7`, true),
+    (`"5403"`, "null", true),
+    (`"8810"`, "false", false),
+    ("5403", "false", false),
+    (`"5403"`, "true", false),
+    (`"5403"`, `"no"`, false),
+  )
+  original = report_with(payroll + `, "class": "5403"`, incurred, :codes)
+  twin = report_with(
+    "{payroll}, \"class\": {class}",
+    "{incurred}, \"medical_only\": {medical_only}",
+    :codes,
+  )
+  expect (twin == original) == is_same
+}
+
+test "a code that's given twice is bad, and leaves the amounts sound" {
+  report = report_with(
+    `"payroll": 9, "class": "5403", "class": "8810"`,
+    `"incurred": 2, "medical_only": true, "medical_only": false`,
+    :codes,
+  )
+  expect report.totals() == reports.Totals { filing: 1, payroll: 9, losses: 2 }
+  expect report.codes?.classes is some(:bad(bad))
+    and bad.problem == "exposures[0].class appears twice"
+  expect report.codes?.kinds is some(:bad(bad))
+    and bad.problem == "losses[0].medical_only appears twice"
+}
