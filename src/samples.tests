@@ -1,6 +1,7 @@
 // Helpers that several modules' tests share.
 import time { Date }
 import ./reports { Amount, Exposure, Filing, Loss, Report }
+import ./values { ValueSet }
 
 pub fn date(text: Str) -> Date { Date.parse(text) else panic("that isn't a date") }
 
@@ -31,3 +32,8 @@ pub const values_file = `
     "bands": [{"from": 75000, "weight": 0.2, "ballast": 40000, "max_mod": 3},
               {"from": 5000, "weight": 0.1, "ballast": 30000, "max_mod": 1.6}]}]
   `
+
+pub fn set_of_2027() -> ValueSet {
+  all = values.parse(values_file) catch _ { panic("the sample has no mistakes") }
+  all.in_force(date("2027-01-01")) else panic("the sample has a set for 2027")
+}
