@@ -23,16 +23,23 @@ pub data ValueSet {
   bands: Map<Amount, Band>,
 }
 
-// Returns none if the insured is too small to modify. Three years' cents may not fit in an Int.
-pub fn ValueSet.band_for(self, expected_cents: i128) -> Band? {
-  claim (result is none) == every from, _ in @bands { from.units > expected_cents }
-  claim if result is some(band) {
+// Whether this is the band with the highest `from` at or below the expected losses, or is none and
+// they're below every band.
+pub spec fn ValueSet.is_band_for(self, expected_cents: Int, chosen: Band?) -> Bool {
+  if chosen is some(band) {
     any highest, held in @bands {
       held == band
         and highest.units <= expected_cents
         and every from, _ in @bands { from <= highest or from.units > expected_cents }
     }
+  } else {
+    every from, _ in @bands { from.units > expected_cents }
   }
+}
+
+// Returns none if the insured is too small to modify. Three years' cents may not fit in an Int.
+pub fn ValueSet.band_for(self, expected_cents: i128) -> Band? {
+  claim @is_band_for(expected_cents, result)
 
   @bands[try @bands.keys().filter(from => from.units <= expected_cents).max()]
 }
