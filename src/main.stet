@@ -1,4 +1,4 @@
-// unitstat --limit N [--per TIME] [FILE]
+// unitstat --limit N [--per TIME] [--values FILE] [FILE]
 //
 // Rates each policy in a list from the reports on the bureau's server at BUREAU_URL.
 import cli
@@ -10,9 +10,11 @@ import system
 import time { Date }
 import web
 import ./bureau { Bureau }
+import ./modification { Worksheet }
 import ./pace
 import ./rating { History }
 import ./sheets
+import ./values { Values }
 
 // Every request waits its turn, because there's no other way to send one.
 claim never uses network except [pace.send]
@@ -23,15 +25,24 @@ claim before sheets.format_rating(policy, rating_date, issued) {
   last Bureau.history(_, policy, _) returned history and rating.rate(history, rating_date) == issued
 }
 
+// So is one with a mod, and its mod is worked out from the same reports, by the set in force.
+claim before sheets.format_modified(policy, rating_date, issued, worked) {
+  last Bureau.history(_, policy, _) returned history
+    and rating.rate(history, rating_date) == issued
+    and last Values.in_force(_, rating_date) returned some(set)
+    and Worksheet(issued, history.reports, set) == worked
+}
+
 // Rates each policy in FILE, a CSV with the columns policy and rating_date, or else in standard
 // input. BUREAU_URL is the bureau's address, and BUREAU_TOKEN its token, if it needs one.
 data Options {
   file: cli.File?,
   limit: pace.RequestCount,  // the most requests that the bureau takes in one window
   per: pace.Window = 1m,     // the length of that window
+  values: cli.File?,         // a JSON file of rating values, to work out each mod from
 }
 
-Options is cli.Cli { file as "FILE" }
+Options is cli.Cli { file as "FILE", values as "--values FILE" }
 
 fn complain(message: Str) { Log.line("unitstat: {system.unquoted_line(message)}") }
 
@@ -46,13 +57,32 @@ fn read_worklist(file: cli.File?) -> sheets.Worklist {
   sheets.parse_worklist(bytes.utf8() else fail error.bad_request("it isn't UTF-8"))
 }
 
+// They have to cover the whole list.
+fn read_values(file: cli.File, worklist: sheets.Worklist) -> Values {
+  rating_values = values.parse(io.reader(file.path()).read_all())
+  for policy, rating_dates in worklist {
+    for rating_date in rating_dates {
+      if rating_values.in_force(rating_date) is none {
+        fail values.Mistake {
+          path: "",
+          problem: "has no set effective by {rating_date}, when {policy} is rated",
+        }
+      }
+    }
+  }
+
+  rating_values
+}
+
 // The progress of one run through a list.
-type Run { bureau: Bureau, has_given_up: Bool = false, has_unrated: Bool = false }
+type Run { bureau: Bureau, values: Values?, has_given_up: Bool = false, has_unrated: Bool = false }
+
+fn Run.has_mods(self) -> Bool { @values is not none }
 
 // Returns none if the reports can't be had, which isn't the same as their being missing.
 fn Run.fetch(edit self, policy: Str) -> History? {
   if @has_given_up { return none }
-  @bureau.history(policy, :amounts) catch failure {
+  @bureau.history(policy, if @has_mods() { :codes } else { :amounts }) catch failure {
     complain("{policy}: {failure.reason}")
     if failure.is_general {
       complain("any policies after this one are left unrated")
@@ -63,22 +93,31 @@ fn Run.fetch(edit self, policy: Str) -> History? {
   }
 }
 
+fn Run.rated_rows(self, policy: Str, rating_date: Date, history: History) -> Text {
+  issued = rating.rate(history, rating_date)
+  rating_values = @values else return sheets.format_rating(policy, rating_date, issued)
+  set = rating_values.in_force(rating_date) else panic("every listed date has a set")
+  sheets.format_modified(policy, rating_date, issued, Worksheet(issued, history.reports, set))
+}
+
 fn Run.rows(edit self, policy: Str, rating_date: Date, fetched: History?) -> Text {
   if fetched is some(history) {
     {
-      return sheets.format_rating(policy, rating_date, rating.rate(history, rating_date))
+      return @rated_rows(policy, rating_date, history)
     } catch flaw {
-      complain("{policy}: {flaw}")
+      // With rating values, one report may be fit for one date and not for another.
+      which = if @has_mods() { " (rating date {rating_date})" } else { "" }
+      complain("{policy}: {flaw}{which}")
     }
   }
 
   @has_unrated = true
-  sheets.format_unrated(policy, rating_date)
+  sheets.format_unrated(policy, rating_date, @has_mods())
 }
 
 // A long list takes hours, so each rating is written as soon as it's ready.
 fn Run.rate_all(edit self, worklist: sheets.Worklist) {
-  io.write_stdout(sheets.header())
+  io.write_stdout(sheets.header(@has_mods()))
   for policy, rating_dates in worklist {
     history = @fetch(policy)
     for rating_date in rating_dates { io.write_stdout(@rows(policy, rating_date, history)) }
@@ -94,7 +133,14 @@ fn main() -> u8 {
     return 2
   }
 
-  var run = Run { bureau: server }
+  var run = Run { bureau: server, values: none }
+  if options.values is some(file) {
+    run.values = read_values(file, worklist) catch e {
+      complain("can't use the values file: {e}")
+      return 2
+    }
+  }
+
   with pace.Turns = limit.limiter(), Http = client.new_pool(quiet: true) {
     run.rate_all(worklist) catch e {
       return io.report(3, "unitstat: the output is incomplete: {e}")

@@ -7,7 +7,7 @@ import server/scenarios {
 import ./answers
 import ./model
 import ./reports { Report }
-import ./samples { date, report }
+import ./samples { date, report, values_file }
 
 with scenarios
 
@@ -283,10 +283,11 @@ fn filed(
 fn rate_reports(
   on_file: [Text],
   list: Str = "policy,rating_date\nWC-1,2027-07-01\n",
+  options: Str = "",
 ) -> CommandResult {
   Peers.answers["WC-1"] =
     `{"policy": "WC-1", "inception": "2015-07-01", "reports": [` + on_file.join(", ") + "]}"
-  run_command("--limit 60", input: list)
+  run_command("--limit 60 {options}", input: list)
 }
 
 // A run that rates WC-1 with this status, and these figures for 2023 to 2025.
@@ -406,5 +407,188 @@ test "a repeat of a bad report is harmless, and different bad figures under its 
     } else {
       expect run.stderr == "unitstat: WC-1: two different reports have filing number 3\n"
     }
+  })
+}
+
+// ## Mods
+
+const mod_header =
+  header.trim_end() + ",expected,expected_primary,primary,excess,weight,ballast,mod\n"
+
+fn payroll(amount: Str = "1000000", class: Str = `"5403"`) -> Text {
+  "\{\"payroll\": {amount}, \"class\": {class}\}"
+}
+
+fn loss(amount: Str) -> Text { "\{\"incurred\": {amount}\}" }
+
+fn medical(amount: Str, mark: Str = "true") -> Text {
+  "\{\"incurred\": {amount}, \"medical_only\": {mark}\}"
+}
+
+// Filings 1, 2 and 3 are for 2023, 2024 and 2025.
+fn coded(filing: Int, losses: [Text] = [], exposures: [Text] = [payroll()]) -> Text {
+  "\{\"filing\": {filing}, \"policy_year\": {2022 + filing}, "
+    + "\"exposures\": [{exposures.join(", ")}], \"losses\": [{losses.join(", ")}]\}"
+}
+
+fn modify(
+  on_file: [Text],
+  list: Str = "policy,rating_date\nWC-1,2027-07-01\n",
+  values_json: Str = values_file,
+) -> CommandResult {
+  write_file("values.json", values_json)
+  rate_reports(on_file, list, "--values values.json")
+}
+
+// The seven cells that follow `losses`, for each row of a run that rated everything.
+fn mod_cells(run: CommandResult) -> List<Text> {
+  expect run.exit_code == 0 and run.stderr == "" and run.stdout.starts_with(mod_header)
+  run.stdout.lines()[1..].map(row => row.split(',').list()[9..].join(","))
+}
+
+fn mods(run: CommandResult) -> List<Text> {
+  mod_cells(run).map(cells => cells.split(',').list()[6])
+}
+
+fn with_losses() -> List<Text> {
+  [coded(1, [loss("300000")]), coded(2, [loss("5000"), medical("30000")]), coded(3)]
+}
+
+test "each row has its year's figures and its rating's mod" {
+  with_bureau(() => {
+    expect modify(with_losses()) == CommandResult {
+      stdout: """
+        policy,rating_date,status,missing_years,year_start,year_end,filing,payroll,losses,expected,expected_primary,primary,excess,weight,ballast,mod
+        WC-1,2027-07-01,final,,2023-07-01,2024-07-01,1,1000000.00,300000.00,25000.00,10000.00,20000.00,230000.00,0.2000,40000.00,1.34
+        WC-1,2027-07-01,final,,2024-07-01,2025-07-01,2,1000000.00,35000.00,25000.00,10000.00,11000.00,3000.00,0.2000,40000.00,1.34
+        WC-1,2027-07-01,final,,2025-07-01,2026-07-01,3,1000000.00,0.00,25000.00,10000.00,0.00,0.00,0.2000,40000.00,1.34
+
+        """,
+    }
+  })
+}
+
+test "a contingent rating gets its mod from the reported years, and can be reissued" {
+  with_bureau(() => {
+    first = modify(with_losses()[..2])
+    expect first.stdout.lines()[3]
+      == "WC-1,2027-07-01,contingent,2025,2025-07-01,2026-07-01,,,,,,,,0.1000,30000.00,1.39"
+    expect mods(first) == ["1.39"; 3]
+    expect mods(modify(with_losses(), list: first.stdout)) == ["1.34"; 3]
+    expect mods(modify([coded(1, [loss("300000"), loss("300000")]), with_losses()[1]]))
+      == ["1.60"; 3]
+  })
+}
+
+test "halves round up, in a class's expected losses, a medical-only loss and the mod" {
+  with_bureau(() => {
+    small = payroll("2.50", `"8810"`)
+    (first, cells) = each(
+      (coded(1, [loss("475")]), "25000.00,10000.00,475.00,0.00,0.2000,40000.00,0.67"),
+      (coded(1, [loss("474.99")]), "25000.00,10000.00,474.99,0.00,0.2000,40000.00,0.66"),
+      (coded(1, [], [payroll(), small, small]), "25000.01,10000.01,0.00,0.00,0.2000,40000.00,0.66"),
+      (coded(1, [medical("20000.05")]), "25000.00,10000.00,6000.00,0.02,0.2000,40000.00,0.71"),
+    )
+    expect mod_cells(modify([first, coded(2), coded(3)]))[0] == cells
+  })
+}
+
+test "each rating date has its own set, and a class that one lacks stops only that rating" {
+  with_bureau(() => {
+    list = "policy,rating_date\nWC-1,2027-12-31\nWC-1,2028-01-01\n"
+    both = modify([coded(1), coded(2), coded(3)], list)
+    expect mods(both)[..3] == ["0.66"; 3]
+    expect mod_cells(both)[3..] == ["20000.00,10000.00,0.00,0.00,0.1000,30000.00,0.63"; 3]
+    expect Peers.arrivals.size == 1
+
+    clerical = coded(3, [], [payroll(), payroll("0", `"8810"`)])
+    expect modify([coded(1), coded(2), clerical], list) == CommandResult {
+      exit_code: 1,
+      stdout: both.stdout.lines()[..4].join("\n") + "\nWC-1,2028-01-01,unrated,,,,,,,,,,,,,\n",
+      stderr: "unitstat: WC-1: filing 3 can't be used for a mod: exposures[1].class is \"8810\", "
+        + "which isn't in the values effective 2028-01-01 (rating date 2028-01-01)\n",
+    }
+  })
+}
+
+test "a bad code stops a rating only if its report counts, and only with values" {
+  with_bureau(() => {
+    old_report = `{"filing": 5, "policy_year": 2016, "exposures": [{"payroll": 1000000}], `
+      + "\"losses\": [{medical("10", `"yes"`)}]\}"
+    numeric = coded(3, [], [payroll(class: "5403")])
+    correction = coded(3).replace(`"filing": 3`, `"filing": 4, "corrects": 3`)
+    twin = coded(3, [], [payroll(class: `"8810"`)])
+    (for_2025, filing, problem) = each(
+      ("{numeric}, {correction}", 4, ""),
+      (numeric, 3, "filing 3 can't be used for a mod: exposures[0].class must be text"),
+      ("{coded(3)}, {twin}", 3, "two different reports have filing number 3"),
+    )
+    on_file = [coded(1), coded(2), for_2025, old_report]
+    plain = [1, 2, filing].map(number => "{number},1000000.00,0.00")
+    expect rate_reports(on_file) == rated("final", plain.map(cells => cells[..]))
+
+    if problem.is_empty() {
+      rows = rate_reports(on_file).stdout
+        .lines()[1..]
+        .map(row => "{row},25000.00,10000.00,0.00,0.00,0.2000,40000.00,0.66\n")
+      expect modify(on_file) == CommandResult { stdout: mod_header + rows.join("") }
+    } else {
+      expect modify(on_file) == CommandResult {
+        exit_code: 1,
+        stdout: mod_header + "WC-1,2027-07-01,unrated,,,,,,,,,,,,,\n",
+        stderr: "unitstat: WC-1: {problem} (rating date 2027-07-01)\n",
+      }
+    }
+  })
+}
+
+test "an insured that's too small has a mod of 1.00, and one with no reports has none" {
+  with_bureau(() => {
+    small = [payroll("66666.40")]
+    on_file = [coded(1, [loss("90000")], small), coded(2, [], small), coded(3, [], small)]
+    expect mod_cells(modify(on_file))[0] == "1666.66,666.66,20000.00,70000.00,,,1.00"
+
+    unreported = modify([])
+    expect mod_cells(unreported) == [",,,,,,"; 3] and unreported.stdout.count(",contingent,") == 3
+
+    Peers.answers["NEW"] = `{"policy": "NEW", "inception": "2026-07-01", "reports": []}`
+    expect modify([], list_of(["NEW", "NOBODY"])).stdout
+      == mod_header
+        + "NEW,2027-07-01,no_experience,,,,,,,,,,,,,\nNOBODY,2027-07-01,unrated,,,,,,,,,,,,,\n"
+  })
+}
+
+test "the mod is exact when the years' total is too large for an amount" {
+  with_bureau(() => {
+    on_file =
+      [1, 2, 3].map(filing => coded(filing, [loss("300000")], [payroll("90000000000000000")]))
+    expect mod_cells(modify(on_file, values_json: values_file.replace("2.5", "100")))
+      == ["90000000000000000.00,36000000000000000.00,20000.00,230000.00,0.2000,40000.00,0.48"; 3]
+  })
+}
+
+test "a mistake in the values, or a date before them all, is reported before any request" {
+  with_bureau(() => {
+    refusal = "unitstat: can't use the values file:"
+    for (from, to, mistake) in [
+      ("0.2", "1.0001", "[1].bands[0].weight must be 0 to 1"),
+      ("40000", "0", "[1].bands[0].ballast must be more than 0"),
+      ("20000", "250000.01", "[1].split must be at most loss_limit"),
+      ("8810", "5403", "[1].classes[1].class repeats 5403"),
+      ("bands", "other", "[0].bands is needed"),
+    ] {
+      expect modify(with_losses(), values_json: values_file.replace(from, to))
+        == CommandResult { exit_code: 2, stderr: "{refusal} {mistake}\n" }
+    }
+
+    expect modify(with_losses(), list_of(["WC-1"]) + "{each("WC-1", "WC-2")},2026-12-31\n")
+        is CommandResult { exit_code: 2, stdout: "", stderr, .. }
+      and stderr.starts_with("{refusal} it has no set effective by 2026-12-31, when WC-")
+    expect rate_reports(with_losses(), options: "--values nowhere.json") == CommandResult {
+      exit_code: 2,
+      stderr: "{refusal} \"nowhere.json\": no such file or folder\n",
+    }
+
+    expect Peers.arrivals.is_empty()
   })
 }

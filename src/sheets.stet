@@ -1,9 +1,13 @@
 // The CSV that the analyst gives, and the CSV of ratings that they get back. The ratings have the
 // columns of a list too, so that their rows can be given again for a reissue.
 import csv
+import format { Flat }
 import time { Date }
+import ./figures { Figures }
+import ./modification { Factor, Worksheet }
 import ./rating { Experience, Rating }
 import ./reports
+import ./values
 
 type PolicyNumber = Text where not it.is_empty(), "can't be blank"
 data Wanted is csv.Csv { policy: PolicyNumber, rating_date: Date }
@@ -51,11 +55,26 @@ data Row is csv.Csv {
   losses: reports.Usd? = none,
 }
 
-pub fn header() -> Text { csv.column_names<Row>().join(",") + "\n" }
+// With rating values, a row also has its year's figures, and then its rating's.
+data ModRow is csv.Csv {
+  plain: Flat<Row>,
+  expected: reports.Usd? = none,
+  expected_primary: reports.Usd? = none,
+  primary: reports.Usd? = none,
+  excess: reports.Usd? = none,
+  weight: values.Share? = none,
+  ballast: reports.Usd? = none,
+  mod: values.Mod? = none,
+}
 
-fn format_rows(rows: [Row]) -> Text {
+pub fn header(has_mods: Bool = false) -> Text {
+  names = if has_mods { csv.column_names<ModRow>() } else { csv.column_names<Row>() }
+  names.join(",") + "\n"
+}
+
+fn format_rows<R: csv.Csv>(rows: [R]) -> Text {
   var writer = csv.Writer.for_programs(',', line_ending: :lf)
-  writer.use_header(csv.column_names<Row>())
+  writer.use_header(csv.column_names<R>())
   for row in rows {
     writer.write_record(row) catch _ { panic("every field fits in a cell") }
   }
@@ -119,6 +138,47 @@ pub fn format_rating(policy: Str, rating_date: Date, issued: Rating) -> Text {
   format_rows(rows_of(policy, rating_date, issued))
 }
 
-pub fn format_unrated(policy: Str, rating_date: Date) -> Text {
-  format_rows([Row { policy, rating_date, status: "unrated" }])
+fn ModRow.new(plain: Row, year: Figures?, factor: Factor?) -> ModRow {
+  ModRow {
+    plain: Flat(plain),
+    expected: year?.expected,
+    expected_primary: year?.expected_primary,
+    primary: year?.primary,
+    excess: year?.excess,
+    weight: factor?.band?.weight,
+    ballast: factor?.band?.ballast,
+    mod: factor?.mod,
+  }
+}
+
+// Whether a row has a year's figures and a rating's, with blanks for whichever there aren't.
+spec fn shows_mod(row: ModRow, year: Figures?, factor: Factor?) -> Bool {
+  row.expected == year?.expected
+    and row.expected_primary == year?.expected_primary
+    and row.primary == year?.primary
+    and row.excess == year?.excess
+    and row.weight == factor?.band?.weight
+    and row.ballast == factor?.band?.ballast
+    and row.mod == factor?.mod
+}
+
+fn mod_rows_of(policy: Str, rating_date: Date, issued: Rating, worked: Worksheet) -> List<ModRow> {
+  require worked.years.size == issued.years.size
+
+  claim result.map(row => row.plain.value) == rows_of(policy, rating_date, issued)
+  claim every i, year in worked.years { shows_mod(result[i], year, worked.factor) }
+  claim if worked.years.is_empty() { shows_mod(result[0], none, none) }
+
+  rows = rows_of(policy, rating_date, issued)
+  if worked.years.is_empty() { return [ModRow { plain: Flat(rows[0]) }] }
+  List.filled_by(rows.size, i => ModRow(rows[i], worked.years[i], worked.factor))
+}
+
+pub fn format_modified(policy: Str, rating_date: Date, issued: Rating, worked: Worksheet) -> Text {
+  format_rows(mod_rows_of(policy, rating_date, issued, worked))
+}
+
+pub fn format_unrated(policy: Str, rating_date: Date, has_mods: Bool = false) -> Text {
+  row = Row { policy, rating_date, status: "unrated" }
+  if has_mods { format_rows([ModRow { plain: Flat(row) }]) } else { format_rows([row]) }
 }
