@@ -99,17 +99,27 @@ test "it rates each policy in a file" {
 }
 
 test "varied policies get the model's rows, from the bureau's answer to the output" (seed: u64) {
+  expect_model_rows(seed, [])
+}
+
+test "so do they with varied rating values" (seed: u64, values_seed: u64) {
+  expect_model_rows(seed, model.any_sets(values_seed))
+}
+
+fn expect_model_rows(seed: u64, sets: [model.RatingSet]) {
   with_bureau(() => {
-    var list = list_of([]), expected = "{header}"
+    var list = list_of([]), expected = if sets.is_empty() { "{header}" } else { "{mod_header}" }
     for policy in model.any_policies(seed) {
       Peers.answers[policy.number] = policy.answer()
       for rating_date in policy.rating_dates {
         list.add("{policy.number},{rating_date}\n")
-        expected.add(policy.rows(rating_date))
+        expected.add(policy.rows(rating_date, sets))
       }
     }
 
-    run = run_command("--limit 60", input: list)
+    write_file("values.json", model.values_json(sets))
+    options = if sets.is_empty() { "" } else { "--values values.json" }
+    run = run_command("--limit 60 {options}", input: list)
     expect run.stdout.lines() == expected.lines()
     expect run.exit_code == if expected.contains(",unrated,") { 1 } else { 0 }
   })
@@ -120,6 +130,16 @@ test "the model's policies get every kind of rating" {
   for status in ["final", "contingent", "no_experience", "unrated"] {
     expect rows.count(rating => rating.contains(",{status},")) >= 3
   }
+}
+
+test "and every kind of mod" {
+  (policies, sets) = (model.any_policies(1) + model.any_policies(2), model.any_sets(1))
+  plain = policies.flat_map(policy => policy.rating_dates.map(day => policy.rows(day)))
+  rows = policies.flat_map(policy => policy.rating_dates.map(day => policy.rows(day, sets)))
+  expect rows.count(rating => rating.contains(",unrated,"))
+    >= plain.count(rating => rating.contains(",unrated,")) + 3
+  expect rows.count(rating => rating.ends_with(",,,1.00\n")) >= 3
+  expect Set.of(rows.map(rating => "{rating.cut_last(',').1 else ""}")).size >= 10
 }
 
 test "a contingent rating is reissued as final once the late report arrives" {

@@ -1,29 +1,52 @@
-// A plain model of the whole program, written from SPEC.md and NOTES.md, and made-up policies to
-// try it on. It uses none of the program's modules, and writes its own JSON and CSV.
+// A plain model of the whole program, written from SPEC.md, NOTES.md and README.md, and made-up
+// policies to try it on. It uses none of the program's modules, and writes its own JSON and CSV.
 import random { Rng }
 import time { Date }
 
-// Amounts are in cents. A bad list is given as its JSON, with NAME for the amount's field.
-pub type Figures = amounts(List<Int>) | bad(Text) | absent
+// `code` is the JSON of a line's class or medical_only, and is empty if it has none.
+pub data Line { cents: Int, code: Text }
+
+// A bad list is given as its JSON, with NAME for the amount's field.
+pub type Figures = amounts(List<Line>) | bad(Text) | absent
 pub data Filed { filing: Int, year: Int, corrects: Int?, payrolls: Figures, losses: Figures }
 pub data Policy { number: Text, inception: Date, filed: List<Filed>, rating_dates: List<Date> }
 
 fn dollars(cents: Int) -> Text { "{cents / 100}.{(cents % 100).zero_pad(2)}" }
 
-fn lines_json(name: Str, amounts: [Int]) -> Text {
-  amounts.map(cents => "\{\"{name}\": {dollars(cents)}, \"class\": \"8810\"\}").join(", ")
+// The code goes in both fields, of which each kind of line has to ignore one.
+fn Line.json(self, name: Str) -> Text {
+  codes = if @code.is_empty() { "" } else { ", \"class\": {@code}, \"medical_only\": {@code}" }
+  "\{\"{name}\": {dollars(@cents)}{codes}\}"
 }
 
 fn Figures.json(self, name: Str) -> Text? {
   match self {
-    :amounts(amounts) => "[{lines_json(name, amounts)}]"
+    :amounts(lines) => "[{lines.map(line => line.json(name)).join(", ")}]"
     :bad(list) => list.replace("NAME", name)
     :absent => none
   }
 }
 
 fn Figures.total(self) -> Text? {
-  if self is :amounts(amounts) { dollars(amounts.sum()) } else { none }
+  if self is :amounts(lines) { dollars(lines.sum(line => line.cents)) } else { none }
+}
+
+fn Figures.recoded(self, recode: fn(Str) -> Text) -> Figures {
+  :amounts(lines) = self else return self
+  :amounts(lines.map(line => Line { ..line, code: recode(line.code) }))
+}
+
+// What's left of a report once the differences that don't matter are gone.
+fn Filed.essence(self, has_values: Bool) -> Filed {
+  Filed {
+    ..self,
+    payrolls: @payrolls.recoded(code => if has_values { code } else { "" }),
+    losses: @losses.recoded(code => if has_values and code is not "false" | "null" {
+      code
+    } else {
+      ""
+    }),
+  }
 }
 
 // A report's cells in a row, or none if it has bad figures.
@@ -85,37 +108,141 @@ fn Policy.on_file(self) -> Map<Int, Filed> {
   on_file
 }
 
-fn Policy.is_tied(self, year: Int) -> Bool {
+fn Policy.is_tied(self, year: Int, has_values: Bool) -> Bool {
   lowest = @on_file().get(year)?.filing else 0
   @filed.filter(report => report.year == year and report.filing >= lowest).any(report => {
-    Set.of(@filed.filter(other => other.filing == report.filing)).size > 1
+    twins = @filed.filter(other => other.filing == report.filing)
+    Set.of(twins.map(twin => twin.essence(has_values))).size > 1
   })
 }
 
-// The rows that the program should write for this policy on this date.
-pub fn Policy.rows(self, rating_date: Date) -> Text {
+// The rows that the program should write for this policy on this date. `sets` is empty if it
+// has no rating values.
+pub fn Policy.rows(self, rating_date: Date, sets: [RatingSet] = []) -> Text {
+  has_values = not sets.is_empty()
+  blanks = if has_values { ",,,,,,,,,,,,," } else { ",,,,,," }
   (lead, period, on_file) = ("{@number},{rating_date}", @period(rating_date), @on_file())
   years = period.map(((start, _)) => Int(start.year))
   early = @filed.map(report => report.year).filter(year => year < @inception.year)
-  if early.any(year => on_file.has(year)) or (early + years).any(year => @is_tied(year)) {
-    return "{lead},unrated,,,,,,\n"
+  if early.any(year => on_file.has(year))
+      or (early + years).any(year => @is_tied(year, has_values)) {
+    return "{lead},unrated{blanks}\n"
   }
 
-  if years.is_empty() { return "{lead},no_experience,,,,,,\n" }
+  if years.is_empty() { return "{lead},no_experience{blanks}\n" }
   missing = years.filter(year => not on_file.has(year)).map(year => "{year}").join(" ")
   status = if missing.is_empty() { "final" } else { "contingent" }
+  set = sets.filter(each => each.effective <= rating_date).max_by(each => each.effective)
+  mod_cells: List<Text> = if set is some(in_force) {
+    in_force.cells(years.map(year => on_file.get(year))) else return "{lead},unrated{blanks}\n"
+  } else {
+    List.filled(years.size, "")
+  }
+
   var rows = ""
-  for (start, end) in period {
+  for i, (start, end) in period {
     figures = if on_file.get(start.year) is some(report) {
-      report.cells() else return "{lead},unrated,,,,,,\n"
+      report.cells() else return "{lead},unrated{blanks}\n"
     } else {
       ",,"
     }
 
-    rows.add("{lead},{status},{missing},{start},{end},{figures}\n")
+    rows.add("{lead},{status},{missing},{start},{end},{figures}{mod_cells[i]}\n")
   }
 
   rows
+}
+
+// ## The mod
+
+// Amounts are in cents, `max_mod` is in hundredths, and the rest are in ten-thousandths.
+pub data Class { code: Text, rate: Int, primary_share: Int }
+pub data Band { from: Int, weight: Int, ballast: Int, max_mod: Int }
+
+pub data RatingSet {
+  effective: Date,
+  split: Int,
+  loss_limit: Int,
+  classes: List<Class>,
+  bands: List<Band>,
+}
+
+fn four_places(units: Int) -> Text { "{units / 10_000}.{(units % 10_000).zero_pad(4)}" }
+
+fn RatingSet.json(self) -> Text {
+  classes = @classes.map(class => {
+    "\{\"class\": {class.code}, \"rate\": {four_places(class.rate)}, "
+      + "\"primary_share\": {four_places(class.primary_share)}\}"
+  })
+
+  bands = @bands.map(band => {
+    "\{\"from\": {dollars(band.from)}, \"weight\": {four_places(band.weight)}, "
+      + "\"ballast\": {dollars(band.ballast)}, \"max_mod\": {dollars(band.max_mod)}\}"
+  })
+
+  "\{\"effective\": \"{@effective}\", \"split\": {dollars(@split)}, "
+    + "\"loss_limit\": {dollars(@loss_limit)}, "
+    + "\"classes\": [{classes.join(", ")}], \"bands\": [{bands.join(", ")}]\}"
+}
+
+pub fn values_json(sets: [RatingSet]) -> Text { "[{sets.map(set => set.json()).join(", ")}]" }
+
+fn nearest(numerator: i128, denominator: i128) -> i128 {
+  numerator / denominator + if 2 * (numerator % denominator) >= denominator { 1 } else { 0 }
+}
+
+// A report's expected, expected primary, primary and excess losses, or none if it's unfit.
+fn RatingSet.figures(self, report: Filed) -> [i128; 4]? {
+  (:amounts(payrolls), :amounts(losses)) = (report.payrolls, report.losses) else return none
+  if payrolls.any(line => not @classes.any(class => class.code == line.code)) { return none }
+
+  var figures: [i128; 4] = [0; 4]
+  for class in @classes {
+    payroll = payrolls.filter(line => line.code == class.code).sum(line => i128(line.cents))
+    expected = nearest(payroll * class.rate, 1_000_000)
+    figures[0] += expected
+    figures[1] += nearest(expected * class.primary_share, 10_000)
+  }
+
+  for loss in losses {
+    tenths = match loss.code {
+      "true" => 3
+      "false" | "null" | "" => 10
+      else => return none
+    }
+
+    figures[2] += nearest(i128(min(loss.cents, @split)) * tenths, 10)
+    figures[3] += nearest(i128(loss.cents.clamp(@split, @loss_limit) - @split) * tenths, 10)
+  }
+
+  figures
+}
+
+// The weight, ballast and mod for these totals.
+fn RatingSet.mod_cells(self, totals: [i128; 4]) -> Text {
+  [expected, expected_primary, primary, excess] = totals
+  band = @bands.sorted_by(each => each.from).last_where(each => each.from <= expected)
+    else return ",,1.00"
+  weighted = band.weight * excess + (10_000 - band.weight) * (expected - expected_primary)
+  mod = nearest(10_000 * (primary + band.ballast) + weighted, 100 * (expected + band.ballast))
+  "{four_places(band.weight)},{dollars(band.ballast)},{dollars(Int(min(mod, i128(band.max_mod))))}"
+}
+
+// The cells that follow `losses` on each year's row, or none if the rating is unrated.
+fn RatingSet.cells(self, years: [Filed?]) -> List<Text>? {
+  var cells = List<Text>(), totals: [i128; 4] = [0; 4]
+  for year in years {
+    if year is some(report) {
+      figures = try @figures(report)
+      for i, cents in figures { totals[i] += cents }
+      cells.push(figures.map(cents => dollars(Int(cents))).join(","))
+    } else {
+      cells.push(",,,")
+    }
+  }
+
+  shared = if years.all(year => year is none) { ",," } else { @mod_cells(totals) }
+  cells.map(own => ",{own},{shared}")
 }
 
 // ## Made-up policies
@@ -135,9 +262,24 @@ fn any_date(edit rng: Rng, year: Int) -> Date {
 }
 
 // The largest are too long for a float to hold exactly.
-fn any_amounts(edit rng: Rng) -> List<Int> {
+fn any_amount(edit rng: Rng) -> Int {
   bounds: [Int] = [1, 100, 100_000_000, 1 << 60]
-  List.filled_by(rng.below(4), _ => rng.below(bounds[rng.below(bounds.size)]))
+  rng.below(bounds[rng.below(bounds.size)])
+}
+
+// The first three of each are good.
+const class_codes: [Str] = [`"5403"`, `"8810"`, `"0042"`, `"42"`, "5403", ""]
+const marks: [Str] = ["true", "false", "", "null", `"yes"`]
+
+fn any_code(edit rng: Rng, codes: [Str]) -> Text {
+  codes[rng.below(if rng.below(10) == 0 { codes.size } else { 3 })]
+}
+
+fn any_lines(edit rng: Rng, codes: [Str]) -> List<Line> {
+  List.filled_by(rng.below(4), _ => Line {
+    cents: any_amount(edit rng),
+    code: any_code(edit rng, codes),
+  })
 }
 
 const bad_lists: [Str] = [
@@ -170,11 +312,11 @@ fn any_bad_figures(edit rng: Rng) -> Figures {
   }
 }
 
-fn any_figures(edit rng: Rng, may_be_bad: Bool) -> Figures {
+fn any_figures(edit rng: Rng, may_be_bad: Bool, codes: [Str]) -> Figures {
   if may_be_bad and rng.below(8) == 0 {
     any_bad_figures(edit rng)
   } else {
-    :amounts(any_amounts(edit rng))
+    :amounts(any_lines(edit rng, codes))
   }
 }
 
@@ -187,11 +329,24 @@ fn any_reports(edit rng: Rng, first_year: Int) -> List<Filed> {
       filing: if rng.below(20) == 0 { rng.below(next + 1) } else { next },
       year: first_year + if rng.below(100) == 0 { -1 } else { rng.below(6) },
       corrects: if rng.below(4) == 0 { rng.below(next + 2) } else { none },
-      payrolls: any_figures(edit rng, is_careless),
-      losses: any_figures(edit rng, is_careless),
+      payrolls: any_figures(edit rng, is_careless, class_codes),
+      losses: any_figures(edit rng, is_careless, marks),
     }
 
     filed.grow_by(if rng.below(10) == 0 { 2 } else { 1 }, report)
+
+    // Or it's sent again with other codes.
+    match rng.below(30) {
+      0 => filed.push(Filed {
+        ..report,
+        payrolls: report.payrolls.recoded(_ => any_code(edit rng, class_codes)),
+      })
+      1 => filed.push(Filed {
+        ..report,
+        losses: report.losses.recoded(_ => any_code(edit rng, marks)),
+      })
+      else => {}
+    }
   }
 
   rng.shuffle(edit filed)
@@ -212,4 +367,52 @@ pub fn any_policies(seed: u64) -> List<Policy> {
       ).keys(),
     }
   })
+}
+
+// Half of these are at an end of the range.
+fn any_between(edit rng: Rng, low: Int, high: Int) -> Int {
+  match rng.below(4) {
+    0 => low
+    1 => high
+    else => low + rng.below(high - low + 1)
+  }
+}
+
+fn any_set(edit rng: Rng, effective: Date) -> RatingSet {
+  (one, other) = (any_amount(edit rng), any_amount(edit rng))
+  var rates = class_codes[..3 + rng.below(2)].map(code => Class {
+    code,
+    rate: any_between(edit rng, 0, 1_000_000),
+    primary_share: any_between(edit rng, 0, 10_000),
+  })
+
+  rng.shuffle(edit rates)
+
+  starts = Set.of(List.filled_by(1 + rng.below(4), _ => any_amount(edit rng)))
+  bands = starts.map(from => Band {
+    from,
+    weight: any_between(edit rng, 0, 10_000),
+    ballast: 1 + any_amount(edit rng),
+    max_mod: any_between(edit rng, 100, 10_000),
+  })
+
+  RatingSet {
+    effective,
+    split: min(one, other),
+    loss_limit: max(one, other),
+    classes: rates,
+    bands,
+  }
+}
+
+// There's a set for each year from before the first of the made-up policies began.
+pub fn any_sets(seed: u64) -> List<RatingSet> {
+  var rng = random.new(seed)
+  var sets = List.filled_by(22, n => {
+    effective = any_date(edit rng, 2015 + n)
+    any_set(edit rng, effective)
+  })
+
+  rng.shuffle(edit sets)
+  sets
 }
