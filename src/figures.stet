@@ -125,3 +125,60 @@ pub fn Figures.new(report: CodedReport, set: ValueSet) -> Figures {
 
   figures
 }
+
+// ## What must hold
+
+// It makes no difference how a class's payroll is split into lines, or what order lines are in.
+pub proof fn layout_is_ignored(one: CodedReport, other: CodedReport, set: ValueSet) {
+  require every class: Text {
+    class_payroll(one.payrolls, class) == class_payroll(other.payrolls, class)
+  }
+
+  require is_permutation(one.losses, other.losses)
+
+  claim every figures: Figures { figures.are_of(one, set) == figures.are_of(other, set) }
+
+  permutation_sum(one.losses, other.losses, loss => primary_cents(loss, set))
+  permutation_sum(one.losses, other.losses, loss => excess_cents(loss, set))
+}
+
+// Whether the expected losses are the same, and neither part of the actual ones is lower.
+pub spec fn Figures.are_no_better(self, than: Figures) -> Bool {
+  @expected == than.expected
+    and @expected_primary == than.expected_primary
+    and @primary >= than.primary
+    and @excess >= than.excess
+}
+
+spec fn is_no_better(after: CodedReport, before: CodedReport, set: ValueSet) -> Bool {
+  every earlier: Figures {
+    every later: Figures {
+      if earlier.are_of(before, set) and later.are_of(after, set) { later.are_no_better(earlier) }
+    }
+  }
+}
+
+pub proof fn adding_a_loss_never_helps(
+  before: CodedReport,
+  after: CodedReport,
+  at: Int,
+  set: ValueSet,
+) {
+  require after.payrolls == before.payrolls
+  require 0 <= at < after.losses.size and after.losses.without(at) == before.losses
+
+  claim is_no_better(after, before, set)
+
+  sum_without(after.losses, at, loss => primary_cents(loss, set))
+  sum_without(after.losses, at, loss => excess_cents(loss, set))
+}
+
+pub proof fn raising_losses_never_helps(before: CodedReport, after: CodedReport, set: ValueSet) {
+  require after.payrolls == before.payrolls and after.losses.size == before.losses.size
+  require every i, loss in after.losses {
+    loss.incurred >= before.losses[i].incurred
+      and loss.is_medical_only == before.losses[i].is_medical_only
+  }
+
+  claim is_no_better(after, before, set)
+}

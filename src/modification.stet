@@ -1,4 +1,5 @@
 // The experience modification, which compares a rating's actual losses with its expected ones.
+import time
 import ./coded { CodedReport }
 import ./figures { Figures }
 import ./rating { Experience, Rating }
@@ -48,6 +49,21 @@ fn Factor.new(years: [Figures], set: ValueSet) -> Factor {
   numerator = whole * (primary + ballast) + weight * excess + (whole - weight) * expected_excess
   hundredths = divide(100 * numerator, whole * (expected + ballast))
   Factor { band, mod: Mod.units(Int(min(hundredths, i128(band.max_mod.units)))) }
+}
+
+// With the lemmas in figures.stet, this shows that adding or raising a loss never lowers the mod.
+pub proof fn losses_never_lower_the_mod(before: [Figures], after: [Figures], set: ValueSet) {
+  require after.size == before.size
+  require every i, year in after { year.are_no_better(before[i]) }
+
+  claim Factor(after, set).mod >= Factor(before, set).mod
+
+  prove after.sum(year => year.expected.units) == before.sum(year => year.expected.units)
+  prove after.sum(year => year.expected_primary.units)
+    == before.sum(year => year.expected_primary.units)
+  prove after.sum(year => year.primary.units) >= before.sum(year => year.primary.units)
+  prove after.sum(year => year.excess.units) >= before.sum(year => year.excess.units)
+  prove every band: Band { formula(after, band) >= formula(before, band) }
 }
 
 // `years` are in the order of the rating's, and are none where a report is missing. `factor` is
@@ -108,4 +124,17 @@ pub fn Worksheet.new(issued: Rating, filed: [Report], set: ValueSet) -> Workshee
 
   reported = years.filter_map(year => year)
   Worksheet { years, factor: if reported.is_empty() { none } else { Factor(reported, set) } }
+}
+
+// The filing number on a row names just one report, so a mod can't come from a twin of it.
+pub proof fn a_row_shows_one_report(history: rating.History, rating_date: time.Date) {
+  claim if rating.rate(history, rating_date) returns issued {
+    every experience in issued.years {
+      every one in history.reports {
+        every other in history.reports {
+          if one.filing == experience.totals?.filing and other.filing == one.filing { one == other }
+        }
+      }
+    }
+  }
 }
