@@ -29,6 +29,11 @@ def answer_for(policy):
     if policy == "HUGE-BAD":  # An old report's last loss is negative.
         losses = [*reports[0]["losses"], {"incurred": -5}]
         reports.append({**reports[0], "filing": 2016, "policy_year": 2016, "losses": losses})
+    if policy == "HUGE-CODED":  # Each class has a payroll, and every other loss is medical-only.
+        for report in reports:
+            report["exposures"] += [{"class": f"C{n}", "payroll": 10} for n in range(100_000)]
+            for loss in report["losses"][::2]:
+                loss["medical_only"] = True
     if policy == "CHAIN":  # Each filing corrects the one before, and the last corrects the first.
         chain = [{**reports[1], "filing": n + 1, "corrects": n} for n in range(3000, 203_000)]
         reports = [reports[0], *chain, {**reports[2], "filing": 300_000, "corrects": 3000}]
@@ -55,9 +60,9 @@ class Bureau(BaseHTTPRequestHandler):
         pass
 
 
-def rate(policies, limit, complaint=None):
+def rate(policies, limit, complaint=None, options=()):
     run = subprocess.run(
-        [os.environ["PROGRAM"], "--limit", str(limit), "--per", "1s"],
+        [os.environ["PROGRAM"], "--limit", str(limit), "--per", "1s", *options],
         input="policy,rating_date\n" + "".join(f"{policy},2027-07-01\n" for policy in policies),
         env={**os.environ, "BUREAU_URL": f"http://127.0.0.1:{server.server_port}"},
         capture_output=True,
@@ -98,3 +103,16 @@ assert [row["filing"] for row in rate(["CHAIN"], limit=10)] == ["2023", "", "300
 too_large = "unitstat: OVER-LIMIT: the bureau's answer is too large\n"
 rows = rate(["OVER-LIMIT", "AT-LIMIT"], limit=10, complaint=too_large)
 assert [row["status"] for row in rows] == ["unrated", "final", "final", "final"]
+
+# Mods, from values with 100,000 classes and 10,000 bands.
+names = ["8810", *(f"C{n}" for n in range(100_000))]
+classes = [{"class": name, "rate": 2, "primary_share": 0.4} for name in names]
+bands = [{"from": n * 100, "weight": n / 10_000, "ballast": 9000, "max_mod": 5} for n in range(10_000)]
+limits = {"split": 0.05, "loss_limit": 250000}
+with open("values.json", "w") as file:
+    json.dump([{"effective": "2027-01-01", **limits, "classes": classes, "bands": bands}], file)
+
+rows = rate(["HUGE-CODED", "AT-LIMIT", *policies], limit=10_000, options=["--values", "values.json"])
+cells = [",".join(list(row.values())[9:]) for row in rows]
+assert cells[:3] == ["25000.00,10000.00,10500.00,4500.00,0.0750,9000.00,0.99"] * 3, cells[0]
+assert cells[3:] == ["5000.00,2000.00,0.10,0.04,0.0150,9000.00,0.74"] * 9003, cells[3]
