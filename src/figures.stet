@@ -137,9 +137,6 @@ pub proof fn layout_is_ignored(one: CodedReport, other: CodedReport, set: ValueS
   require is_permutation(one.losses, other.losses)
 
   claim every figures: Figures { figures.are_of(one, set) == figures.are_of(other, set) }
-
-  permutation_sum(one.losses, other.losses, loss => primary_cents(loss, set))
-  permutation_sum(one.losses, other.losses, loss => excess_cents(loss, set))
 }
 
 // Whether the expected losses are the same, and neither part of the actual ones is lower.
@@ -168,9 +165,6 @@ pub proof fn adding_a_loss_never_helps(
   require 0 <= at < after.losses.size and after.losses.without(at) == before.losses
 
   claim is_no_better(after, before, set)
-
-  sum_without(after.losses, at, loss => primary_cents(loss, set))
-  sum_without(after.losses, at, loss => excess_cents(loss, set))
 }
 
 pub proof fn raising_losses_never_helps(before: CodedReport, after: CodedReport, set: ValueSet) {
