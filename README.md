@@ -1,6 +1,6 @@
 # unitstat
 
-Gathers each workers' compensation policy's unit statistical reports from a rating bureau, and totals payroll and losses for the three policy years that end at least a year before its rating date. If a report hasn't arrived, the rating is contingent and names the missing years.
+Gathers each workers' compensation policy's unit statistical reports from a rating bureau, and totals payroll and losses for the three policy years that end at least a year before its rating date. If a report hasn't arrived, the rating is contingent and names the missing years. Given rating values, it also works out the experience modification, or mod.
 
 ## Running it
 `stet build` writes the program to tmp/main. List the policies in renewals.csv:
@@ -25,15 +25,41 @@ If the bureau needs a bearer token, set BUREAU_TOKEN. It's only sent by https, o
 | `final` | Every year has its report. |
 | `contingent` | No report stands for `missing_years`: none has arrived, or a correction moved it to another year. A year is named for the calendar year in which it starts. |
 | `no_experience` | The policy is too new to have a complete year by the cutoff. |
-| `unrated` | The reports couldn't be fetched or trusted, or one that this rating needs has bad figures. Standard error says why. |
+| `unrated` | The reports couldn't be fetched or trusted, or one that this rating needs has bad figures, or with `--values` a bad `class` or `medical_only`. Standard error says why. |
 
-To reissue ratings later, give their rows back as the list:
+To reissue ratings later, give their rows back as the list, with `--values` again if you want mods:
 
     grep -E '^policy,|,(contingent|unrated),' ratings.csv | tmp/main --limit 60 > reissued.csv
 
-It exits with 1 if any row is unrated, 2 for a mistake in the options, settings or list, and 3 if the output couldn't be written.
+It exits with 1 if any row is unrated, 2 for a mistake in the options, settings, list or values, and 3 if the output couldn't be written.
 
 A run can't see other runs. If several use the bureau at once, divide the limit among them, and stop the others if one reports a pause. If you kill a run during a pause, wait for the rest of it before you start another. If a response's headers are damaged on the way, or its `Retry-After` can't be read, the length of its pause is a guess, which NOTES.md gives.
+
+## The mod
+Add `--values values.json`, a list of sets of rating values. All of a rating's years use the set with the latest `effective` on or before its rating date, and every listed date needs one.
+
+    [{"effective": "2027-01-01", "split": 20000, "loss_limit": 250000,
+      "classes": [{"class": "5403", "rate": 2.5, "primary_share": 0.4}],
+      "bands": [{"from": 5000, "weight": 0.1, "ballast": 30000, "max_mod": 1.6}]}]
+
+| Field | What it may be |
+|-|-|
+| `split`, `loss_limit`, `from`, `ballast` | An amount, like payroll. `split` is at most `loss_limit`, and `ballast` is above zero. |
+| `rate` | 0 to 100, with up to four decimals. |
+| `primary_share`, `weight` | 0 to 1, with up to four decimals. |
+| `max_mod` | 1 to 100, with up to two decimals. |
+
+Every field is needed. Lists come in any order, and can't be empty. No `effective` repeats, nor a `class` or `from` within a set.
+
+Seven more columns then follow `losses`. Halves round up. The first four are the year's, and are blank if its report is missing:
+- `expected` and `expected_primary`. Each class's total payroll times `rate`/100 is rounded to the cent, and that times `primary_share` is rounded again. The year shows the sums.
+- `primary` and `excess`. Each loss is cut to `loss_limit`. Up to `split` is primary, and the rest is excess. Each part of a medical-only loss counts at 30%, rounded to the cent. `losses` still shows the full total.
+
+`weight`, `ballast` and `mod` are the rating's, on each of its rows. They use the totals of the reported years, even if the rating is contingent, and the band with the highest `from` at or below `expected`. The mod is this, rounded once to two decimals and cut to `max_mod`:
+
+    (primary + weight*excess + (1-weight)*(expected-expected_primary) + ballast) / (expected+ballast)
+
+Below every band the mod is 1.00, and `weight` and `ballast` are blank. With no reported year, or if unrated, all seven are blank.
 
 ## The bureau's API
 `GET $BUREAU_URL/reports?policy=WC-1` returns every report on file, in any order, or 404 for an unknown policy. Amounts are in dollars, other fields are ignored, and `Retry-After` asks for a pause.
@@ -44,26 +70,39 @@ A run can't see other runs. If several use the bureau at once, divide the limit 
       {"filing": 3, "policy_year": 2023, "corrects": 1, "exposures": [{"payroll": 250000}], "losses": [{"incurred": 1800.50}]}
     ]}
 
+With `--values`, each exposure also needs a `class`, as text that exactly matches one in the set, and a loss may have `medical_only`, true or false. Absent or null means false.
+
 A report and all its corrections are versions of one report, and only the latest stands. Each year is rated on its highest filing that stands.
 
 **Separate reports for several states don't add up.** Each report is taken as a whole year's. If a year has one for each state, only the highest filing counts, and the rating can still be `final`, with no warning.
 
 ## What's proved
 **From the answer to the reports**
-- A policy's inception and reports are just what the body of a 200 says, and that body names exactly this policy. A list of exposures or losses is bad exactly when it isn't a list of valid amounts.
-- The JSON reader never refuses a well-formed body for this policy, nor one for its bad figures. What a body "says" is taken from the program's own field types, so which fields are required, and which amounts are valid, is only tested. So is how a body with bad figures is split into reports and lists, which the proof takes from the JSON library.
+- A policy's inception and reports, apart from each line's `class` and `medical_only`, are just what the body of a 200 says, and that body names exactly this policy. A list of exposures or losses is bad exactly when it isn't a list of valid amounts.
+- The JSON reader never refuses a well-formed body for this policy, nor one for its bad figures. What a body "says" is taken from the program's own field types, so which fields are required, and which amounts are valid, is only tested. So is how a body with bad figures, or any body with `--values`, is split into reports and lists, which the proof takes from the JSON library.
 
 **From the reports to a rating**
 - A rating has the latest complete policy years that end by the cutoff: three of them, or all that there are. None overlap, and none is skipped.
 - Each year's figures are the exact totals of its highest filing that stands. No rating uses two versions of one report, or any version but the latest, however long the chain of corrections.
 - A rating is contingent exactly when no report stands for one of its years, and it names just those years.
-- A rating is refused when, and only when, a report stands for a year before the inception, a report that counts in the period has bad figures or a total too large to hold, or either kind of year has a tie. A tie is a different report with the number of the one that counts or of a later one under that year, or of any of the year's reports if none counts.
+- Apart from what a mod needs, a rating is refused when, and only when, a report stands for a year before the inception, a report that counts in the period has bad figures or a total too large to hold, or either kind of year has a tie. A tie is a different report with the number of the one that counts or of a later one under that year, or of any of the year's reports if none counts.
 - Bad figures never become a zero, a missing year, or an earlier report's figures.
 - Neither the order of the reports nor an exact repeat changes a rating, or whether there is one.
 
+**From a rating to its mod**
+- The set is the latest that's effective by the rating date, and the band is the highest that the expected losses reach. Reading the values file, and so filing each set, class and band under its own date, name or `from`, is only tested.
+- Each year's four figures follow the rules above, for every line of the one report whose filing number its row shows. A missing year has none, and adds nothing to the mod.
+- The mod is exactly the formula, rounded once and cut to `max_mod`, or 1.00 below every band. There's none exactly when no year is reported.
+- A mod is refused when, and only when, one of those reports has a `class` or `medical_only` that couldn't be read, or a class that's not in the set. So an unknown class never counts as zero.
+- Adding or raising a loss leaves a year's expected losses alone and lowers neither its primary nor its excess, and no such change lowers the mod.
+- A year's figures don't depend on how a class's payroll is split into lines, or on the order of its lines.
+
+These are proved of runs that don't crash. That the largest amounts don't overflow is only tested.
+
 **From a rating to its rows**
 - A rating is only passed on to be written if it was worked out for that date from the latest fetch, and that fetch was for the same policy and succeeded.
-- It has a row for each year, with the rating's status, and that year's dates and figures. A year's figures are blank exactly when its report is missing, so never in a `final` row. The proof stops before the cells become CSV text.
+- A mod is only passed on with it if it was worked out from that rating and that fetch, by the set for that date. Each row then has its own year's four figures, and the rating's weight, ballast and mod.
+- A rating has a row for each year, with the rating's status, and that year's dates and figures. A year's figures are blank exactly when its report is missing, so never in a `final` row. The proof stops before the cells become CSV text.
 
 **Requests**
 - Each call to the HTTP client first waits for a turn from the rate limiter, and nothing else uses the network. The client is set not to retry, reuse a connection or follow a redirect.
@@ -73,7 +112,9 @@ A report and all its corrections are versions of one report, and only the latest
 - The timing itself: that the limiter is set up from `--limit` and `--per`, that the client repeats nothing by itself, that `Retry-After` and `Date` are read rightly, and that requests reach the bureau within its limit and never during a pause. The tests script slow connections, lost replies and pauses, and one uses a real server and clock.
 - Asking for the right address, collecting the body and handing it to the JSON reader, its limits of time and size, trying again, and when to give up on the rest of the list. The tests try every status from 200 to 599, and cut responses at every byte.
 - What standard error says is wrong with bad figures, and telling a repeat of a bad report from a different one.
+- Reading each line's `class` and `medical_only`, and ignoring them without `--values`.
+- Refusing each mistake in the values file, and a rating date before every set, and that the order of the file's lists makes no difference.
 - Reading the list, filling in `missing_years`, writing rows as CSV, that each listed policy gets its rows or an `unrated` one, and the exit code.
-- The whole way from the bureau's JSON to the output, against a plain model in src/model.tests, on made-up policies with varied dates, corrections, ties, amounts and bad figures.
+- The whole way from the bureau's JSON to the output, against a plain model in src/model.tests, on made-up policies with varied dates, corrections, ties, amounts, bad figures, classes and rating values.
 
 Nothing has been tried against a real bureau.
