@@ -1,6 +1,7 @@
 // The rating bureau's API, which README.md describes.
 import backoff
 import json
+import tasks
 import web
 import ./answers { Answer, Detail }
 import ./pace
@@ -114,7 +115,7 @@ fn progress_of(result: web.SendResult) -> Progress {
   }
 }
 
-pub fn Bureau.history(self, policy: Str, detail: Detail) -> History {
+pub fn Bureau.history(self, policy: Str, detail: Detail, schedule: pace.Schedule) -> History {
   // A history is never made up for a request that went wrong.
   claim if succeeds {
     last pace.send returned outcome and delivers(outcome, policy, result, detail)
@@ -125,14 +126,17 @@ pub fn Bureau.history(self, policy: Str, detail: Detail) -> History {
   var faults = backoff.Backoff.new(max_attempts: max_faults, first_delay: 2s)
   var pauses = 0, was_reached = false
   loop {
-    outcome = pace.send(@api, "/reports?policy={policy}", call, @limit)
+    outcome = pace.send(@api, "/reports?policy={policy}", call, @limit, schedule)
     if outcome is not :not_sent(_) { was_reached = true }
 
     match progress_of(outcome) {
       :settled => return read_history(outcome, policy, detail)
-      :faulted => if not faults.wait() {
+      :faulted if faults.retries_left == 0 => {
         if not was_reached { fail no_answer(outcome, is_general: true) }
         return read_history(outcome, policy, detail)
+      }
+      :faulted => if not tasks.limit_waits(schedule.time_left(), () => faults.wait()) {
+        fail pace.OutOfTime {}
       }
       :paused => pauses += 1
     }

@@ -29,9 +29,10 @@ data Arrival { at_ms: Int, request: Text }
 // `outcomes` has a line for each policy, which lists its filings or says what went wrong.
 data Session { outcomes: List<Text>, arrivals: List<Arrival> }
 
-fn outcome_of(bureau: Bureau, policy: Str) -> Text {
-  history = bureau.history(policy, :amounts) catch e {
-    return if e.is_general { "general: {e.reason}" } else { e.reason }
+fn outcome_of(bureau: Bureau, policy: Str, schedule: pace.Schedule) -> Text {
+  history = bureau.history(policy, :amounts, schedule) catch e {
+    Failure(failure) = e else return "out of time"
+    return if failure.is_general { "general: {failure.reason}" } else { failure.reason }
   }
 
   "filings {history.reports.map(report => report.filing)}"
@@ -43,7 +44,9 @@ fn play(
   policies: [Str] = ["WC-1"],
   limit: pace.Limit = pace.Limit { requests: 60, per: 1m },
   dials: [fake_net.ConnectOutcome] = [],
+  stop_after: Duration? = none,
 ) -> Session {
+  schedule = pace.Schedule(stop_after)
   bureau = Bureau(web.site("http://bureau:80"), limit)
   var arrivals = List<Arrival>()
   run = with_peers(
@@ -56,7 +59,9 @@ fn play(
       replies[min(arrivals.size, replies.size) - 1]
     },
     () => {
-      with pace.Turns = limit.limiter() { policies.map(policy => outcome_of(bureau, policy)) }
+      with pace.Turns = limit.limiter() {
+        policies.map(policy => outcome_of(bureau, policy, schedule))
+      }
     },
   )
   Session { outcomes: run.result else panic("the fetches never ended"), arrivals }

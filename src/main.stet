@@ -1,4 +1,4 @@
-// unitstat --limit N [--per TIME] [--values FILE] [FILE]
+// unitstat --limit N [--per TIME] [--values FILE] [--stop-after TIME] [FILE]
 //
 // Rates each policy in a list from the reports on the bureau's server at BUREAU_URL.
 import cli
@@ -22,12 +22,13 @@ claim never uses network except [pace.send]
 // A rating is only written out if it's the rating, for that date, of what was just fetched for
 // that policy. So a policy whose fetch failed gets none.
 claim before sheets.format_rating(policy, rating_date, issued) {
-  last Bureau.history(_, policy, _) returned history and rating.rate(history, rating_date) == issued
+  last Bureau.history(_, policy, _, _) returned history
+    and rating.rate(history, rating_date) == issued
 }
 
 // So is one with a mod, and its mod is worked out from the same reports, by the set in force.
 claim before sheets.format_modified(policy, rating_date, issued, worked) {
-  last Bureau.history(_, policy, _) returned history
+  last Bureau.history(_, policy, _, _) returned history
     and rating.rate(history, rating_date) == issued
     and last Values.in_force(_, rating_date) returned some(set)
     and Worksheet(issued, history.reports, set) == worked
@@ -40,9 +41,12 @@ data Options {
   limit: pace.RequestCount,  // the most requests that the bureau takes in one window
   per: pace.Window = 1m,     // the length of that window
   values: cli.File?,         // a JSON file of rating values, to work out each mod from
+  stop_after: pace.Window?,  // send no request after this long, and leave the rest unrated
 }
 
-Options is cli.Cli { file as "FILE", values as "--values FILE" }
+Options is cli.Cli {
+  file as "FILE", values as "--values FILE", stop_after as "--stop-after TIME"
+}
 
 fn complain(message: Str) { Log.line("unitstat: {system.unquoted_line(message)}") }
 
@@ -75,18 +79,37 @@ fn read_values(file: cli.File, worklist: sheets.Worklist) -> Values {
 }
 
 // The progress of one run through a list.
-type Run { bureau: Bureau, values: Values?, has_given_up: Bool = false, has_unrated: Bool = false }
+type Run {
+  bureau: Bureau,
+  schedule: pace.Schedule,
+  values: Values?,
+  has_given_up: Bool = false,
+  has_unrated: Bool = false,
+  out_of_time: Int = 0,  // How many policies were left without an answer for lack of time.
+}
 
 fn Run.has_mods(self) -> Bool { @values is not none }
 
 // Returns none if the reports can't be had, which isn't the same as their being missing.
 fn Run.fetch(edit self, policy: Str) -> History? {
   if @has_given_up { return none }
-  @bureau.history(policy, if @has_mods() { :codes } else { :amounts }) catch failure {
-    complain("{policy}: {failure.reason}")
-    if failure.is_general {
-      complain("any policies after this one are left unrated")
-      @has_given_up = true
+
+  // Once one policy has run out of time, so have all those behind it.
+  if @out_of_time > 0 {
+    @out_of_time += 1
+    return none
+  }
+
+  @bureau.history(policy, if @has_mods() { :codes } else { :amounts }, @schedule) catch e {
+    match e {
+      pace.OutOfTime(_) => @out_of_time = 1
+      bureau.Failure(failure) => {
+        complain("{policy}: {failure.reason}")
+        if failure.is_general {
+          complain("any policies after this one are left unrated")
+          @has_given_up = true
+        }
+      }
     }
 
     none
@@ -122,10 +145,15 @@ fn Run.rate_all(edit self, worklist: sheets.Worklist) {
     history = @fetch(policy)
     for rating_date in rating_dates { io.write_stdout(@rows(policy, rating_date, history)) }
   }
+
+  if @out_of_time > 0 {
+    complain("time ran out, which left {@out_of_time.with_noun("policy", "policies")} unrated")
+  }
 }
 
 fn main() -> u8 {
   options = cli.read<Options>("unitstat") catch e { return cli.report(e) }
+  schedule = pace.Schedule(options.stop_after)
   limit = pace.Limit { requests: options.limit, per: options.per }
   server = configured_bureau(limit) catch e { return io.report(2, "unitstat: {e}") }
   worklist = read_worklist(options.file) catch e {
@@ -133,7 +161,7 @@ fn main() -> u8 {
     return 2
   }
 
-  var run = Run { bureau: server, values: none }
+  var run = Run { bureau: server, schedule, values: none }
   if options.values is some(file) {
     run.values = read_values(file, worklist) catch e {
       complain("can't use the values file: {e}")

@@ -15,6 +15,7 @@ shared type FakeBureau {
   filed: Map<Text, List<Report>>,    // These policies began on 2015-07-01.
   answers: Map<Text, Text> = Map(),  // These are answered with just this body.
   token: Text? = "Bearer placeholder-token",
+  script: List<FakeResponse> = [],  // The first requests get these, whatever they ask for.
   delay_ms: Int = 0,
   arrivals: List<Moment> = [],
 }
@@ -34,10 +35,11 @@ fn entry_of(filed: Report) -> answers.SoundEntry {
 FakeBureau is Peers {
   fn respond(edit self, request: PeerRequest) -> FakeResponse {
     @arrivals.push(request.at)
+    if @script.get(@arrivals.size - 1) is some(response) { return response }
     if request.header("authorization") != @token { return FakeResponse { status: 401 } }
 
     policy = request.query.get("policy") else return FakeResponse { status: 400 }
-    if @answers.get(policy) is some(body) { return FakeResponse { body } }
+    if @answers.get(policy) is some(body) { return FakeResponse { body, delay_ms: @delay_ms } }
     filed = @filed.get(policy) else return FakeResponse { status: 404 }
     answer = answers.Answer { policy, inception: date("2015-07-01"), reports: filed.map(entry_of) }
     FakeResponse { body: json.encode(answer), delay_ms: @delay_ms }
@@ -607,6 +609,150 @@ test "a mistake in the values, or a date before them all, is reported before any
     expect rate_reports(with_losses(), options: "--values nowhere.json") == CommandResult {
       exit_code: 2,
       stderr: "{refusal} \"nowhere.json\": no such file or folder\n",
+    }
+
+    expect Peers.arrivals.is_empty()
+  })
+}
+
+// ## Ending on time
+
+// WC-1 to WC-4 each have all three years.
+fn with_renewals(scene: fn()) {
+  with_bureau(() => {
+    for policy in renewals {
+      Peers.answers[policy] = "\{\"policy\": \"{policy}\", \"inception\": \"2015-07-01\", "
+        + "\"reports\": [{coded(1)}, {coded(2)}, {coded(3)}]\}"
+    }
+
+    scene()
+  })
+}
+
+const renewals: [Str] = ["WC-1", "WC-2", "WC-3", "WC-4"]
+
+fn final_rows(policy: Str, rating_date: Str = "2027-07-01") -> Text {
+  """
+    {policy},{rating_date},final,,2023-07-01,2024-07-01,1,1000000.00,0.00
+    {policy},{rating_date},final,,2024-07-01,2025-07-01,2,1000000.00,0.00
+    {policy},{rating_date},final,,2025-07-01,2026-07-01,3,1000000.00,0.00
+
+    """
+}
+
+fn ran_out(policies: Str) -> Text { "unitstat: time ran out, which left {policies} unrated\n" }
+
+// With the usual pace, requests go out at about 2, 4 and 6 seconds.
+fn run_within(
+  longest: Duration,
+  options: Str,
+  list: Str,
+  pacing: Str = "--limit 30 --per 1m",
+) -> CommandResult {
+  started = Clock.now()
+  run = run_command("{pacing} {options}", input: list)
+  expect Clock.now() - started <= longest
+  run
+}
+
+test "the policies that time ran out for are unrated, and the next run takes them up" {
+  with_renewals(() => {
+    rest = unrated_row("WC-3") + unrated_row("WC-4")
+    expect run_within(6s, "--stop-after 5s", list_of(renewals)) == CommandResult {
+      exit_code: 1,
+      stdout: header + final_rows("WC-1") + final_rows("WC-2") + rest,
+      stderr: ran_out("2 policies"),
+    }
+
+    expect Peers.arrivals.size == 2
+    expect run_within(5s, "--stop-after 24h", header + rest)
+      == CommandResult { stdout: header + final_rows("WC-3") + final_rows("WC-4") }
+    expect Peers.arrivals.size == 4
+  })
+}
+
+test "a run doesn't wait for a turn that would come too late" {
+  with_renewals(() => {
+    hourly = "--limit 1 --per 1h"
+    expect run_within(2s, "--stop-after 1s", list_of(renewals[..2]), hourly) == CommandResult {
+      exit_code: 1,
+      stdout: header + unrated_row("WC-1") + unrated_row("WC-2"),
+      stderr: ran_out("2 policies"),
+    }
+
+    expect run_within(2s, "--stop-after 1s", list_of([]), hourly)
+      == CommandResult { stdout: header }
+    expect Peers.arrivals.is_empty()
+  })
+}
+
+test "an answer that comes after the time is up is used for each of its dates" {
+  with_renewals(() => {
+    Peers.delay_ms = 3000
+    first = list_of(["WC-1"]) + "WC-1,2027-12-31\n"
+    rows = header + final_rows("WC-1") + final_rows("WC-1", "2027-12-31")
+    expect run_within(6s, "--stop-after 3s", first + "WC-2,2027-07-01\nWC-2,2027-12-31\n")
+      == CommandResult {
+        exit_code: 1,
+        stdout: rows + unrated_row("WC-2") + "WC-2,2027-12-31,unrated,,,,,,\n",
+        stderr: ran_out("1 policy"),
+      }
+
+    expect Peers.arrivals.size == 1
+    expect run_within(6s, "--stop-after 3s", first) == CommandResult { stdout: rows }
+  })
+}
+
+test "a policy that's still owed another try is left for lack of time" {
+  with_renewals(() => {
+    Peers.script = [FakeResponse { status: 500 }; 8]
+    expect run_within(4s, "--stop-after 3s", list_of(renewals[..2])) == CommandResult {
+      exit_code: 1,
+      stdout: header + unrated_row("WC-1") + unrated_row("WC-2"),
+      stderr: ran_out("2 policies"),
+    }
+
+    expect Peers.arrivals.size == 1
+  })
+}
+
+test "one that's unrated for another reason isn't counted, and mods are as usual" {
+  with_renewals(() => {
+    write_file(
+      "values.json",
+      `
+        [{"effective": "2027-01-01", "split": 20000, "loss_limit": 250000,
+          "classes": [{"class": "5403", "rate": 2.5, "primary_share": 0.4}],
+          "bands": [{"from": 5000, "weight": 0.1, "ballast": 30000, "max_mod": 1.6}]}]
+        `,
+    )
+    rows = final_rows("WC-1").replace("\n", ",25000.00,10000.00,0.00,0.00,0.1000,30000.00,0.67\n")
+    expect run_within(6s, "--stop-after 5s --values values.json", list_of(["WC-9", "WC-1", "WC-2"]))
+      == CommandResult {
+        exit_code: 1,
+        stdout: mod_header
+          + "WC-9,2027-07-01,unrated,,,,,,,,,,,,,\n{rows}WC-2,2027-07-01,unrated,,,,,,,,,,,,,\n",
+        stderr: "unitstat: WC-9: the bureau doesn't know this policy\n" + ran_out("1 policy"),
+      }
+  })
+}
+
+test "a bad time is refused, and a short one doesn't cut the checks short" {
+  with_renewals(() => {
+    write_file("values.json", "[]")
+    good = list_of(renewals)
+    for (options, list) in [
+      ("0s", good),
+      ("25h", good),
+      ("90", good),
+      ("soon", good),
+      ("999us", good),
+      ("-1s", good),
+      ("1ms", good + "WC-5,2027-02-30\n"),
+      ("1ms --values values.json", good),
+    ] {
+      run = run_within(1s, "--stop-after {options}", list)
+      expect run.exit_code == 2 and run.stdout == ""
     }
 
     expect Peers.arrivals.is_empty()

@@ -26,6 +26,23 @@ pub fn Limit.limiter(self) -> rate_limit.Limiter {
   limiter
 }
 
+// No request goes out at `stop_at` or later.
+pub type Schedule { stop_at: MonotonicTime? }
+
+// The next request couldn't go out before the time is up.
+pub data OutOfTime {}
+
+// The time counts from now.
+pub fn Schedule.new(stop_after: Duration? = none) -> Schedule {
+  length = stop_after else return Schedule { stop_at: none }
+  Schedule { stop_at: Clock.monotonic() + length }
+}
+
+pub fn Schedule.time_left(self) -> Duration {
+  stop_at = @stop_at else return forever
+  max(stop_at - Clock.monotonic(), 0s)
+}
+
 // What came of one request. `headers` are none if they couldn't be read, or never came.
 data Exchange { outcome: web.SendResult, headers: web.Headers? }
 
@@ -125,7 +142,13 @@ pub spec fn sends_only_once(api: web.Client) -> Bool {
 }
 
 // Sends one request in its turn, and waits out any pause that the response asks for.
-pub fn send(api: web.Client, path: Url, call: web.Request, limit: Limit) -> web.SendResult {
+pub fn send(
+  api: web.Client,
+  path: Url,
+  call: web.Request,
+  limit: Limit,
+  schedule: Schedule,
+) -> web.SendResult {
   proved require sends_only_once(api) and call.max_redirects == 0
 
   claim web.Client.open.calls.size <= 1
@@ -144,7 +167,13 @@ pub fn send(api: web.Client, path: Url, call: web.Request, limit: Limit) -> web.
 
   claim after Exchange.pause(_, _, _) returned some(pause) { Turns.pause(pause) called }
 
-  rate_limit.wait_for_turn(Turns) catch reason { return :not_sent(:no_turn(reason)) }
+  // Only the wait is limited, since a request that's out keeps its usual time.
+  tasks.limit_waits(schedule.time_left(), () => rate_limit.wait_for_turn(Turns)) catch reason {
+    if reason is :timed_out { fail OutOfTime {} }
+    return :not_sent(:no_turn(reason))
+  }
+
+  if schedule.time_left() == 0s { fail OutOfTime {} }  // The wait may have ended late.
   done = exchange(api, path, call)
 
   // The bureau counts a request when it arrives, which may have been as late as now.
