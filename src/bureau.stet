@@ -115,7 +115,7 @@ fn progress_of(result: web.SendResult) -> Progress {
   }
 }
 
-pub fn Bureau.history(self, policy: Str, detail: Detail, schedule: pace.Schedule) -> History {
+pub fn Bureau.history(self, policy: Str, detail: Detail, edit schedule: pace.Schedule) -> History {
   // A history is never made up for a request that went wrong.
   claim if succeeds {
     last pace.send returned outcome and delivers(outcome, policy, result, detail)
@@ -126,7 +126,7 @@ pub fn Bureau.history(self, policy: Str, detail: Detail, schedule: pace.Schedule
   var faults = backoff.Backoff.new(max_attempts: max_faults, first_delay: 2s)
   var pauses = 0, was_reached = false
   loop {
-    outcome = pace.send(@api, "/reports?policy={policy}", call, @limit, schedule)
+    outcome = pace.send(@api, "/reports?policy={policy}", call, @limit, edit schedule)
     if outcome is not :not_sent(_) { was_reached = true }
 
     match progress_of(outcome) {

@@ -29,8 +29,8 @@ data Arrival { at_ms: Int, request: Text }
 // `outcomes` has a line for each policy, which lists its filings or says what went wrong.
 data Session { outcomes: List<Text>, arrivals: List<Arrival> }
 
-fn outcome_of(bureau: Bureau, policy: Str, schedule: pace.Schedule) -> Text {
-  history = bureau.history(policy, :amounts, schedule) catch e {
+fn outcome_of(bureau: Bureau, policy: Str, edit schedule: pace.Schedule) -> Text {
+  history = bureau.history(policy, :amounts, edit schedule) catch e {
     Failure(failure) = e else return "out of time"
     return if failure.is_general { "general: {failure.reason}" } else { failure.reason }
   }
@@ -46,7 +46,6 @@ fn play(
   dials: [fake_net.ConnectOutcome] = [],
   stop_after: Duration? = none,
 ) -> Session {
-  schedule = pace.Schedule(stop_after)
   bureau = Bureau(web.site("http://bureau:80"), limit)
   var arrivals = List<Arrival>()
   run = with_peers(
@@ -59,8 +58,9 @@ fn play(
       replies[min(arrivals.size, replies.size) - 1]
     },
     () => {
+      var schedule = pace.Schedule(stop_after)
       with pace.Turns = limit.limiter() {
-        policies.map(policy => outcome_of(bureau, policy, schedule))
+        policies.map(policy => outcome_of(bureau, policy, edit schedule))
       }
     },
   )

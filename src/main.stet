@@ -100,7 +100,7 @@ fn Run.fetch(edit self, policy: Str) -> History? {
     return none
   }
 
-  @bureau.history(policy, if @has_mods() { :codes } else { :amounts }, @schedule) catch e {
+  @bureau.history(policy, if @has_mods() { :codes } else { :amounts }, edit @schedule) catch e {
     match e {
       pace.OutOfTime(_) => @out_of_time = 1
       bureau.Failure(failure) => {
@@ -170,10 +170,14 @@ fn main() -> u8 {
   }
 
   with pace.Turns = limit.limiter(), Http = client.new_pool(quiet: true) {
-    run.rate_all(worklist) catch e {
-      return io.report(3, "unitstat: the output is incomplete: {e}")
+    exit_code = {
+      run.rate_all(worklist)
+      if run.has_unrated { u8(1) } else { 0 }
+    } catch e {
+      io.report(3, "unitstat: the output is incomplete: {e}")
     }
-  }
 
-  if run.has_unrated { 1 } else { 0 }
+    run.schedule.finish_pause()
+    exit_code
+  }
 }

@@ -758,3 +758,65 @@ test "a bad time is refused, and a short one doesn't cut the checks short" {
     expect Peers.arrivals.is_empty()
   })
 }
+
+fn pausing(status: Int, seconds: Int) -> FakeResponse {
+  FakeResponse { status, headers: [("retry-after", "{seconds}")], body: Peers.answers["WC-1"] }
+}
+
+test "a pause that outlasts the time holds up the exit, but not the rows" {
+  with_renewals(() => {
+    (response, first_rows, left, seconds) = each(
+      (pausing(429, 600), unrated_row("WC-1"), "2 policies", 600),
+      (pausing(500, 600), unrated_row("WC-1"), "2 policies", 600),
+      (pausing(200, 600), final_rows("WC-1"), "1 policy", 600),
+      (FakeResponse { status: 429 }, unrated_row("WC-1"), "2 policies", 60),
+    )
+    Peers.script = [FakeResponse { ..response, delay_ms: each(0, 3500) }]
+    write_file("list.csv", list_of(renewals[..2]))
+    process = start_command("--limit 30 --stop-after 5s list.csv")
+    expect process.wait_for_exit(6s) is none
+    expect process.stdout() == header + first_rows + unrated_row("WC-2")
+    expect process.stderr()
+      == "unitstat: pausing for {seconds}s, as the bureau asked\n" + ran_out(left)
+
+    expect process.wait_for_exit(1h) == 1 and Peers.arrivals.size == 1
+    pause = Duration.from_seconds(seconds) + Duration.from_ms(Peers.script[0].delay_ms)
+    expect pause <= Clock.now() - Peers.arrivals[0] < pause + 1s
+  })
+}
+
+test "so the next slice doesn't ask during it, whatever is put on top" {
+  with_renewals(() => {
+    Peers.script = [pausing(429, 600)]
+    first = run_command("--limit 30 --stop-after 5s", input: list_of(["WC-1"]))
+    list = first.stdout.replace(header, header + unrated_row("WC-2"))
+    expect run_within(5s, "--stop-after 5s", list)
+      == CommandResult { stdout: header + final_rows("WC-2") + final_rows("WC-1") }
+    expect Peers.arrivals[1] - Peers.arrivals[0] >= 10m
+  })
+}
+
+test "nor does a run end during it because it's done, has given up or has lost its output" {
+  with_renewals(() => {
+    (status, is_closed, exit_code) = each((200, false, 0), (401, false, 1), (200, true, 3))
+    Peers.script = [pausing(status, 600)]
+    write_file("list.csv", list_of(["WC-1"]))
+    process = start_command("--limit 30 --stop-after 5s list.csv")
+    expect process.wait_for_exit(1s) is none
+    if is_closed { process.close_output() }
+
+    expect process.wait_for_exit(1h) == exit_code and not process.stderr().contains("time ran out")
+    expect 600s <= Clock.now() - Peers.arrivals[0] < 601s
+  })
+}
+
+test "a pause that ends in time is waited out, and the run goes on" {
+  with_renewals(() => {
+    Peers.script = [pausing(429, 10)]
+    expect run_within(13s, "--stop-after 13s", list_of(renewals[..2])) == CommandResult {
+      exit_code: 1,
+      stdout: header + final_rows("WC-1") + unrated_row("WC-2"),
+      stderr: "unitstat: pausing for 10s, as the bureau asked\n" + ran_out("1 policy"),
+    }
+  })
+}

@@ -26,8 +26,11 @@ pub fn Limit.limiter(self) -> rate_limit.Limiter {
   limiter
 }
 
-// No request goes out at `stop_at` or later.
-pub type Schedule { stop_at: MonotonicTime? }
+// When a run stops asking, and when it may end.
+pub type Schedule {
+  stop_at: MonotonicTime?,              // No request goes out then or later.
+  paused_until: MonotonicTime? = none,  // The end of a pause that lasts beyond `stop_at`.
+}
 
 // The next request couldn't go out before the time is up.
 pub data OutOfTime {}
@@ -41,6 +44,22 @@ pub fn Schedule.new(stop_after: Duration? = none) -> Schedule {
 pub fn Schedule.time_left(self) -> Duration {
   stop_at = @stop_at else return forever
   max(stop_at - Clock.monotonic(), 0s)
+}
+
+// Waits out a pause, unless it outlasts the time that's left. Then the run has no more to ask, so
+// the wait is put off until its rows have been written.
+fn Schedule.observe(edit self, pause: Duration) {
+  if pause <= @time_left() {
+    _ = tasks.sleep(pause)
+  } else {
+    @paused_until = Clock.monotonic() + pause
+  }
+}
+
+// The next run wouldn't know of a pause, so this one mustn't end before it's over, even if its
+// time is up.
+pub fn Schedule.finish_pause(self) {
+  if @paused_until is some(end) { _ = tasks.sleep(max(end - Clock.monotonic(), 0s)) }
 }
 
 // What came of one request. `headers` are none if they couldn't be read, or never came.
@@ -141,13 +160,14 @@ pub spec fn sends_only_once(api: web.Client) -> Bool {
   api.retry is none and api.network is some(network) and network.reuse == :never
 }
 
-// Sends one request in its turn, and waits out any pause that the response asks for.
+// Sends one request in its turn, if that comes in time, and observes any pause that the response
+// asks for.
 pub fn send(
   api: web.Client,
   path: Url,
   call: web.Request,
   limit: Limit,
-  schedule: Schedule,
+  edit schedule: Schedule,
 ) -> web.SendResult {
   proved require sends_only_once(api) and call.max_redirects == 0
 
@@ -187,9 +207,7 @@ pub fn send(
     }
 
     Turns.pause(pause)
-
-    // The next run wouldn't know of this pause, so this one mustn't end before it's over.
-    _ = tasks.sleep(pause)
+    schedule.observe(pause)
   }
 
   done.outcome
