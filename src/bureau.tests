@@ -527,19 +527,21 @@ fn Pausing.steps(self, delay: Delay, seconds: Seconds) -> Reply {
   [test_peers.send(delay, head), Step { action: :close }]
 }
 
+fn Conduct.steps(self) -> Reply {
+  match self {
+    :answers(delay) => reply(200, answer(), after_ms: delay)
+    :pauses(delay, seconds, pausing) => pausing.steps(delay, seconds)
+    :goes_wrong(trouble) => trouble.steps()
+  }
+}
+
 test "whatever the bureau does, its limit and its pauses are kept" (
   script: List<Conduct>,
   connect_delays: List<Delay>,
   requests: SmallLimit,
 ) {
-  replies = script.map(conduct => match conduct {
-    :answers(delay) => reply(200, answer(), after_ms: delay)
-    :pauses(delay, seconds, pausing) => pausing.steps(delay, seconds)
-    :goes_wrong(trouble) => trouble.steps()
-  })
-
   session = play(
-    replies + [reply(200, answer())],
+    script.map(conduct => conduct.steps()) + [reply(200, answer())],
     policies: ["WC-1"; 8],
     limit: pace.Limit { requests, per: 5s },
     dials: connect_delays.map(delay => fake_net.ConnectOutcome.delay(delay)),
@@ -553,4 +555,58 @@ test "whatever the bureau does, its limit and its pauses are kept" (
   for i, gap in session.gaps() {
     if script.get(i) is some(:pauses(delay, seconds, _)) { expect gap >= delay + seconds * 1000 }
   }
+}
+
+// ## Running out of time
+
+test "a turn is taken if it comes before the time is up, however narrowly" {
+  (stop_after, outcome) = each((1001ms, "out of time"), (1003ms, "filings []"))
+  expect play([reply(200, answer())], stop_after: stop_after).outcomes == [outcome]
+}
+
+test "a request that's out keeps its 30 seconds, and no more" {
+  (after_ms, outcome) = each((29_900, "filings []"), (30_100, "out of time"))
+  session = play([reply(200, answer(), after_ms: after_ms)], stop_after: 2s)
+  expect session.outcomes == [outcome] and session.arrivals.size == 1
+}
+
+test "it's out from when it starts to connect" {
+  expect play([reply(200, answer())], dials: [:delay(5000)], stop_after: 2s).outcomes
+    == ["filings []"]
+}
+
+test "a last try that fails after the time is up has its own reason" {
+  (early, tries, last, outcome) = each(
+    (reply(500), 4, 500, "the bureau answered with status 500"),
+    (reply(500), 3, 500, "out of time"),
+    (reply(500), 3, 404, "the bureau doesn't know this policy"),
+    (
+      reply(429, "", ["retry-after: 1"]),
+      20,
+      429,
+      "general: the bureau put off one request 20 times",
+    ),
+    (reply(429, "", ["retry-after: 1"]), 19, 429, "out of time"),
+  )
+  session = play(List.filled(tries - 1, early) + [reply(last, after_ms: 29_000)], stop_after: 25s)
+  expect session.outcomes == [outcome] and session.arrivals.size == tries
+}
+
+test "a bureau isn't taken to be down before it has had all its tries" {
+  expect play([], dials: [:refused(:not_listening)], stop_after: 4s).outcomes == ["out of time"]
+}
+
+type StopMs = Int where 1 <= it <= 40_000
+
+test "whatever the bureau does, no request goes out late, and those in time fare as usual" (
+  script: List<Conduct>,
+  stop_ms: StopMs,
+) {
+  replies = script.map(conduct => conduct.steps()) + [reply(200, answer())]
+  usual = play(replies, policies: ["WC-1"; 8])
+  timed = play(replies, policies: ["WC-1"; 8], stop_after: Duration.from_ms(stop_ms))
+  expect timed.arrivals.all(arrival => arrival.at_ms < stop_ms)
+
+  in_time = timed.outcomes.find("out of time") else 8
+  expect timed.outcomes[..in_time] == usual.outcomes[..in_time]
 }

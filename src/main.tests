@@ -15,7 +15,7 @@ shared type FakeBureau {
   filed: Map<Text, List<Report>>,    // These policies began on 2015-07-01.
   answers: Map<Text, Text> = Map(),  // These are answered with just this body.
   token: Text? = "Bearer placeholder-token",
-  script: List<FakeResponse> = [],  // The first requests get these, whatever they ask for.
+  script: List<FakeResponse> = [],  // The first requests get these, with a body from `answers`.
   delay_ms: Int = 0,
   arrivals: List<Moment> = [],
 }
@@ -35,10 +35,13 @@ fn entry_of(filed: Report) -> answers.SoundEntry {
 FakeBureau is Peers {
   fn respond(edit self, request: PeerRequest) -> FakeResponse {
     @arrivals.push(request.at)
-    if @script.get(@arrivals.size - 1) is some(response) { return response }
     if request.header("authorization") != @token { return FakeResponse { status: 401 } }
 
     policy = request.query.get("policy") else return FakeResponse { status: 400 }
+    if @script.get(@arrivals.size - 1) is some(response) {
+      return FakeResponse { ..response, body: @answers.get(policy) else "" }
+    }
+
     if @answers.get(policy) is some(body) { return FakeResponse { body, delay_ms: @delay_ms } }
     filed = @filed.get(policy) else return FakeResponse { status: 404 }
     answer = answers.Answer { policy, inception: date("2015-07-01"), reports: filed.map(entry_of) }
@@ -760,7 +763,7 @@ test "a bad time is refused, and a short one doesn't cut the checks short" {
 }
 
 fn pausing(status: Int, seconds: Int) -> FakeResponse {
-  FakeResponse { status, headers: [("retry-after", "{seconds}")], body: Peers.answers["WC-1"] }
+  FakeResponse { status, headers: [("retry-after", "{seconds}")] }
 }
 
 test "a pause that outlasts the time holds up the exit, but not the rows" {
@@ -818,5 +821,110 @@ test "a pause that ends in time is waited out, and the run goes on" {
       stdout: header + final_rows("WC-1") + unrated_row("WC-2"),
       stderr: "unitstat: pausing for 10s, as the bureau asked\n" + ran_out("1 policy"),
     }
+  })
+}
+
+test "the time counts from the start, though the list is slow to come" {
+  with_renewals(() => {
+    process = start_command("--limit 30 --stop-after 5s")
+    process.type_text(list_of(["WC-1"]))
+    expect process.wait_for_exit(10s) is none
+    process.type_text("WC-2,2027-07-01\n")
+    process.close_input()
+    expect process.wait_for_exit(100ms) == 1 and Peers.arrivals.is_empty()
+    expect process.stdout() == header + unrated_row("WC-1") + unrated_row("WC-2")
+  })
+}
+
+test "a list that's given up on wasn't left for lack of time" {
+  with_renewals(() => {
+    Peers.script = [FakeResponse { status: 401, delay_ms: 3000 }]
+    expect run_within(6s, "--stop-after 3s", list_of(renewals)).stderr
+      == "unitstat: WC-1: the bureau needs a valid BUREAU_TOKEN\n"
+        + "unitstat: any policies after this one are left unrated\n"
+  })
+}
+
+test "the wait before another try ends with the time too" {
+  with_renewals(() => {
+    Peers.script = [FakeResponse { status: 500 }]
+    run = run_within(600ms, "--stop-after 500ms", list_of(renewals), "--limit 100 --per 1s")
+    expect run.stderr == ran_out("4 policies") and Peers.arrivals.size == 1
+  })
+}
+
+table Mood | status: Int {
+  sound    | 200
+  unknown  | 404
+  refusing | 401
+  busy     | 429
+  broken   | 500
+}
+
+type DelayMs = Int where 0 <= it <= 4000
+type PauseSeconds = Int where 0 <= it <= 20
+type StopMs = Int where 1 <= it <= 30_000
+data Turn { mood: Mood, delay_ms: DelayMs, pause: PauseSeconds? }
+
+fn Turn.response(self) -> FakeResponse {
+  seconds = @pause else return FakeResponse { status: @mood.status, delay_ms: @delay_ms }
+  FakeResponse { ..pausing(@mood.status, seconds), delay_ms: @delay_ms }
+}
+
+// How long after its arrival the request has been answered, and any pause is over. The fake counts
+// its delay in whole milliseconds, so its answer may be up to one early.
+fn Turn.length(self) -> Duration {
+  seconds = @pause else if @mood is :busy { 60 } else { 0 }
+  Duration.from_ms(max(@delay_ms - 1, 0)) + Duration.from_seconds(seconds)
+}
+
+test "whenever the time runs out, the usual rows are followed by unrated ones for all the rest" (
+  turns: List<Turn>,
+  stop_ms: StopMs,
+) {
+  with_renewals(() => {
+    Peers.script = turns.map(turn => turn.response())
+    list = list_of(renewals) + renewals.map(policy => "{policy},2027-12-31\n").join("")
+    usual = run_command("--limit 30", input: list)
+    usual_requests = Peers.arrivals.size
+    Peers.arrivals = []
+
+    stop_at = Clock.now() + Duration.from_ms(stop_ms)
+    timed = run_command("--limit 30 --stop-after {stop_ms}ms", input: list)
+    expect Peers.arrivals.all(at => at < stop_at)
+
+    // It ends no sooner than the last answer's pause, and no later than that or the time.
+    var free_at = Peers.arrivals.last() else stop_at - Duration.from_ms(stop_ms)
+    if turns.get(Peers.arrivals.size - 1) is some(turn) { free_at += turn.length() }
+    expect free_at <= Clock.now() < max(free_at, stop_at) + 50ms
+
+    if Peers.arrivals.size == usual_requests {
+      expect timed == usual and Clock.now() < free_at + 50ms
+      return
+    }
+
+    left = [1, 2, 3, 4].first_where(count => {
+      timed.stderr.ends_with(ran_out(count.with_noun("policy", "policies")))
+    }) else panic("it doesn't say that time ran out")
+
+    rest = renewals[4 - left..]
+    kept = usual.stdout.lines().filter(row => not rest.any(policy => row.starts_with(policy)))
+    unrated = rest.map(policy => unrated_row(policy) + "{policy},2027-12-31,unrated,,,,,,\n")
+    expect timed.stdout == kept.join("\n") + "\n" + unrated.join("") and timed.exit_code == 1
+    expect usual.stderr.starts_with(timed.stderr.cut_text("unitstat: time ran out").0)
+  })
+}
+
+test "whatever fails, a run with a time gives each policy its true rating or an unrated row" {
+  with_renewals(() => {
+    run = simulate(() => run_command("--limit 30 --stop-after 5s", input: list_of(renewals[..3])))
+    possible = [final_rows("WC-1"), unrated_row("WC-1")].flat_map(first => {
+      [final_rows("WC-2"), unrated_row("WC-2")].map(second => {
+        header + first + second + unrated_row("WC-3")
+      })
+    })
+
+    expect possible.any(output => output.starts_with(run.stdout))  // It may have been killed.
+    if run.exit_code is 0 | 1 { expect run.exit_code == 1 and possible.has(run.stdout) }
   })
 }
