@@ -124,6 +124,11 @@ fn Run.rated_rows(self, policy: Str, rating_date: Date, history: History) -> Tex
 }
 
 fn Run.rows(edit self, policy: Str, rating_date: Date, fetched: History?) -> Text {
+  // They're a whole rating's rows for this policy and date, or else its unrated row.
+  claim last sheets.format_rating(policy, rating_date, _) returned result
+    or last sheets.format_modified(policy, rating_date, _, _) returned result
+    or last sheets.format_unrated(policy, rating_date, _) returned result and @has_unrated
+
   if fetched is some(history) {
     {
       return @rated_rows(policy, rating_date, history)
@@ -140,6 +145,15 @@ fn Run.rows(edit self, policy: Str, rating_date: Date, fetched: History?) -> Tex
 
 // A long list takes hours, so each rating is written as soon as it's ready.
 fn Run.rate_all(edit self, worklist: sheets.Worklist) {
+  // No policy or date drops out, whenever the time runs out.
+  claim if succeeds {
+    every policy, rating_dates in worklist {
+      every rating_date in rating_dates { Run.rows(_, policy, rating_date, _) called }
+    }
+  }
+
+  claim after Run.rows(_, _, _, _) returned text { io.write_stdout(text) called }
+
   io.write_stdout(sheets.header(@has_mods()))
   for policy, rating_dates in worklist {
     history = @fetch(policy)
@@ -152,6 +166,10 @@ fn Run.rate_all(edit self, worklist: sheets.Worklist) {
 }
 
 fn main() -> u8 {
+  // However the work ends, the run doesn't exit without seeing to any pause that's left.
+  claim after Run.rate_all(_, _) returned _ { pace.Schedule.finish_pause called }
+  claim after Run.rate_all(_, _) failed _ { pace.Schedule.finish_pause called }
+
   options = cli.read<Options>("unitstat") catch e { return cli.report(e) }
   schedule = pace.Schedule(options.stop_after)
   limit = pace.Limit { requests: options.limit, per: options.per }

@@ -42,6 +42,12 @@ pub fn Schedule.new(stop_after: Duration? = none) -> Schedule {
 }
 
 pub fn Schedule.time_left(self) -> Duration {
+  claim if @stop_at is some(end) {
+    last Clock.monotonic returned now and (result > 0s) == (now < end)
+  } else {
+    result == forever
+  }
+
   stop_at = @stop_at else return forever
   max(stop_at - Clock.monotonic(), 0s)
 }
@@ -177,6 +183,21 @@ pub fn send(
     sends_only_once(client) and request.max_redirects == 0
   }
 
+  // The clock is read after the turn has come, and no request goes out unless there's time left.
+  claim before web.Client.open(_, _, _, _) {
+    last Schedule.time_left(old schedule) returned left and left > 0s
+  }
+
+  claim before web.Client.open(_, _, _, _) {
+    after rate_limit.wait_for_turn(_, _) returned _ { Schedule.time_left called }
+  }
+
+  claim schedule.stop_at == (old schedule).stop_at
+
+  // What comes of a request is never thrown away for being late.
+  claim if fails { web.Client.open never called }
+  claim every exchange(_, _, _) returned done { succeeds and result == done.outcome }
+
   claim never uses network except [web.Client.open, web.Call.next, Http.close]
   claim never uses web.Client.open except [exchange]
 
@@ -185,7 +206,9 @@ pub fn send(
     Turns.pause(limit.gap()) called and Exchange.pause(done, limit, _) called
   }
 
-  claim after Exchange.pause(_, _, _) returned some(pause) { Turns.pause(pause) called }
+  claim after Exchange.pause(_, _, _) returned some(pause) {
+    Turns.pause(pause) called and Schedule.observe(_, pause) called
+  }
 
   // Only the wait is limited, since a request that's out keeps its usual time.
   tasks.limit_waits(schedule.time_left(), () => rate_limit.wait_for_turn(Turns)) catch reason {
