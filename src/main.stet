@@ -161,7 +161,8 @@ fn Run.rate_all(edit self, worklist: sheets.Worklist) {
   }
 
   if @out_of_time > 0 {
-    complain("time ran out, which left {@out_of_time.with_noun("policy", "policies")} unrated")
+    noun = if @out_of_time == 1 { "policy" } else { "policies" }
+    complain("time ran out, which left {@out_of_time} {noun} unrated")
   }
 }
 

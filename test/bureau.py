@@ -8,10 +8,11 @@ import subprocess
 import threading
 import time
 from http.server import BaseHTTPRequestHandler, HTTPServer
+from subprocess import PIPE
 from urllib.parse import parse_qs, urlparse
 
 arrivals = []
-pauses = []  # The Retry-After values for the next requests.
+pauses = []  # The Retry-After values for the next requests, last first. None is no pause.
 padded_sizes = {"AT-LIMIT": 256 << 20, "OVER-LIMIT": (256 << 20) + 1}
 
 
@@ -43,10 +44,10 @@ def answer_for(policy):
 class Bureau(BaseHTTPRequestHandler):
     def do_GET(self):
         arrivals.append(time.monotonic())
-        if pauses:
+        if pauses and (pause := pauses.pop()):
             body = b""
             self.send_response(429)
-            self.send_header("Retry-After", pauses.pop())
+            self.send_header("Retry-After", pause)
         else:
             policy = parse_qs(urlparse(self.path).query)["policy"][0]
             body = json.dumps(answer_for(policy)).encode().ljust(padded_sizes.get(policy, 0))
@@ -60,11 +61,19 @@ class Bureau(BaseHTTPRequestHandler):
         pass
 
 
+def list_of(policies):
+    return "policy,rating_date\n" + "".join(f"{policy},2027-07-01\n" for policy in policies)
+
+
+def environment():
+    return {**os.environ, "BUREAU_URL": f"http://127.0.0.1:{server.server_port}"}
+
+
 def rate(policies, limit, complaint=None, options=()):
     run = subprocess.run(
         [os.environ["PROGRAM"], "--limit", str(limit), "--per", "1s", *options],
-        input="policy,rating_date\n" + "".join(f"{policy},2027-07-01\n" for policy in policies),
-        env={**os.environ, "BUREAU_URL": f"http://127.0.0.1:{server.server_port}"},
+        input=list_of(policies),
+        env=environment(),
         capture_output=True,
         text=True,
         timeout=120,
@@ -92,6 +101,23 @@ policies = [f"WC-{n}" for n in range(3000)]
 rows = rate(policies, limit=10_000)
 assert [row["policy"] for row in rows] == [policy for policy in policies for _ in range(3)]
 assert {(row["status"], row["losses"]) for row in rows} == {("final", "0.14")}
+
+# A slice of 20,000 policies, whose second request meets a pause that outlasts the time. Every row
+# is written before the pause is over, and the run ends only when it is.
+listed = [f"WC-{n}" for n in range(20_000)]
+arrivals.clear()
+pauses.extend(["5", None])
+with open("list.csv", "w") as file:
+    file.write(list_of(listed))
+command = [os.environ["PROGRAM"], "--limit", "10", "--per", "1s", "--stop-after", "4s", "list.csv"]
+with subprocess.Popen(command, env=environment(), stdout=PIPE, stderr=PIPE, text=True) as run:
+    lines = [run.stdout.readline() for _ in range(1 + 3 + 19_999)]
+    written = time.monotonic()
+    assert run.stdout.read() == ""
+    assert run.stderr.read().splitlines()[1:] == ["unitstat: time ran out, which left 19999 policies unrated"]
+assert run.returncode == 1 and len(arrivals) == 2
+assert written < arrivals[1] + 5 <= time.monotonic()
+assert lines[4:] == [f"{policy},2027-07-01,unrated,,,,,,\n" for policy in listed[1:]]
 
 # Answers of over 30 MB.
 assert [row["losses"] for row in rate(["HUGE", "HUGE-BAD"], limit=10)] == ["21000.00"] * 6
