@@ -25,7 +25,7 @@ If the bureau needs a bearer token, set BUREAU_TOKEN. It's only sent by https, o
 | `final` | Every year has its report. |
 | `contingent` | No report stands for `missing_years`: none has arrived, or a correction moved it to another year. A year is named for the calendar year in which it starts. |
 | `no_experience` | The policy is too new to have a complete year by the cutoff. |
-| `unrated` | The reports couldn't be fetched or trusted, or one that this rating needs has bad figures, or with `--values` a bad `class` or `medical_only`. Standard error says why. |
+| `unrated` | The reports couldn't be fetched or trusted, time ran out before they were, or one that this rating needs has bad figures, or with `--values` a bad `class` or `medical_only`. Standard error says why. |
 
 To reissue ratings later, give their rows back as the list, with `--values` again if you want mods:
 
@@ -34,6 +34,16 @@ To reissue ratings later, give their rows back as the list, with `--values` agai
 It exits with 1 if any row is unrated, 2 for a mistake in the options, settings, list or values, and 3 if the output couldn't be written.
 
 A run can't see other runs. If several use the bureau at once, divide the limit among them, and stop the others if one reports a pause. If you kill a run during a pause, wait for the rest of it before you start another. If a response's headers are damaged on the way, or its `Retry-After` can't be read, the length of its pause is a guess, which NOTES.md gives.
+
+## Working in slices
+`--stop-after TIME`, from 1ms to 24h and counted from the start of the run, sends no request after that time. One that's already out keeps its 30 seconds, and its answer is used. Each policy that's left gets an `unrated` row for each of its dates, and one line on standard error counts those policies. Give the rows to the next run:
+
+    tmp/main --limit 60 --stop-after 1h renewals.csv > first.csv
+    grep -E '^policy,|,unrated,' first.csv | tmp/main --limit 60 --stop-after 1h > second.csv
+
+Urgent renewals go just below the header, with as many cells as it has, as in `WC-7,2027-07-01,,,,,,,`.
+
+**A pause can keep a run going past its time.** If the bureau has asked for one, or may have, the remaining rows are still written on time, but the run exits only when the pause is over. Otherwise the next run would ask during it.
 
 ## The mod
 Add `--values values.json`, a list of sets of rating values. All of a rating's years use the set with the latest `effective` on or before its rating date, and every listed date needs one.
@@ -103,18 +113,21 @@ These are proved of runs that don't crash. That the largest amounts don't overfl
 - A rating is only passed on to be written if it was worked out for that date from the latest fetch, and that fetch was for the same policy and succeeded.
 - A mod is only passed on with it if it was worked out from that rating and that fetch, by the set for that date. Each row then has its own year's four figures, and the rating's weight, ballast and mod.
 - A rating has a row for each year, with the rating's status, and that year's dates and figures. A year's figures are blank exactly when its report is missing, so never in a `final` row. The proof stops before the cells become CSV text.
+- Whenever the time runs out, every listed policy and date has its rows passed to the output, unless writing fails. They're those of a whole rating, or else its `unrated` row. So `--stop-after` can withhold a rating, but can't change one.
 
 **Requests**
 - Each call to the HTTP client first waits for a turn from the rate limiter, and nothing else uses the network. The client is set not to retry, reuse a connection or follow a redirect.
 - After each call the limiter is told to pause for a gap that's long enough to keep within the limit. It's also told to pause for the longest `Retry-After` that was found in the response, even if the body broke off. A 429 that gives none, and a response whose headers are broken, always get a pause too, but its length is only tested. The proof stops at the limiter and the client, and says nothing of the clock.
+- After its turn has come, each call reads the clock, and is only made if the run's stop time is still ahead. What comes of a call is passed on, however late it is. Setting that time from `--stop-after` is only tested.
 
 ## What's only tested
 - The timing itself: that the limiter is set up from `--limit` and `--per`, that the client repeats nothing by itself, that `Retry-After` and `Date` are read rightly, and that requests reach the bureau within its limit and never during a pause. The tests script slow connections, lost replies and pauses, and one uses a real server and clock.
+- With `--stop-after`: that the run ends on time, doesn't stop asking early, doesn't exit during a pause, and counts the right policies. Runs with made-up times, faults and pauses are compared with the same runs without the option.
 - Asking for the right address, collecting the body and handing it to the JSON reader, its limits of time and size, trying again, and when to give up on the rest of the list. The tests try every status from 200 to 599, and cut responses at every byte.
 - What standard error says is wrong with bad figures, and telling a repeat of a bad report from a different one.
 - Reading each line's `class` and `medical_only`, and ignoring them without `--values`.
 - Refusing each mistake in the values file, and a rating date before every set, and that the order of the file's lists makes no difference.
-- Reading the list, filling in `missing_years`, writing rows as CSV, that each listed policy gets its rows or an `unrated` one, and the exit code.
+- Reading the list, filling in `missing_years`, writing rows as CSV, the order of the rows and that none is repeated, and the exit code.
 - The whole way from the bureau's JSON to the output, against a plain model in src/model.tests, on made-up policies with varied dates, corrections, ties, amounts, bad figures, classes and rating values.
 
 Nothing has been tried against a real bureau.
