@@ -87,15 +87,20 @@ A report and all its corrections are versions of one report, and only the latest
 **Separate reports for several states don't add up.** Each report is taken as a whole year's. If a year has one for each state, only the highest filing counts, and the rating can still be `final`, with no warning.
 
 ## What's proved
+All of this is proved of runs that don't crash. That the largest amounts don't overflow is only tested.
+
 **From the answer to the reports**
-- A policy's inception and reports, apart from each line's `class` and `medical_only`, are just what the body of a 200 says, and that body names exactly this policy. A list of exposures or losses is bad exactly when it isn't a list of valid amounts.
-- The JSON reader never refuses a well-formed body for this policy, nor one for its bad figures. What a body "says" is taken from the program's own field types, so which fields are required, and which amounts are valid, is only tested. So is how a body with bad figures, or any body with `--values`, is split into reports and lists, which the proof takes from the JSON library.
+- A policy's inception and reports are just what the bureau said, in a 200 that names exactly this policy. Each line's `class` and `medical_only` are only tested.
+- A list of exposures or losses is bad exactly when it isn't a list of valid amounts.
+- The JSON reader never refuses a well-formed answer for this policy, even one with bad figures.
+
+Which fields are required, and which amounts are valid, is only tested. If an answer has bad figures, or `--values` is given, the proof trusts the JSON library to split it into reports and lists.
 
 **From the reports to a rating**
 - A rating has the latest complete policy years that end by the cutoff: three of them, or all that there are. None overlap, and none is skipped.
 - Each year's figures are the exact totals of its highest filing that stands. No rating uses two versions of one report, or any version but the latest, however long the chain of corrections.
 - A rating is contingent exactly when no report stands for one of its years, and it names just those years.
-- Apart from what a mod needs, a rating is refused when, and only when, a report stands for a year before the inception, a report that counts in the period has bad figures or a total too large to hold, or either kind of year has a tie. A tie is a different report with the number of the one that counts or of a later one under that year, or of any of the year's reports if none counts.
+- Apart from what a mod needs, a rating is refused when, and only when, a report stands for a year before the inception, a report that counts in the period has bad figures or a total too large to hold, or a reused filing number leaves it unclear which report counts for a year in the period or before the inception. NOTES.md says just when that is.
 - Bad figures never become a zero, a missing year, or an earlier report's figures.
 - Neither the order of the reports nor an exact repeat changes a rating, or whether there is one.
 
@@ -107,22 +112,25 @@ A report and all its corrections are versions of one report, and only the latest
 - Adding or raising a loss leaves a year's expected losses alone and lowers neither its primary nor its excess, and no such change lowers the mod.
 - A year's figures don't depend on how a class's payroll is split into lines, or on the order of its lines.
 
-These are proved of runs that don't crash. That the largest amounts don't overflow is only tested.
-
 **From a rating to its rows**
-- A rating is only passed on to be written if it was worked out for that date from the latest fetch, and that fetch was for the same policy and succeeded.
-- A mod is only passed on with it if it was worked out from that rating and that fetch, by the set for that date. Each row then has its own year's four figures, and the rating's weight, ballast and mod.
-- A rating has a row for each year, with the rating's status, and that year's dates and figures. A year's figures are blank exactly when its report is missing, so never in a `final` row. The proof stops before the cells become CSV text.
-- Whenever the time runs out, every listed policy and date has its rows passed to the output, unless writing fails. They're those of a whole rating, or else its `unrated` row. So `--stop-after` can withhold a rating, but can't change one.
+- A rating that's written was worked out for that date, from a successful fetch of that policy's reports. So `--stop-after` can withhold a rating, but can't change its years, status, payroll or losses.
+- A mod that's written was worked out from that rating and those reports, by the set for that date. Each row then has its own year's four figures, and the rating's weight, ballast and mod.
+- A rating has a row for each year, with the rating's status, and that year's dates and figures. A year's figures are blank exactly when its report is missing, so never in a `final` row.
+- Once work on the list has begun, every listed policy and date gets a whole rating or its `unrated` row, whenever the time runs out, unless writing fails.
+
+The proof stops before the cells become CSV text. It's only tested that work on the list begins even if the time is already up, that a policy which can be rated isn't written as `unrated`, and that with `--values` a rating isn't written without its mod.
 
 **Requests**
 - Each call to the HTTP client first waits for a turn from the rate limiter, and nothing else uses the network. The client is set not to retry, reuse a connection or follow a redirect.
-- After each call the limiter is told to pause for a gap that's long enough to keep within the limit. It's also told to pause for the longest `Retry-After` that was found in the response, even if the body broke off. A 429 that gives none, and a response whose headers are broken, always get a pause too, but its length is only tested. The proof stops at the limiter and the client, and says nothing of the clock.
-- After its turn has come, each call reads the clock, and is only made if the run's stop time is still ahead. What comes of a call is passed on, however late it is. Setting that time from `--stop-after` is only tested.
+- After each call, the limiter is told to wait long enough to keep within the limit, and for the longest `Retry-After` that was found in the response, even if the body broke off.
+- A 429 without `Retry-After` gets a pause too, and so does a response whose headers are broken. Its length is only tested. Headers that stall until the request times out get no pause.
+- No call starts once its stop time has passed, by the clock as it's read after the wait for a turn. That this time is the one from `--stop-after` is only tested.
+
+The proof stops at the limiter and the client, so it doesn't say when a request reaches the bureau.
 
 ## What's only tested
 - The timing itself: that the limiter is set up from `--limit` and `--per`, that the client repeats nothing by itself, that `Retry-After` and `Date` are read rightly, and that requests reach the bureau within its limit and never during a pause. The tests script slow connections, lost replies and pauses, and one uses a real server and clock.
-- With `--stop-after`: that the run ends on time, doesn't stop asking early, doesn't exit during a pause, and counts the right policies. Runs with made-up times, faults and pauses are compared with the same runs without the option.
+- With `--stop-after`: that the run ends on time, doesn't stop asking early, uses an answer that comes late, doesn't exit during a pause, and counts the right policies. Runs with made-up times, faults and pauses are compared with the same runs without the option.
 - Asking for the right address, collecting the body and handing it to the JSON reader, its limits of time and size, trying again, and when to give up on the rest of the list. The tests try every status from 200 to 599, and cut responses at every byte.
 - What standard error says is wrong with bad figures, and telling a repeat of a bad report from a different one.
 - Reading each line's `class` and `medical_only`, and ignoring them without `--values`.
