@@ -618,6 +618,75 @@ test "a mistake in the values, or a date before them all, is reported before any
   })
 }
 
+// ## Losses without exposures
+
+const readme_values = `
+  [{"effective": "2027-01-01", "split": 20000, "loss_limit": 250000,
+    "classes": [{"class": "5403", "rate": 2.5, "primary_share": 0.4}],
+    "bands": [{"from": 5000, "weight": 0.1, "ballast": 30000, "max_mod": 1.6}]}]
+  `
+
+// The same report under another number, as a correction.
+fn refiled(original: Str, filing: Int, corrects: Int) -> Text {
+  rest = original.cut(',').1 else panic("a report has several fields")
+  "\{\"filing\": {filing}, \"corrects\": {corrects},{rest}"
+}
+
+const no_exposures = "has bad figures: exposures can't be empty when there are losses"
+
+test "losses without exposures don't pass for an insured that's too small to modify" {
+  with_bureau(() => {
+    on_file = [1, 2, 3].map(filing => coded(filing, [loss("200000")], exposures: []))
+    expect modify(on_file, values_json: readme_values) == CommandResult {
+      exit_code: 1,
+      stdout: mod_header + "WC-1,2027-07-01,unrated,,,,,,,,,,,,,\n",
+      stderr: "unitstat: WC-1: filing 1 {no_exposures} (rating date 2027-07-01)\n",
+    }
+  })
+}
+
+test "a correction that sends only its losses stops its year's ratings, until it's corrected" {
+  with_bureau(() => {
+    partial = refiled(coded(3, [loss("60000")], exposures: []), 4, corrects: 3)
+    on_file = [coded(1), coded(2), coded(3, [loss("80000")]), partial]
+    expect rate_reports(on_file, list_of(["WC-1"]) + "WC-1,2026-07-01\n") == CommandResult {
+      exit_code: 1,
+      stdout: header + """
+        WC-1,2027-07-01,unrated,,,,,,
+        WC-1,2026-07-01,contingent,2022,2022-07-01,2023-07-01,,,
+        WC-1,2026-07-01,contingent,2022,2023-07-01,2024-07-01,1,1000000.00,0.00
+        WC-1,2026-07-01,contingent,2022,2024-07-01,2025-07-01,2,1000000.00,0.00
+
+        """,
+      stderr: "unitstat: WC-1: filing 4 {no_exposures}\n",
+    }
+
+    whole = refiled(coded(3, [loss("60000")]), 5, corrects: 4)
+    mended = modify(on_file + [whole], values_json: readme_values)
+    expect mods(mended) == ["0.90"; 3] and mended.stdout.count(",final,") == 3
+  })
+}
+
+test "an empty report is sound, and so is a payroll of 0, but a loss of 0 needs an exposure" {
+  with_bureau(() => {
+    (third, cells) = each<(Text, Str?)>(
+      (coded(3, [], exposures: []), some("3,0.00,0.00")),
+      (coded(3, [loss("500")], [payroll("0")]), some("3,0.00,500.00")),
+      (coded(3, [loss("0")], exposures: []), none),
+    )
+    expect rate_reports([coded(1), coded(2), third])
+      == if cells is some(figures) {
+        rated("final", ["1,1000000.00,0.00", "2,1000000.00,0.00", figures])
+      } else {
+        CommandResult {
+          exit_code: 1,
+          stdout: header + unrated_row("WC-1"),
+          stderr: "unitstat: WC-1: filing 3 {no_exposures}\n",
+        }
+      }
+  })
+}
+
 // ## Ending on time
 
 // WC-1 to WC-4 each have all three years.
@@ -721,14 +790,7 @@ test "a policy that's still owed another try is left for lack of time" {
 
 test "one that's unrated for another reason isn't counted, and mods are as usual" {
   with_renewals(() => {
-    write_file(
-      "values.json",
-      `
-        [{"effective": "2027-01-01", "split": 20000, "loss_limit": 250000,
-          "classes": [{"class": "5403", "rate": 2.5, "primary_share": 0.4}],
-          "bands": [{"from": 5000, "weight": 0.1, "ballast": 30000, "max_mod": 1.6}]}]
-        `,
-    )
+    write_file("values.json", readme_values)
     rows = final_rows("WC-1").replace("\n", ",25000.00,10000.00,0.00,0.00,0.1000,30000.00,0.67\n")
     expect run_within(6s, "--stop-after 5s --values values.json", list_of(["WC-9", "WC-1", "WC-2"]))
       == CommandResult {
