@@ -51,6 +51,7 @@ fn Filed.essence(self, has_values: Bool) -> Filed {
 
 // A report's cells in a row, or none if it has bad figures.
 fn Filed.cells(self) -> Text? {
+  if @payrolls == :amounts([]) and @losses != :amounts([]) { return none }
   (payroll, losses) = (try @payrolls.total(), try @losses.total())
   "{@filing},{payroll},{losses}"
 }
@@ -324,13 +325,17 @@ fn any_reports(edit rng: Rng, first_year: Int) -> List<Filed> {
   var filed = List<Filed>()
   is_careless = rng.below(2) == 0
   for next in 0..rng.below(16) {
+    // Only a careless carrier sends losses without exposures.
+    payrolls = any_figures(edit rng, is_careless, class_codes)
+    has_losses = is_careless or payrolls != :amounts([])
+
     // Now and then a number is reused, a year is too early, or a report is sent twice.
     report = Filed {
       filing: if rng.below(20) == 0 { rng.below(next + 1) } else { next },
       year: first_year + if rng.below(100) == 0 { -1 } else { rng.below(6) },
       corrects: if rng.below(4) == 0 { rng.below(next + 2) } else { none },
-      payrolls: any_figures(edit rng, is_careless, class_codes),
-      losses: any_figures(edit rng, is_careless, marks),
+      payrolls,
+      losses: if has_losses { any_figures(edit rng, is_careless, marks) } else { :amounts([]) },
     }
 
     filed.grow_by(if rng.below(10) == 0 { 2 } else { 1 }, report)

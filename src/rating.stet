@@ -188,6 +188,17 @@ pub fn rate(history: History, rating_date: Date) -> Rating {
     }
   }
 
+  // No loss is rated against a payroll that the carrier never stated.
+  claim if succeeds {
+    every each in result.years {
+      every report in history.reports {
+        if report.filing == each.totals?.filing and report.losses != :sound([]) {
+          report.exposures is :sound(exposures) and exposures.size > 0
+        }
+      }
+    }
+  }
+
   // No losses are counted twice, through two versions of one report.
   claim if succeeds {
     every i, one in result.years {
