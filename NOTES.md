@@ -17,6 +17,7 @@
 11. A mod is exact, however large the amounts, until it's rounded once.
 12. Whenever the time runs out, each listed policy and date gets either its whole rating or an `unrated` row.
 13. A rating that's issued is exactly what it would be without `--stop-after`.
+14. No rating uses a report that has losses but no exposures.
 
 ## Other rules
 - Without `--values` there's no mod, and `class` and `medical_only` are ignored, even in telling a repeat of a report from a different one.
@@ -26,7 +27,7 @@
 - A report and all its corrections, including corrections of corrections, are versions of one report, even if the original never arrived. Only the version with the highest filing number stands, under the year that it gives. A `corrects` that names the report's own number or a higher one replaces nothing. A correction that names a reused number is a version of each report that has it.
 - Filing numbers are unique within a policy. A policy is unrated if a different report shares the number of the one that counts for a year in the period or before the inception, or of a later one that's filed under that year. If none counts, that goes for any of the year's reports. An exact repeat is harmless, even of bad amounts, and so is any other reuse of a number. A report whose lines are reordered or split another way is a different one.
 - A policy is unrated if any report's `filing`, `policy_year` or `corrects` can't be read, if a report gives one of those or one of its lists twice, if a report stands for a year before its inception, or if the answer isn't JSON (as with a bare `NaN`) or is over 256 MiB.
-- A report has bad figures if its `exposures` or `losses` is absent or isn't a list, or an amount is absent, negative, not a number, over 2^63 - 1 cents, or has a fraction of a cent. An amount in quotes, such as `"1000"`, is the number that it spells. A report with bad figures still replaces what it corrects, and outranks earlier filings.
+- A report has bad figures if it has losses but no exposures, its `exposures` or `losses` is absent or isn't a list, or an amount is absent, negative, not a number, over 2^63 - 1 cents, or has a fraction of a cent. An amount in quotes, such as `"1000"`, is the number that it spells. A report with bad figures still replaces what it corrects, and outranks earlier filings.
 - A rating is unrated if a report that counts in its period has bad figures, or adds up to more than 2^63 - 1 cents. Standard error names the policy, the filing number and the first thing that's wrong. The policy's other rating dates are judged on their own.
 - With `--values`, a rating is also unrated if a report that counts in its period has a `class` that's absent, isn't text or isn't in the rating's set, even on a payroll of 0, or a `medical_only` that isn't true, false or null. So is one with either field twice in a line. Whenever a policy's reports stop a rating, standard error then names the rating date too.
 - With `--values`, reports that share a number are different if a line differs in its class, or in whether it's medical-only. An absent `medical_only`, null and false are the same.

@@ -84,6 +84,8 @@ With `--values`, each exposure also needs a `class`, as text that exactly matche
 
 A report and all its corrections are versions of one report, and only the latest stands. Each year is rated on its highest filing that stands.
 
+A report with at least one loss, even of 0, and an empty `exposures` has bad figures, since its payroll can't be known. Any rating that would use it is `unrated` until it's corrected, so a correction has to restate its exposures. A report with both lists empty, or with a stated payroll of 0, is sound.
+
 **Separate reports for several states don't add up.** Each report is taken as a whole year's. If a year has one for each state, only the highest filing counts, and the rating can still be `final`, with no warning.
 
 ## What's proved
@@ -102,6 +104,7 @@ Which fields are required, and which amounts are valid, is only tested. If an an
 - A rating is contingent exactly when no report stands for one of its years, and it names just those years.
 - Apart from what a mod needs, a rating is refused when, and only when, a report stands for a year before the inception, a report that counts in the period has bad figures or a total too large to hold, or a reused filing number leaves it unclear which report counts for a year in the period or before the inception. NOTES.md says just when that is.
 - Bad figures never become a zero, a missing year, or an earlier report's figures.
+- No rating uses a report that has losses but no exposures.
 - Neither the order of the reports nor an exact repeat changes a rating, or whether there is one.
 
 **From a rating to its mod**

@@ -161,7 +161,8 @@ pub spec fn adds_up(totals: Totals, report: Report) -> Bool {
 // Whether a report has bad figures, or a total that's too large to hold.
 pub spec fn has_no_totals(report: Report) -> Bool {
   if report.exposures is :sound(exposures) and report.losses is :sound(losses) {
-    max(payroll_cents(exposures), loss_cents(losses)) > Int.max_value()
+    (exposures.is_empty() and not losses.is_empty())
+      or max(payroll_cents(exposures), loss_cents(losses)) > Int.max_value()
   } else {
     true
   }
@@ -177,6 +178,11 @@ fn Lines.items<T>(self, filing: Filing) -> [T] {
 pub fn Report.totals(self) -> Totals {
   claim if succeeds { adds_up(result, self) }
   claim fails == has_no_totals(self)
+
+  // Its payroll can't be known, and a zero would make the mod wrong.
+  if @exposures is :sound([]) and @losses is :sound([_, ..]) {
+    fail Flaw.bad_figures(@filing, "exposures can't be empty when there are losses")
+  }
 
   var payroll: Usd = 0, losses: Usd = 0
   for exposure in @exposures.items(@filing) {

@@ -96,7 +96,7 @@ test "a contingent rating names its missing years on every row" {
 
 test "a figure of zero is written, and doesn't blank the other" {
   filed = [
-    reports.Report { ..report(0, 2023), exposures: :sound([]) },
+    reports.Report { ..report(0, 2023), exposures: :sound([reports.Exposure { payroll: 0 }]) },
     reports.Report { ..report(1, 2024), losses: :sound([]) },
     reports.Report { ..report(2, 2025), exposures: :sound([]), losses: :sound([]) },
   ]
