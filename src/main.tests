@@ -687,6 +687,31 @@ test "an empty report is sound, and so is a payroll of 0, but a loss of 0 needs 
   })
 }
 
+// ## A `corrects` of 0
+
+test "reports that correct 0 are all originals, if there's no filing 0" {
+  with_bureau(() => {
+    originals = [coded(1, [loss("80000")]), coded(2), coded(3)]
+    on_file = [1, 2, 3].map(filing => refiled(originals[filing - 1], filing, corrects: 0))
+    expect rate_reports(on_file)
+      == rated("final", ["1,1000000.00,80000.00", "2,1000000.00,0.00", "3,1000000.00,0.00"])
+    expect mods(modify(on_file, values_json: readme_values)) == ["0.92"; 3]
+
+    // So a report that's sent again without it is only a repeat.
+    expect rate_reports(on_file + originals) == rate_reports(on_file)
+  })
+}
+
+test "a filing 0 that's on file can be corrected" {
+  with_bureau(() => {
+    first = coded(1, [loss("80000")]).replace(`"filing": 1`, `"filing": 0`)
+    on_file = [first, coded(2), coded(3), refiled(coded(0), 4, corrects: 0)]
+    expect rate_reports(on_file)
+      == rated("contingent", [",,", "2,1000000.00,0.00", "3,1000000.00,0.00"], missing: "2023")
+    expect mods(modify(on_file, values_json: readme_values)) == ["0.71"; 3]
+  })
+}
+
 // ## Ending on time
 
 // WC-1 to WC-4 each have all three years.
