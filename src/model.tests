@@ -70,6 +70,15 @@ pub fn Policy.answer(self) -> Text {
   "\{\"policy\": \"{@number}\", \"inception\": \"{@inception}\", \"reports\": [{reports}]\}"
 }
 
+// The policy as the bureau means it. Without a filing 0, a `corrects` of 0 names nothing.
+fn Policy.meant(self) -> Policy {
+  if @filed.any(report => report.filing == 0) { return self }
+  Policy {
+    ..self,
+    filed: @filed.map(report => if report.corrects == 0 { Filed { ..report, corrects: none } } else { report }),
+  }
+}
+
 fn Policy.period(self, rating_date: Date) -> List<(Date, Date)> {
   cutoff = rating_date.plus_months(-12) else panic("that's in range")
   var complete = List<(Date, Date)>(), start = @inception
@@ -120,6 +129,10 @@ fn Policy.is_tied(self, year: Int, has_values: Bool) -> Bool {
 // The rows that the program should write for this policy on this date. `sets` is empty if it
 // has no rating values.
 pub fn Policy.rows(self, rating_date: Date, sets: [RatingSet] = []) -> Text {
+  @meant().rated(rating_date, sets)
+}
+
+fn Policy.rated(self, rating_date: Date, sets: [RatingSet]) -> Text {
   has_values = not sets.is_empty()
   blanks = if has_values { ",,,,,,,,,,,,," } else { ",,,,,," }
   (lead, period, on_file) = ("{@number},{rating_date}", @period(rating_date), @on_file())
@@ -324,7 +337,10 @@ fn any_figures(edit rng: Rng, may_be_bad: Bool, codes: [Str]) -> Figures {
 fn any_reports(edit rng: Rng, first_year: Int) -> List<Filed> {
   var filed = List<Filed>()
   is_careless = rng.below(2) == 0
-  for next in 0..rng.below(16) {
+
+  // Filings are numbered from 0 or from 1, and an original may say that it corrects 0.
+  (first, uncorrected) = (rng.below(2), if rng.below(3) == 0 { some(0) } else { none })
+  for next in first..first + rng.below(16) {
     // Only a careless carrier sends losses without exposures.
     payrolls = any_figures(edit rng, is_careless, class_codes)
     has_losses = is_careless or payrolls != :amounts([])
@@ -333,14 +349,14 @@ fn any_reports(edit rng: Rng, first_year: Int) -> List<Filed> {
     report = Filed {
       filing: if rng.below(20) == 0 { rng.below(next + 1) } else { next },
       year: first_year + if rng.below(100) == 0 { -1 } else { rng.below(6) },
-      corrects: if rng.below(4) == 0 { rng.below(next + 2) } else { none },
+      corrects: if rng.below(4) == 0 { rng.below(next + 2) } else { uncorrected },
       payrolls,
       losses: if has_losses { any_figures(edit rng, is_careless, marks) } else { :amounts([]) },
     }
 
     filed.grow_by(if rng.below(10) == 0 { 2 } else { 1 }, report)
 
-    // Or it's sent again with other codes.
+    // Or it's sent again with other codes, or without its `corrects`.
     match rng.below(30) {
       0 => filed.push(Filed {
         ..report,
@@ -350,6 +366,7 @@ fn any_reports(edit rng: Rng, first_year: Int) -> List<Filed> {
         ..report,
         losses: report.losses.recoded(_ => any_code(edit rng, marks)),
       })
+      2 => filed.push(Filed { ..report, corrects: none })
       else => {}
     }
   }
