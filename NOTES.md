@@ -24,7 +24,7 @@
 - Policy years run twelve months each from the inception, so a year without a report is always missing, and never skipped.
 - The cutoff is the same day a year before the rating date, or February 28 for a 29th. A year that ends on the cutoff counts.
 - A policy that began on February 29 renews on February 28, even in a leap year.
-- A report and all its corrections, including corrections of corrections, are versions of one report, even if the original never arrived. Only the version with the highest filing number stands, under the year that it gives. A `corrects` that names the report's own number or a higher one replaces nothing. A correction that names a reused number is a version of each report that has it.
+- A report and all its corrections, including corrections of corrections, are versions of one report, even if the original never arrived. Only the version with the highest filing number stands, under the year that it gives. A `corrects` that names the report's own number or a higher one replaces nothing. Nor does a `corrects` of 0 if there's no filing 0, and a report that differs only by having it is an exact repeat. A correction that names a reused number is a version of each report that has it.
 - Filing numbers are unique within a policy. A policy is unrated if a different report shares the number of the one that counts for a year in the period or before the inception, or of a later one that's filed under that year. If none counts, that goes for any of the year's reports. An exact repeat is harmless, even of bad amounts, and so is any other reuse of a number. A report whose lines are reordered or split another way is a different one.
 - A policy is unrated if any report's `filing`, `policy_year` or `corrects` can't be read, if a report gives one of those or one of its lists twice, if a report stands for a year before its inception, or if the answer isn't JSON (as with a bare `NaN`) or is over 256 MiB.
 - A report has bad figures if it has losses but no exposures, its `exposures` or `losses` is absent or isn't a list, or an amount is absent, negative, not a number, over 2^63 - 1 cents, or has a fraction of a cent. An amount in quotes, such as `"1000"`, is the number that it spells. A report with bad figures still replaces what it corrects, and outranks earlier filings.

@@ -82,7 +82,7 @@ Below every band the mod is 1.00, and `weight` and `ballast` are blank. With no 
 
 With `--values`, each exposure also needs a `class`, as text that exactly matches one in the set, and a loss may have `medical_only`, true or false. Absent or null means false.
 
-A report and all its corrections are versions of one report, and only the latest stands. Each year is rated on its highest filing that stands.
+A report and all its corrections are versions of one report, and only the latest stands. Each year is rated on its highest filing that stands. A `corrects` of 0 counts as absent, unless the policy has a filing 0 on file, which it then corrects.
 
 A report with at least one loss, even of 0, and an empty `exposures` has bad figures, since its payroll can't be known. Any rating that would use it is `unrated` until it's corrected, so a correction has to restate its exposures. A report with both lists empty, or with a stated payroll of 0, is sound.
 
@@ -92,7 +92,7 @@ A report with at least one loss, even of 0, and an empty `exposures` has bad fig
 All of this is proved of runs that don't crash. That the largest amounts don't overflow is only tested.
 
 **From the answer to the reports**
-- A policy's inception and reports are just what the bureau said, in a 200 that names exactly this policy. Each line's `class` and `medical_only` are only tested.
+- A policy's inception and reports are just what the bureau said, in a 200 that names exactly this policy, except that a `corrects` of 0 is dropped exactly when there's no filing 0. Each line's `class` and `medical_only` are only tested.
 - A list of exposures or losses is bad exactly when it isn't a list of valid amounts.
 - The JSON reader never refuses a well-formed answer for this policy, even one with bad figures.
 

@@ -6,6 +6,7 @@ import web
 import ./answers { Answer, Detail }
 import ./pace
 import ./rating { History }
+import ./reports { Report }
 
 const request_timeout = 30s
 const max_answer_bytes = 256 << 20
@@ -27,11 +28,12 @@ pub data Failure { reason: Text, is_general: Bool = false }
 
 // Whether the body is an answer about this very policy, with just this inception and these reports.
 spec fn states(body: [u8], policy: Str, history: History, detail: Detail) -> Bool {
-  answers.says(
-    body,
-    Answer { policy, inception: history.inception, reports: history.reports },
-    detail,
-  )
+  any answer: Answer<Report> {
+    answers.says(body, answer, detail)
+      and answer.policy == policy
+      and answer.inception == history.inception
+      and history.is_from(answer.reports)
+  }
 }
 
 fn parse_history(body: [u8], policy: Str, detail: Detail) -> History {
@@ -39,7 +41,7 @@ fn parse_history(body: [u8], policy: Str, detail: Detail) -> History {
 
   // An answer for this policy that can be read is never refused.
   claim if answers.read(body, detail) returns answer and answer.policy == policy {
-    succeeds and result.inception == answer.inception and result.reports == answer.reports
+    succeeds and result.inception == answer.inception and result.is_from(answer.reports)
   }
 
   answer = answers.read(body, detail) catch e {
@@ -50,7 +52,7 @@ fn parse_history(body: [u8], policy: Str, detail: Detail) -> History {
     fail Failure { reason: "the bureau sent another policy's reports" }
   }
 
-  History { inception: answer.inception, reports: answer.reports }
+  History(answer.inception, answer.reports)
 }
 
 // Whether the bureau answered in full with a 200 that states this history.

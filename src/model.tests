@@ -75,7 +75,11 @@ fn Policy.meant(self) -> Policy {
   if @filed.any(report => report.filing == 0) { return self }
   Policy {
     ..self,
-    filed: @filed.map(report => if report.corrects == 0 { Filed { ..report, corrects: none } } else { report }),
+    filed: @filed.map(report => if report.corrects == 0 {
+      Filed { ..report, corrects: none }
+    } else {
+      report
+    }),
   }
 }
 

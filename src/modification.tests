@@ -41,7 +41,7 @@ fn classed(filing: Filing, policy_year: Int, class: Str) -> Report {
 }
 
 fn worksheet_of(filed: [Report]) -> Worksheet {
-  history = rating.History { inception: date("2015-07-01"), reports: filed }
+  history = rating.History(date("2015-07-01"), filed)
   Worksheet(rating.rate(history, date("2027-07-01")), filed, set_of_2027())
 }
 

@@ -5,7 +5,31 @@ import ./reports { Report, Totals }
 import ./versions { Versions }
 
 // All that the bureau has on file for a policy.
-pub data History { inception: Date, reports: List<Report> }
+pub type History { pub readonly inception: Date, pub readonly reports: List<Report> }
+
+// Whether it has just the reports that were sent, less any `corrects` of 0 that names no filing.
+pub spec fn History.is_from(self, sent: [Report]) -> Bool {
+  @reports.size == sent.size and every i, report in sent {
+    if report.corrects == 0 and every other in sent { other.filing != 0 } {
+      @reports[i] == Report { ..report, corrects: none }
+    } else {
+      @reports[i] == report
+    }
+  }
+}
+
+// Some bureaus write 0 for "corrects nothing", which mustn't make versions of all their reports.
+pub fn History.new(inception: Date, take sent: List<Report>) -> History {
+  claim result.inception == inception and result.is_from(old sent)
+
+  if sent.all(report => report.filing != 0) {
+    for edit report in sent {
+      if report.corrects == 0 { report.corrects = none }
+    }
+  }
+
+  History { inception, reports: sent }
+}
 
 // A year's `totals` are none if its report is missing.
 pub data Experience { year: PolicyYear, totals: Totals? }

@@ -2,7 +2,7 @@ import ./samples { date, report }
 
 // The experience period is 2023 to 2025, unless the policy is newer.
 fn rate_renewal(filed: [Report], inception: Str = "2015-07-01") -> Rating {
-  rate(History { inception: date(inception), reports: filed }, date("2027-07-01"))
+  rate(History(date(inception), filed), date("2027-07-01"))
 }
 
 test "a rating is final only if none of its three reports is missing" {

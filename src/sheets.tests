@@ -80,7 +80,7 @@ test "a list without its header isn't taken for an empty one" {
 }
 
 fn rows_for(inception: Str, filed: [reports.Report]) -> Text {
-  history = rating.History { inception: date(inception), reports: filed }
+  history = rating.History(date(inception), filed)
   format_rating("A,1", date("2027-07-01"), rating.rate(history, date("2027-07-01")))
 }
 
