@@ -95,6 +95,8 @@ const late_rows = """
 
 fn unrated_row(policy: Str) -> Text { "{policy},2027-07-01,unrated,,,,,,\n" }
 
+fn untried_row(policy: Str) -> Text { "{policy},2027-07-01,unrated,not_tried,,,,,\n" }
+
 test "it rates each policy in a file" {
   with_bureau(() => {
     write_file("list.csv", list_of(["WHOLE", "LATE"]))
@@ -1013,5 +1015,70 @@ test "whatever fails, a run with a time gives each policy its true rating or an 
 
     expect possible.any(output => output.starts_with(run.stdout))  // It may have been killed.
     if run.exit_code is 0 | 1 { expect run.exit_code == 1 and possible.has(run.stdout) }
+  })
+}
+
+// ## Slices
+
+// The list for the next slice, as README.md's command makes it.
+fn next_slice(ratings: Str) -> Text {
+  kept =
+    ratings.lines().filter(row => row.starts_with("policy,") or row.contains(",unrated,not_tried,"))
+  kept.map(row => "{row}\n").join("")
+}
+
+test "policies that can't be rated don't keep the next slice from the rest" {
+  with_renewals(() => {
+    write_file("values.json", readme_values)
+    (options, top, end) =
+      each(("", header[..], "\n"), ("--values values.json", mod_header[..], ",,,,,,,\n"))
+    rows = unrated_row("X-1") + unrated_row("X-2") + untried_row("WC-1") + untried_row("WC-2")
+    first = run_within(6s, "--stop-after 5s {options}", list_of(["X-1", "X-2", "WC-1", "WC-2"]))
+    expect first == CommandResult {
+      exit_code: 1,
+      stdout: top + rows.replace("\n", end),
+      stderr: "unitstat: X-1: the bureau doesn't know this policy\n"
+        + "unitstat: X-2: the bureau doesn't know this policy\n"
+        + ran_out("2 policies"),
+    }
+
+    expect run_within(5s, "--stop-after 5s", next_slice(first.stdout))
+      == CommandResult { stdout: header + final_rows("WC-1") + final_rows("WC-2") }
+    expect Peers.arrivals.size == 4
+  })
+}
+
+fn cut_off(policy: Str, last_try: Str) -> Text {
+  "unitstat: {policy}: {last_try}, and there was no time for another try\n"
+}
+
+test "a policy that's cut off between tries is unmarked, and named with what its last try got" {
+  with_renewals(() => {
+    (response, last_try) = each<(scenarios.PeerResponse, Str)>(
+      (:status(500), "the bureau answered with status 500"),
+      (
+        :down,
+        "no answer from the bureau: not sent, because the connection failed: connection refused",
+      ),
+    )
+    set_peer("bureau", response)
+    expect run_within(4s, "--stop-after 3s", list_of(renewals[..2])) == CommandResult {
+      exit_code: 1,
+      stdout: header + unrated_row("WC-1") + untried_row("WC-2"),
+      stderr: cut_off("WC-1", last_try) + ran_out("2 policies"),
+    }
+  })
+}
+
+test "the rest of a list that's given up on is marked" {
+  with_renewals(() => {
+    Peers.script = [pausing(503, 1); 20]
+    expect run_command("--limit 30", input: list_of(renewals[..2])) == CommandResult {
+      exit_code: 1,
+      stdout: header + unrated_row("WC-1") + untried_row("WC-2"),
+      stderr: "unitstat: pausing for 1s, as the bureau asked\n".repeat(20)
+        + "unitstat: WC-1: the bureau put off one request 20 times\n"
+        + "unitstat: any policies after this one are left unrated\n",
+    }
   })
 }
