@@ -18,6 +18,7 @@ shared type FakeBureau {
   script: List<FakeResponse> = [],  // The first requests get these, with a body from `answers`.
   delay_ms: Int = 0,
   arrivals: List<Moment> = [],
+  asked_for: Set<Text> = Set(),
 }
 
 fn entry_of(filed: Report) -> answers.SoundEntry {
@@ -38,6 +39,7 @@ FakeBureau is Peers {
     if request.header("authorization") != @token { return FakeResponse { status: 401 } }
 
     policy = request.query.get("policy") else return FakeResponse { status: 400 }
+    @asked_for.add(policy)
     if @script.get(@arrivals.size - 1) is some(response) {
       return FakeResponse { ..response, body: @answers.get(policy) else "" }
     }
@@ -1079,6 +1081,34 @@ test "the rest of a list that's given up on is marked" {
       stderr: "unitstat: pausing for 1s, as the bureau asked\n".repeat(20)
         + "unitstat: WC-1: the bureau put off one request 20 times\n"
         + "unitstat: any policies after this one are left unrated\n",
+    }
+  })
+}
+
+test "whatever the bureau does, each slice hands on just the policies that it didn't ask for" (
+  turns: List<Turn>,
+  stop_ms: StopMs?,
+) {
+  with_renewals(() => {
+    Peers.script = turns.map(turn => turn.response())
+    options = if stop_ms is some(ms) { "--stop-after {ms}ms" } else { "" }
+    var list = list_of(renewals) + renewals.map(policy => "{policy},2027-12-31\n").join("")
+    var waiting = copy renewals
+    for _ in renewals {
+      Peers.asked_for = Set()
+      run = run_command("--limit 30 {options}", input: list)
+      expect Peers.asked_for.keys() == waiting[..Peers.asked_for.size].map(policy => "{policy}")
+      waiting.remove_range(0, Peers.asked_for.size)
+
+      list = next_slice(run.stdout)
+      marked =
+        waiting.map(policy => untried_row(policy) + "{policy},2027-12-31,unrated,not_tried,,,,,\n")
+      expect list == header + marked.join("")
+
+      // Any other that's unrated has a message of its own.
+      for policy in renewals {
+        expect run.stdout.contains(unrated_row(policy)) == run.stderr.contains(": {policy}: ")
+      }
     }
   })
 }
