@@ -1,7 +1,7 @@
 # Notes
 
 ## Open questions
-- **May a run end during a pause, once `--stop-after` has passed?** The ticket says that it waits for nothing else, but the next run starts at once and can't know of the pause, which would break rule 7. So the run writes its remaining rows and its message on time, and exits only when the pause is over, however long after TIME that is. To exit on time, it would need a way to tell the next run of the pause.
+None.
 
 ## Rules that must always hold
 1. A rating uses the latest policy years that ended at least a year before its date. There are at most three, and no day is counted twice.
@@ -18,6 +18,7 @@
 12. Whenever the time runs out, each listed policy and date gets either its whole rating or an `unrated` row.
 13. A rating that's issued is exactly what it would be without `--stop-after`.
 14. No rating uses a report that has losses but no exposures.
+15. A run marks exactly the policies for which it made no try, so a slice that tries any leaves fewer for the next.
 
 ## Other rules
 - Without `--values` there's no mod, and `class` and `medical_only` are ignored, even in telling a repeat of a report from a different one.
@@ -35,11 +36,11 @@
 - The whole list is checked before the first request. Other columns, and spaces around cells, are ignored. A second `policy` or `rating_date` column is refused.
 - Each policy is fetched once, and a repeated row is rated once. Ratings are grouped by policy, in the order in which the policies are first listed.
 - Requests go one at a time. Each waits just over `--per` divided by `--limit` after the last answer, and the first waits that long too, in case another run has just ended. `--per` is a minute by default, and at most 24 hours.
-- `Retry-After` is obeyed on any response, even a run's last or one whose body breaks off. If there are several, on their own lines or joined by commas, the longest counts. It's waited out however long it is, even past `--stop-after`, and so is a pause of unknown length.
+- `Retry-After` is obeyed on any response, even a run's last or one whose body breaks off. If there are several, on their own lines or joined by commas, the longest counts. It's waited out however long it is, even past `--stop-after`, and so is a pause of unknown length. A run never exits during a pause.
 - A date that ends in `UTC`, `+0000` or `-0000` is read like one that ends in `GMT`, in `Retry-After` and in `Date`.
 - A pause of unknown length lasts one whole `--per`. That's a `Retry-After` that can't be read, a 429 without one, or any response whose headers can't be read: those that break off, are malformed or are too large, and those of a redirect that breaks off. Headers that stall for the whole 30 seconds can't be told from silence, and get no pause.
 - A request has 30 seconds. One that's lost or cut off, or gets a 408, 500, 502, 503 or 504, is tried four times in all. A 429, or a 503 with `Retry-After`, doesn't count toward those. A redirect isn't followed.
 - If the bureau can't be reached in any of a policy's tries, can't make a secure connection at all, answers 401, or puts one request off 20 times, the rest of the list is left unrated without asking. A bureau that connects and never answers is tried for each policy.
 - No request goes out once `--stop-after` has passed. A request is out from when it starts to connect, which is also when its 30 seconds start.
 - The list is worked strictly in order, so the run stops asking as soon as its next request couldn't go out in time. It doesn't skip a policy that's waiting for another try to reach a later one.
-- A policy is left for lack of time if it was still owed a request, whether its first or another try, and it gets no message of its own. One whose last try fails, even after the time is up, has its usual message and isn't counted. Nor is the rest of a list that the run has given up on.
+- A policy is left for lack of time if it was still owed a request, whether its first or another try. It gets a message of its own only if it had a try. One whose last try fails, even after the time is up, has its usual message and isn't counted. Nor is the rest of a list that the run has given up on.

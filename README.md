@@ -25,9 +25,9 @@ If the bureau needs a bearer token, set BUREAU_TOKEN. It's only sent by https, o
 | `final` | Every year has its report. |
 | `contingent` | No report stands for `missing_years`: none has arrived, or a correction moved it to another year. A year is named for the calendar year in which it starts. |
 | `no_experience` | The policy is too new to have a complete year by the cutoff. |
-| `unrated` | The reports couldn't be fetched or trusted, time ran out before they were, or one that this rating needs has bad figures, or with `--values` a bad `class` or `medical_only`. Standard error says why. |
+| `unrated` | The reports couldn't be fetched or trusted, time ran out before they were, or one that this rating needs has bad figures, or with `--values` a bad `class` or `medical_only`. Standard error says why. `missing_years` has `not_tried` if the run made no try for the policy, because time ran out or it gave up on the list. |
 
-To reissue ratings later, give their rows back as the list, with `--values` again if you want mods:
+To reissue ratings later, tried or not, give their rows back as the list, with `--values` again if you want mods:
 
     grep -E '^policy,|,(contingent|unrated),' ratings.csv | tmp/main --limit 60 > reissued.csv
 
@@ -36,10 +36,14 @@ It exits with 1 if any row is unrated, 2 for a mistake in the options, settings,
 A run can't see other runs. If several use the bureau at once, divide the limit among them, and stop the others if one reports a pause. If you kill a run during a pause, wait for the rest of it before you start another. If a response's headers are damaged on the way, or its `Retry-After` can't be read, the length of its pause is a guess, which NOTES.md gives.
 
 ## Working in slices
-`--stop-after TIME`, from 1ms to 24h and counted from the start of the run, sends no request after that time. One that's already out keeps its 30 seconds, and its answer is used. Each policy that's left gets an `unrated` row for each of its dates, and one line on standard error counts those policies. Give the rows to the next run:
+`--stop-after TIME`, from 1ms to 24h and counted from the start of the run, sends no request after that time. One that's already out keeps its 30 seconds, and its answer is used. Each policy that's left gets an `unrated` row for each of its dates, and one line on standard error counts those policies. Those that got no try are marked `not_tried`, and a refused connection is a try. One that's cut off between tries isn't marked, and standard error names it, with what its last try got. Give the marked rows to the next run, until there are none:
 
     tmp/main --limit 60 --stop-after 1h renewals.csv > first.csv
-    grep -E '^policy,|,unrated,' first.csv | tmp/main --limit 60 --stop-after 1h > second.csv
+    grep -E '^policy,|,unrated,not_tried,' first.csv | tmp/main --limit 60 --stop-after 1h > second.csv
+
+Then gather every slice's other unrated rows for a last run:
+
+    { head -n 1 first.csv; grep -h ',unrated,,' first.csv second.csv; } | tmp/main --limit 60 > last.csv
 
 Urgent renewals go just below the header, with as many cells as it has, as in `WC-7,2027-07-01,,,,,,,`.
 
@@ -120,6 +124,7 @@ Which fields are required, and which amounts are valid, is only tested. If an an
 - A mod that's written was worked out from that rating and those reports, by the set for that date. Each row then has its own year's four figures, and the rating's weight, ballast and mod.
 - A rating has a row for each year, with the rating's status, and that year's dates and figures. A year's figures are blank exactly when its report is missing, so never in a `final` row.
 - Once work on the list has begun, every listed policy and date gets a whole rating or its `unrated` row, whenever the time runs out, unless writing fails.
+- An `unrated` row is written as not tried exactly when its policy's fetch made no try. Putting `not_tried` in its cell is only tested.
 
 The proof stops before the cells become CSV text. It's only tested that work on the list begins even if the time is already up, that a policy which can be rated isn't written as `unrated`, and that with `--values` a rating isn't written without its mod.
 
@@ -133,7 +138,7 @@ The proof stops at the limiter and the client, so it doesn't say when a request 
 
 ## What's only tested
 - The timing itself: that the limiter is set up from `--limit` and `--per`, that the client repeats nothing by itself, that `Retry-After` and `Date` are read rightly, and that requests reach the bureau within its limit and never during a pause. The tests script slow connections, lost replies and pauses, and one uses a real server and clock.
-- With `--stop-after`: that the run ends on time, doesn't stop asking early, uses an answer that comes late, doesn't exit during a pause, and counts the right policies. Runs with made-up times, faults and pauses are compared with the same runs without the option.
+- With `--stop-after`: that the run ends on time, doesn't stop asking early, uses an answer that comes late, doesn't exit during a pause, and names and counts the right policies. Runs with made-up times, faults and pauses are compared with the same runs without the option, and each slice's marks with the requests that the bureau saw.
 - Asking for the right address, collecting the body and handing it to the JSON reader, its limits of time and size, trying again, and when to give up on the rest of the list. The tests try every status from 200 to 599, and cut responses at every byte.
 - What standard error says is wrong with bad figures, and telling a repeat of a bad report from a different one.
 - Reading each line's `class` and `medical_only`, and ignoring them without `--values`.

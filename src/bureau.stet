@@ -26,6 +26,9 @@ pub fn Bureau.new(site: web.Site, limit: pace.Limit, take auth: web.Auth? = none
 // Why a policy's reports couldn't be fetched. If `is_general`, no other policy would fare better.
 pub data Failure { reason: Text, is_general: Bool = false }
 
+// The time ran out while a policy was owed a request. `last_try` is none if it had no try at all.
+pub data Unfinished { last_try: Text? }
+
 // Whether the body is an answer about this very policy, with just this inception and these reports.
 spec fn states(body: [u8], policy: Str, history: History, detail: Detail) -> Bool {
   any answer: Answer<Report> {
@@ -67,6 +70,10 @@ fn no_answer(outcome: web.SendResult, is_general: Bool) -> Failure {
   Failure { reason: "no answer from the bureau: {outcome.describe()}", is_general }
 }
 
+fn wrong_status(status: u16) -> Failure {
+  Failure { reason: "the bureau answered with status {status}" }
+}
+
 fn read_history(outcome: web.SendResult, policy: Str, detail: Detail) -> History {
   claim if succeeds { delivers(outcome, policy, result, detail) }
 
@@ -83,7 +90,7 @@ fn read_history(outcome: web.SendResult, policy: Str, detail: Detail) -> History
     200 if response.truncated => fail too_large
     200 => parse_history(response.body, policy, detail)
     404 => fail Failure { reason: "the bureau doesn't know this policy" }
-    else => fail Failure { reason: "the bureau answered with status {response.status}" }
+    else => fail wrong_status(response.status)
   }
 }
 
@@ -117,18 +124,32 @@ fn progress_of(result: web.SendResult) -> Progress {
   }
 }
 
+// What a try got, if that didn't settle its request.
+fn describe_try(outcome: web.SendResult) -> Text {
+  match outcome {
+    :response(response) if response.status == 200 => "the bureau's answer was cut off"
+    :response(response) => wrong_status(response.status).reason
+    else => no_answer(outcome, is_general: false).reason
+  }
+}
+
 pub fn Bureau.history(self, policy: Str, detail: Detail, edit schedule: pace.Schedule) -> History {
   // A history is never made up for a request that went wrong.
   claim if succeeds {
     last pace.send returned outcome and delivers(outcome, policy, result, detail)
   }
 
+  claim (fails Unfinished { last_try: none }) == pace.send never returned _
+
   // `truncate_body` keeps the Retry-After of an error whose body breaks off.
   call = web.Request { max_body: max_answer_bytes, truncate_body: true }
   var faults = backoff.Backoff.new(max_attempts: max_faults, first_delay: 2s)
-  var pauses = 0, was_reached = false
+  var pauses = 0, was_reached = false, last_try: Text? = none
   loop {
-    outcome = pace.send(@api, "/reports?policy={policy}", call, @limit, edit schedule)
+    outcome = pace.send(@api, "/reports?policy={policy}", call, @limit, edit schedule) catch _ {
+      fail Unfinished { last_try }
+    }
+
     if outcome is not :not_sent(_) { was_reached = true }
 
     match progress_of(outcome) {
@@ -138,11 +159,12 @@ pub fn Bureau.history(self, policy: Str, detail: Detail, edit schedule: pace.Sch
         return read_history(outcome, policy, detail)
       }
       :faulted => if not tasks.limit_waits(schedule.time_left(), () => faults.wait()) {
-        fail pace.OutOfTime {}
+        fail Unfinished { last_try: describe_try(outcome) }
       }
       :paused => pauses += 1
     }
 
+    last_try = describe_try(outcome)
     if pauses == max_pauses {
       fail Failure { reason: "the bureau put off one request {pauses} times", is_general: true }
     }

@@ -31,8 +31,14 @@ data Session { outcomes: List<Text>, arrivals: List<Arrival> }
 
 fn outcome_of(bureau: Bureau, policy: Str, edit schedule: pace.Schedule) -> Text {
   history = bureau.history(policy, :amounts, edit schedule) catch e {
-    Failure(failure) = e else return "out of time"
-    return if failure.is_general { "general: {failure.reason}" } else { failure.reason }
+    return match e {
+      Failure(failure) => if failure.is_general {
+        "general: {failure.reason}"
+      } else {
+        failure.reason
+      }
+      Unfinished(unfinished) => "out of time: {unfinished.last_try else "not tried"}"
+    }
   }
 
   "filings {history.reports.map(report => report.filing)}"
@@ -560,12 +566,15 @@ test "whatever the bureau does, its limit and its pauses are kept" (
 // ## Running out of time
 
 test "a turn is taken if it comes before the time is up, however narrowly" {
-  (stop_after, outcome) = each((1001ms, "out of time"), (1003ms, "filings []"))
+  (stop_after, outcome) = each((1001ms, "out of time: not tried"), (1003ms, "filings []"))
   expect play([reply(200, answer())], stop_after: stop_after).outcomes == [outcome]
 }
 
 test "a request that's out keeps its 30 seconds, and no more" {
-  (after_ms, outcome) = each((29_900, "filings []"), (30_100, "out of time"))
+  (after_ms, outcome) = each(
+    (29_900, "filings []"),
+    (30_100, "out of time: no answer from the bureau: no response in time"),
+  )
   session = play([reply(200, answer(), after_ms: after_ms)], stop_after: 2s)
   expect session.outcomes == [outcome] and session.arrivals.size == 1
 }
@@ -578,7 +587,7 @@ test "it's out from when it starts to connect" {
 test "a last try that fails after the time is up has its own reason" {
   (early, tries, last, outcome) = each(
     (reply(500), 4, 500, "the bureau answered with status 500"),
-    (reply(500), 3, 500, "out of time"),
+    (reply(500), 3, 500, "out of time: the bureau answered with status 500"),
     (reply(500), 3, 404, "the bureau doesn't know this policy"),
     (
       reply(429, "", ["retry-after: 1"]),
@@ -586,14 +595,33 @@ test "a last try that fails after the time is up has its own reason" {
       429,
       "general: the bureau put off one request 20 times",
     ),
-    (reply(429, "", ["retry-after: 1"]), 19, 429, "out of time"),
+    (
+      reply(429, "", ["retry-after: 1"]),
+      19,
+      429,
+      "out of time: the bureau answered with status 429",
+    ),
   )
   session = play(List.filled(tries - 1, early) + [reply(last, after_ms: 29_000)], stop_after: 25s)
   expect session.outcomes == [outcome] and session.arrivals.size == tries
 }
 
 test "a bureau isn't taken to be down before it has had all its tries" {
-  expect play([], dials: [:refused(:not_listening)], stop_after: 4s).outcomes == ["out of time"]
+  expect play([], dials: [:refused(:not_listening)], stop_after: 4s).outcomes == [
+    "out of time: no answer from the bureau: not sent, because the connection failed: connection refused",
+  ]
+}
+
+test "a policy that's cut off has what its last try got, however that went wrong" {
+  cut: Reply = [test_peers.send(10, "HTTP/1.0 200 OK\r\n\r\n{answer()[..20]}")]
+  (last, got) = each(
+    (reply(502), "the bureau answered with status 502"),
+    (reply(429), "the bureau answered with status 429"),
+    (cut + hang_up, "the bureau's answer was cut off"),
+    (hang_up, play([hang_up]).outcomes[0]),
+  )
+  expect play([reply(503, "", ["retry-after: 0"]), last], stop_after: 2500ms).outcomes
+    == ["out of time: {got}"]
 }
 
 type StopMs = Int where 1 <= it <= 40_000
@@ -607,6 +635,6 @@ test "whatever the bureau does, no request goes out late, and those in time fare
   timed = play(replies, policies: ["WC-1"; 8], stop_after: Duration.from_ms(stop_ms))
   expect timed.arrivals.all(arrival => arrival.at_ms < stop_ms)
 
-  in_time = timed.outcomes.find("out of time") else 8
+  in_time = timed.outcomes.find_where(outcome => outcome.starts_with("out of time")) else 8
   expect timed.outcomes[..in_time] == usual.outcomes[..in_time]
 }

@@ -9,6 +9,7 @@ import settings
 import system
 import time { Date }
 import web
+import ./answers
 import ./bureau { Bureau }
 import ./modification { Worksheet }
 import ./pace
@@ -32,6 +33,11 @@ claim before sheets.format_modified(policy, rating_date, issued, worked) {
     and rating.rate(history, rating_date) == issued
     and last Values.in_force(_, rating_date) returned some(set)
     and Worksheet(issued, history.reports, set) == worked
+}
+
+// An unrated row is marked exactly when the fetch for its policy made no try.
+claim before sheets.format_unrated(policy, _, _, was_tried) {
+  last Run.fetch(_, policy) returned fetched and was_tried == (fetched is not :not_tried)
 }
 
 // Rates each policy in FILE, a CSV with the columns policy and rating_date, or else in standard
@@ -90,19 +96,28 @@ type Run {
 
 fn Run.has_mods(self) -> Bool { @values is not none }
 
-// Returns none if the reports can't be had, which isn't the same as their being missing.
-fn Run.fetch(edit self, policy: Str) -> History? {
-  if @has_given_up { return none }
+// Reports that can't be had aren't the same as reports that are missing.
+type Fetched = found(History) | failed | not_tried
+
+fn Run.fetch(edit self, policy: Str) -> Fetched {
+  claim (result is :not_tried) == pace.send never returned _
+
+  if @has_given_up { return :not_tried }
 
   // Once one policy has run out of time, so have all those behind it.
   if @out_of_time > 0 {
     @out_of_time += 1
-    return none
+    return :not_tried
   }
 
-  @bureau.history(policy, if @has_mods() { :codes } else { :amounts }, edit @schedule) catch e {
+  detail: answers.Detail = if @has_mods() { :codes } else { :amounts }
+  Fetched.found(@bureau.history(policy, detail, edit @schedule)) catch e {
     match e {
-      pace.OutOfTime(_) => @out_of_time = 1
+      bureau.Unfinished(unfinished) => {
+        @out_of_time = 1
+        last_try = unfinished.last_try else return :not_tried
+        complain("{policy}: {last_try}, and there was no time for another try")
+      }
       bureau.Failure(failure) => {
         complain("{policy}: {failure.reason}")
         if failure.is_general {
@@ -112,7 +127,7 @@ fn Run.fetch(edit self, policy: Str) -> History? {
       }
     }
 
-    none
+    :failed
   }
 }
 
@@ -123,13 +138,13 @@ fn Run.rated_rows(self, policy: Str, rating_date: Date, history: History) -> Tex
   sheets.format_modified(policy, rating_date, issued, Worksheet(issued, history.reports, set))
 }
 
-fn Run.rows(edit self, policy: Str, rating_date: Date, fetched: History?) -> Text {
+fn Run.rows(edit self, policy: Str, rating_date: Date, fetched: Fetched) -> Text {
   // They're a whole rating's rows for this policy and date, or else its unrated row.
   claim last sheets.format_rating(policy, rating_date, _) returned result
     or last sheets.format_modified(policy, rating_date, _, _) returned result
-    or last sheets.format_unrated(policy, rating_date, _) returned result and @has_unrated
+    or last sheets.format_unrated(policy, rating_date, _, _) returned result and @has_unrated
 
-  if fetched is some(history) {
+  if fetched is :found(history) {
     {
       return @rated_rows(policy, rating_date, history)
     } catch flaw {
@@ -140,7 +155,7 @@ fn Run.rows(edit self, policy: Str, rating_date: Date, fetched: History?) -> Tex
   }
 
   @has_unrated = true
-  sheets.format_unrated(policy, rating_date, @has_mods())
+  sheets.format_unrated(policy, rating_date, @has_mods(), was_tried: fetched is not :not_tried)
 }
 
 // A long list takes hours, so each rating is written as soon as it's ready.
@@ -156,8 +171,8 @@ fn Run.rate_all(edit self, worklist: sheets.Worklist) {
 
   io.write_stdout(sheets.header(@has_mods()))
   for policy, rating_dates in worklist {
-    history = @fetch(policy)
-    for rating_date in rating_dates { io.write_stdout(@rows(policy, rating_date, history)) }
+    fetched = @fetch(policy)
+    for rating_date in rating_dates { io.write_stdout(@rows(policy, rating_date, fetched)) }
   }
 
   if @out_of_time > 0 {

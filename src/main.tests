@@ -97,7 +97,9 @@ const late_rows = """
 
 fn unrated_row(policy: Str) -> Text { "{policy},2027-07-01,unrated,,,,,,\n" }
 
-fn untried_row(policy: Str) -> Text { "{policy},2027-07-01,unrated,not_tried,,,,,\n" }
+fn untried_row(policy: Str, rating_date: Str = "2027-07-01") -> Text {
+  "{policy},{rating_date},unrated,not_tried,,,,,\n"
+}
 
 test "it rates each policy in a file" {
   with_bureau(() => {
@@ -199,9 +201,11 @@ test "standard error says which filing stopped a rating" {
 
 test "an outage leaves policies unrated, and not contingent" {
   with_bureau(() => {
-    set_peer("bureau", each(:down, :stall, :drop, :status(500), :status(429)))
+    outage: scenarios.PeerResponse = each(:down, :stall, :drop, :status(500), :status(429))
+    set_peer("bureau", outage)
     run = rate_renewals(["WHOLE", "LATE"])
-    expect run.exit_code == 1 and run.stdout == header + unrated_row("WHOLE") + unrated_row("LATE")
+    rest = if outage is :down | :status(429) { untried_row("LATE") } else { unrated_row("LATE") }
+    expect run.exit_code == 1 and run.stdout == header + unrated_row("WHOLE") + rest
   })
 }
 
@@ -252,9 +256,13 @@ test "a run doesn't end during a pause" {
 test "whatever fails, a policy gets its true rating or none" {
   with_bureau(() => {
     run = simulate(() => rate_renewals(["WHOLE", "LATE"]))
-    possible = [whole_rows, unrated_row("WHOLE")].flat_map(first => {
+    var possible = [whole_rows, unrated_row("WHOLE")].flat_map(first => {
       [header + first + late_rows, header + first + unrated_row("LATE")]
     })
+
+    if not Peers.asked_for.has("LATE") {
+      possible.push(header + unrated_row("WHOLE") + untried_row("LATE"))
+    }
 
     expect possible.any(output => output.starts_with(run.stdout))  // It may have been killed.
     if run.exit_code == 0 { expect run.stdout == header + whole_rows + late_rows }
@@ -743,6 +751,12 @@ fn final_rows(policy: Str, rating_date: Str = "2027-07-01") -> Text {
 
 fn ran_out(policies: Str) -> Text { "unitstat: time ran out, which left {policies} unrated\n" }
 
+fn cut_off(policy: Str, last_try: Str) -> Text {
+  "unitstat: {policy}: {last_try}, and there was no time for another try\n"
+}
+
+fn got_status(status: Int) -> Text { "the bureau answered with status {status}" }
+
 // With the usual pace, requests go out at about 2, 4 and 6 seconds.
 fn run_within(
   longest: Duration,
@@ -758,7 +772,7 @@ fn run_within(
 
 test "the policies that time ran out for are unrated, and the next run takes them up" {
   with_renewals(() => {
-    rest = unrated_row("WC-3") + unrated_row("WC-4")
+    rest = untried_row("WC-3") + untried_row("WC-4")
     expect run_within(6s, "--stop-after 5s", list_of(renewals)) == CommandResult {
       exit_code: 1,
       stdout: header + final_rows("WC-1") + final_rows("WC-2") + rest,
@@ -777,7 +791,7 @@ test "a run doesn't wait for a turn that would come too late" {
     hourly = "--limit 1 --per 1h"
     expect run_within(2s, "--stop-after 1s", list_of(renewals[..2]), hourly) == CommandResult {
       exit_code: 1,
-      stdout: header + unrated_row("WC-1") + unrated_row("WC-2"),
+      stdout: header + untried_row("WC-1") + untried_row("WC-2"),
       stderr: ran_out("2 policies"),
     }
 
@@ -795,7 +809,7 @@ test "an answer that comes after the time is up is used for each of its dates" {
     expect run_within(6s, "--stop-after 3s", first + "WC-2,2027-07-01\nWC-2,2027-12-31\n")
       == CommandResult {
         exit_code: 1,
-        stdout: rows + unrated_row("WC-2") + "WC-2,2027-12-31,unrated,,,,,,\n",
+        stdout: rows + untried_row("WC-2") + untried_row("WC-2", "2027-12-31"),
         stderr: ran_out("1 policy"),
       }
 
@@ -809,8 +823,8 @@ test "a policy that's still owed another try is left for lack of time" {
     Peers.script = [FakeResponse { status: 500 }; 8]
     expect run_within(4s, "--stop-after 3s", list_of(renewals[..2])) == CommandResult {
       exit_code: 1,
-      stdout: header + unrated_row("WC-1") + unrated_row("WC-2"),
-      stderr: ran_out("2 policies"),
+      stdout: header + unrated_row("WC-1") + untried_row("WC-2"),
+      stderr: cut_off("WC-1", got_status(500)) + ran_out("2 policies"),
     }
 
     expect Peers.arrivals.size == 1
@@ -825,7 +839,7 @@ test "one that's unrated for another reason isn't counted, and mods are as usual
       == CommandResult {
         exit_code: 1,
         stdout: mod_header
-          + "WC-9,2027-07-01,unrated,,,,,,,,,,,,,\n{rows}WC-2,2027-07-01,unrated,,,,,,,,,,,,,\n",
+          + "WC-9,2027-07-01,unrated,,,,,,,,,,,,,\n{rows}WC-2,2027-07-01,unrated,not_tried,,,,,,,,,,,,\n",
         stderr: "unitstat: WC-9: the bureau doesn't know this policy\n" + ran_out("1 policy"),
       }
   })
@@ -869,9 +883,10 @@ test "a pause that outlasts the time holds up the exit, but not the rows" {
     write_file("list.csv", list_of(renewals[..2]))
     process = start_command("--limit 30 --stop-after 5s list.csv")
     expect process.wait_for_exit(6s) is none
-    expect process.stdout() == header + first_rows + unrated_row("WC-2")
+    expect process.stdout() == header + first_rows + untried_row("WC-2")
+    named = if response.status == 200 { "" } else { cut_off("WC-1", got_status(response.status)) }
     expect process.stderr()
-      == "unitstat: pausing for {seconds}s, as the bureau asked\n" + ran_out(left)
+      == "unitstat: pausing for {seconds}s, as the bureau asked\n" + named + ran_out(left)
 
     expect process.wait_for_exit(1h) == 1 and Peers.arrivals.size == 1
     pause = Duration.from_seconds(seconds) + Duration.from_ms(Peers.script[0].delay_ms)
@@ -909,7 +924,7 @@ test "a pause that ends in time is waited out, and the run goes on" {
     Peers.script = [pausing(429, 10)]
     expect run_within(13s, "--stop-after 13s", list_of(renewals[..2])) == CommandResult {
       exit_code: 1,
-      stdout: header + final_rows("WC-1") + unrated_row("WC-2"),
+      stdout: header + final_rows("WC-1") + untried_row("WC-2"),
       stderr: "unitstat: pausing for 10s, as the bureau asked\n" + ran_out("1 policy"),
     }
   })
@@ -923,7 +938,7 @@ test "the time counts from the start, though the list is slow to come" {
     process.type_text("WC-2,2027-07-01\n")
     process.close_input()
     expect process.wait_for_exit(100ms) == 1 and Peers.arrivals.is_empty()
-    expect process.stdout() == header + unrated_row("WC-1") + unrated_row("WC-2")
+    expect process.stdout() == header + untried_row("WC-1") + untried_row("WC-2")
   })
 }
 
@@ -940,7 +955,8 @@ test "the wait before another try ends with the time too" {
   with_renewals(() => {
     Peers.script = [FakeResponse { status: 500 }]
     run = run_within(600ms, "--stop-after 500ms", list_of(renewals), "--limit 100 --per 1s")
-    expect run.stderr == ran_out("4 policies") and Peers.arrivals.size == 1
+    expect run.stderr == cut_off("WC-1", got_status(500)) + ran_out("4 policies")
+    expect Peers.arrivals.size == 1
   })
 }
 
@@ -979,6 +995,7 @@ test "whenever the time runs out, the usual rows are followed by unrated ones fo
     usual = run_command("--limit 30", input: list)
     usual_requests = Peers.arrivals.size
     Peers.arrivals = []
+    Peers.asked_for = Set()
 
     stop_at = Clock.now() + Duration.from_ms(stop_ms)
     timed = run_command("--limit 30 --stop-after {stop_ms}ms", input: list)
@@ -1000,19 +1017,36 @@ test "whenever the time runs out, the usual rows are followed by unrated ones fo
 
     rest = renewals[4 - left..]
     kept = usual.stdout.lines().filter(row => not rest.any(policy => row.starts_with(policy)))
-    unrated = rest.map(policy => unrated_row(policy) + "{policy},2027-12-31,unrated,,,,,,\n")
+    unrated = rest.map(policy => if Peers.asked_for.has(policy) {
+      unrated_row(policy) + "{policy},2027-12-31,unrated,,,,,,\n"
+    } else {
+      untried_row(policy) + untried_row(policy, "2027-12-31")
+    })
+
     expect timed.stdout == kept.join("\n") + "\n" + unrated.join("") and timed.exit_code == 1
-    expect usual.stderr.starts_with(timed.stderr.cut_text("unitstat: time ran out").0)
+
+    var ending = ran_out(left.with_noun("policy", "policies"))
+    if Peers.asked_for.has(rest[0]) {
+      ending.insert(0, cut_off(rest[0], got_status(turns[Peers.arrivals.size - 1].mood.status)))
+    }
+
+    expect timed.stderr.strip_suffix(ending) is some(earlier) and usual.stderr.starts_with(earlier)
   })
+}
+
+// A try may fail before the bureau sees it, but a policy that it was asked for is never marked.
+fn possible_rows(policy: Str) -> List<Text> {
+  [
+    unrated_row(policy),
+    if Peers.asked_for.has(policy) { final_rows(policy) } else { untried_row(policy) },
+  ]
 }
 
 test "whatever fails, a run with a time gives each policy its true rating or an unrated row" {
   with_renewals(() => {
     run = simulate(() => run_command("--limit 30 --stop-after 5s", input: list_of(renewals[..3])))
-    possible = [final_rows("WC-1"), unrated_row("WC-1")].flat_map(first => {
-      [final_rows("WC-2"), unrated_row("WC-2")].map(second => {
-        header + first + second + unrated_row("WC-3")
-      })
+    possible = possible_rows("WC-1").flat_map(first => {
+      possible_rows("WC-2").map(second => header + first + second + untried_row("WC-3"))
     })
 
     expect possible.any(output => output.starts_with(run.stdout))  // It may have been killed.
@@ -1048,10 +1082,6 @@ test "policies that can't be rated don't keep the next slice from the rest" {
       == CommandResult { stdout: header + final_rows("WC-1") + final_rows("WC-2") }
     expect Peers.arrivals.size == 4
   })
-}
-
-fn cut_off(policy: Str, last_try: Str) -> Text {
-  "unitstat: {policy}: {last_try}, and there was no time for another try\n"
 }
 
 test "a policy that's cut off between tries is unmarked, and named with what its last try got" {
@@ -1101,8 +1131,7 @@ test "whatever the bureau does, each slice hands on just the policies that it di
       waiting.remove_range(0, Peers.asked_for.size)
 
       list = next_slice(run.stdout)
-      marked =
-        waiting.map(policy => untried_row(policy) + "{policy},2027-12-31,unrated,not_tried,,,,,\n")
+      marked = waiting.map(policy => untried_row(policy) + untried_row(policy, "2027-12-31"))
       expect list == header + marked.join("")
 
       // Any other that's unrated has a message of its own.

@@ -178,7 +178,14 @@ pub fn format_modified(policy: Str, rating_date: Date, issued: Rating, worked: W
   format_rows(mod_rows_of(policy, rating_date, issued, worked))
 }
 
-pub fn format_unrated(policy: Str, rating_date: Date, has_mods: Bool = false) -> Text {
-  row = Row { policy, rating_date, status: "unrated" }
+// A policy that wasn't tried is marked, so that the next slice can take just those.
+pub fn format_unrated(
+  policy: Str,
+  rating_date: Date,
+  has_mods: Bool = false,
+  was_tried: Bool = true,
+) -> Text {
+  missing_years = if was_tried { "" } else { "not_tried" }
+  row = Row { policy, rating_date, status: "unrated", missing_years }
   if has_mods { format_rows([ModRow { plain: Flat(row) }]) } else { format_rows([row]) }
 }

@@ -8,6 +8,7 @@ import subprocess
 import threading
 import time
 from http.server import BaseHTTPRequestHandler, HTTPServer
+from pathlib import Path
 from subprocess import PIPE
 from urllib.parse import parse_qs, urlparse
 
@@ -114,10 +115,26 @@ with subprocess.Popen(command, env=environment(), stdout=PIPE, stderr=PIPE, text
     lines = [run.stdout.readline() for _ in range(1 + 3 + 19_999)]
     written = time.monotonic()
     assert run.stdout.read() == ""
-    assert run.stderr.read().splitlines()[1:] == ["unitstat: time ran out, which left 19999 policies unrated"]
+    assert run.stderr.read().splitlines()[1:] == [
+        "unitstat: WC-1: the bureau answered with status 429, and there was no time for another try",
+        "unitstat: time ran out, which left 19999 policies unrated",
+    ]
 assert run.returncode == 1 and len(arrivals) == 2
 assert written < arrivals[1] + 5 <= time.monotonic()
-assert lines[4:] == [f"{policy},2027-07-01,unrated,,,,,,\n" for policy in listed[1:]]
+assert lines[4] == "WC-1,2027-07-01,unrated,,,,,,\n"
+assert lines[5:] == [f"{policy},2027-07-01,unrated,not_tried,,,,,\n" for policy in listed[2:]]
+
+# README.md's commands pick the rows for a reissue, for the next slice and for a last run.
+for name in ("ratings.csv", "first.csv"):
+    Path(name).write_text("".join(lines))
+Path("second.csv").write_text(lines[0] + lines[5].replace("not_tried", "") + lines[6])
+readme = (Path(__file__).parent.parent / "README.md").read_text()
+pickers = [line.split(" | tmp/main")[0] for line in readme.splitlines() if " | tmp/main" in line]
+assert [subprocess.check_output(picker, shell=True, text=True).splitlines(True) for picker in pickers] == [
+    [lines[0], *lines[4:]],
+    [lines[0], *lines[5:]],
+    [lines[0], lines[4], "WC-2,2027-07-01,unrated,,,,,,\n"],
+]
 
 # Answers of over 30 MB.
 assert [row["losses"] for row in rate(["HUGE", "HUGE-BAD"], limit=10)] == ["21000.00"] * 6
