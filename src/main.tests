@@ -1141,3 +1141,24 @@ test "whatever the bureau does, each slice hands on just the policies that it di
     }
   })
 }
+
+test "a line break in a policy number is refused, with the line on which its row starts" {
+  with_renewals(() => {
+    line_break = each("\n", "\r", "\r\n")
+    list = list_of(["WC-1", "\"WC-2{line_break}\""])
+    expect run_command("--limit 60", input: list) == CommandResult {
+      exit_code: 2,
+      stderr: "unitstat: can't read the list: policy: can't have a line break, on line 3\n",
+    }
+
+    expect Peers.arrivals.is_empty()
+  })
+}
+
+test "one in a column that's ignored does no harm" {
+  with_renewals(() => {
+    list = "policy,rating_date,address\nWC-1,2027-07-01,\"1 Main St\nSpringfield\"\n"
+    expect run_command("--limit 60", input: list)
+      == CommandResult { stdout: header + final_rows("WC-1") }
+  })
+}
