@@ -120,3 +120,32 @@ test "a policy with no years still gets a row" {
 test "ratings can be read back as a list" {
   expect listed(header() + rows_for("2015-07-01", [])) == ["A,1 [2027-07-01]"]
 }
+
+table Piece       | text: Str {
+  letter          | "A"
+  blank           | " "
+  comma           | ","
+  quote           | "\""
+  line_feed       | "\n"
+  carriage_return | "\r"
+}
+
+// README.md's commands pick rows by their lines.
+test "a list is taken only if each of its rows of output is one line that can be given back" (
+  pieces: List<Piece>,
+  other_text: Text,
+) {
+  cell = pieces.map(piece => piece.text).join("") + each("", other_text)
+  row = Layout { before: :bare, after: :bare, is_quoted: true }.write(cell) + ",2027-07-01\n"
+  worklist = parse_worklist("policy,rating_date\n{row}") catch e {
+    expect e is csv.RecordError { column: "policy", line: 2, .. }
+    expect cell.trim_chars(padding).is_empty() or cell.has('\n') or cell.has('\r')
+    return
+  }
+
+  written = format_unrated(worklist.keys()[0], date("2027-07-01"), was_tried: each(true, false))
+  expect written.count("\n") == 1 and not written.has('\r')
+  expect parse_worklist(header() + written) == worklist
+}
+
+const padding = ascii_set(" \t")
