@@ -33,7 +33,7 @@ None.
 - With `--values`, a rating is also unrated if a report that counts in its period has a `class` that's absent, isn't text or isn't in the rating's set, even on a payroll of 0, or a `medical_only` that isn't true, false or null. So is one with either field twice in a line. Whenever a policy's reports stop a rating, standard error then names the rating date too.
 - With `--values`, reports that share a number are different if a line differs in its class, or in whether it's medical-only. An absent `medical_only`, null and false are the same.
 - The values file is checked in full before the first request, even its sets that no rating uses, and its first mistake is named. Its numbers may be in quotes, like the bureau's amounts, and fields that it doesn't define are ignored.
-- The whole list is checked before the first request. Other columns, and spaces around cells, are ignored. A second `policy` or `rating_date` column is refused.
+- The whole list is checked before the first request. Other columns, and spaces around cells, are ignored. A second `policy` or `rating_date` column is refused. A policy cell with a line break is refused with the line on which its row starts. A lone carriage return outside quotes isn't CSV, in any column, and is refused with its own line.
 - Each policy is fetched once, and a repeated row is rated once. Ratings are grouped by policy, in the order in which the policies are first listed.
 - Requests go one at a time. Each waits just over `--per` divided by `--limit` after the last answer, and the first waits that long too, in case another run has just ended. `--per` is a minute by default, and at most 24 hours.
 - `Retry-After` is obeyed on any response, even a run's last or one whose body breaks off. If there are several, on their own lines or joined by commas, the longest counts. It's waited out however long it is, even past `--stop-after`, and so is a pause of unknown length. A run never exits during a pause.

@@ -8,6 +8,8 @@ Gathers each workers' compensation policy's unit statistical reports from a rati
     policy,rating_date
     WC-1,2027-07-01
 
+A list is refused if a policy cell has a line break. Other columns are ignored, and may have line breaks in quotes. **So a stray quote there, such as a ditto mark, can swallow rows:** all up to the next quote is one cell, and the policies in it get no row and no warning.
+
 Then give the bureau's address and its request limit, here 60 a minute:
 
     export BUREAU_URL=https://bureau.example

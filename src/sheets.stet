@@ -9,7 +9,11 @@ import ./rating { Experience, Rating }
 import ./reports
 import ./values
 
-type PolicyNumber = Text where not it.is_empty(), "can't be blank"
+// A line break would split its rows of output, which are picked by line for the next run.
+type PolicyNumber = Text
+  where not it.is_empty(), "can't be blank",
+    not it.has('\n') and not it.has('\r'), "can't have a line break"
+
 data Wanted is csv.Csv { policy: PolicyNumber, rating_date: Date }
 
 // Each policy's rating dates, in the order in which they're first listed.
