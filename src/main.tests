@@ -724,6 +724,77 @@ test "a filing 0 that's on file can be corrected" {
   })
 }
 
+// ## How numbers are spelled
+
+fn with_quoted_payroll(text: Str) -> CommandResult {
+  rate_reports([coded(1), coded(2), coded(3, [], [payroll(json.quote(text))])])
+}
+
+test "an amount in quotes is the number that it spells" {
+  with_bureau(() => {
+    (text, amount) = each(
+      ("1.25E7", "12500000.00"),
+      ("0000250000", "250000.00"),
+      ("0E-8", "0.00"),
+      (".5", "0.50"),
+      ("+5.", "5.00"),
+      ("1250e-3", "1.25"),
+      ("1e+0002", "100.00"),
+      ("-0e99999999999999999999", "0.00"),
+    )
+    expect with_quoted_payroll(text)
+      == rated("final", ["1,1000000.00,0.00", "2,1000000.00,0.00", "3,{amount},0.00"])
+  })
+}
+
+test "it's held to the usual limits, and any other text is bad" {
+  with_bureau(() => {
+    (text, problem) = each(
+      ("1E-3", "must have at most 2 digits after the point"),
+      ("-05", "must be at least 0"),
+      ("1E999999999", "is out of range"),
+      ("1,000", "isn't valid"),
+      (" 5", "must be a number"),
+      (".", "must be a number"),
+      ("1E", "isn't valid"),
+    )
+    expect with_quoted_payroll(text) == CommandResult {
+      exit_code: 1,
+      stdout: header + unrated_row("WC-1"),
+      stderr: "unitstat: WC-1: filing 3 has bad figures: exposures[0].payroll {problem}\n",
+    }
+  })
+}
+
+test "so it is in the values file" {
+  with_bureau(() => {
+    plain = modify([coded(1, [loss("80000")]), coded(2), coded(3)], values_json: readme_values)
+    expect mods(plain) == ["0.92"; 3] and plain.stdout.count(",final,") == 3
+
+    on_file = [coded(1, [loss(`"8e+4"`)]), coded(2), coded(3)]
+    quoted = readme_values.replace("20000", `"020000"`).replace("250000", `"2.5E5"`)
+    expect modify(on_file, values_json: quoted.replace("0.1", `".1"`)) == plain
+    expect modify(on_file, values_json: quoted.replace("0.1", `"1E-5"`)) == CommandResult {
+      exit_code: 2,
+      stderr: "unitstat: can't use the values file: "
+        + "[0].bands[0].weight must have at most 4 digits after the point\n",
+    }
+  })
+}
+
+test "a bad report that's sent again with its amounts spelled another way is only a repeat" {
+  with_bureau(() => {
+    (first, again) = each(("-5", "-5.0"), ("-5", `"-05"`), ("0.001", "1e-3"))
+    expect rate_reports([
+      filed(1, 2023),
+      filed(2, 2024),
+      filed(3, 2024, loss: first),
+      filed(3, 2024, loss: again),
+      filed(4, 2025, corrects: "3"),
+    ]) == rated("final", ["1,1000.00,10.00", "2,1000.00,10.00", "4,1000.00,10.00"])
+  })
+}
+
 // ## Ending on time
 
 // WC-1 to WC-4 each have all three years.
