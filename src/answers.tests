@@ -1,3 +1,6 @@
+import random
+import ./model
+
 // The one report of an answer, with this exposure and this loss.
 fn report_with(exposure: Str, loss: Str, detail: Detail) -> Report {
   body = `{"policy": "WC-1", "inception": "2015-07-01", "reports": [`
@@ -75,4 +78,53 @@ test "a code that's given twice is bad, and leaves the amounts sound" {
     and bad.problem == "exposures[0].class appears twice"
   expect report.codes?.kinds is some(:bad(bad))
     and bad.problem == "losses[0].medical_only appears twice"
+}
+
+// Each of these is put in a list of exposures, and of losses.
+table Sample      | fields: Str {
+  sound           | `"NAME": <1250.50>`
+  negative        | `"NAME": <-5>`
+  too_fine        | `"NAME": <0.0000001>`
+  too_large       | `"NAME": <92233720368547758.08>`
+  twice           | `"NAME": <7>, "NAME": <7>`
+  escaped         | `"note": "\"NAME\": \\", "p\u0061yroll": <7>, "incurr\u0065d": <7>`
+  codes_twice     | `"NAME": <7>, "class": "1", "class": "1", "medical_only": true, "medical_only": true`
+  before_a_number | `"NAME": <7>}, 7, {"NAME": <7>`
+}
+
+test "however its amounts are spelled, a report is the same one, even if it's bad" (
+  samples: List<Sample>,
+  detail: Detail,
+  seed: u64,
+) {
+  var rng = random.new(seed)
+  lines = samples.map(sample => sample.fields).join("}, \{")
+  (exposures, losses) = (lines.replace("NAME", "payroll"), lines.replace("NAME", "incurred"))
+  plain = [exposures, losses].map(list => list.replace("<", "").replace(">", ""))
+  expect report_with(model.spelled(exposures, edit rng), model.spelled(losses, edit rng), detail)
+    == report_with(plain[0], plain[1], detail)
+}
+
+// README.md's form of a number, for texts whose only digit is 0.
+fn is_number(text: Str) -> Bool {
+  (digits, exponent) = text.replace("E", "e").replace("-", "+").cut('e')
+  unsigned = digits.trim_prefix("+")
+  unsigned.count(".") <= 1
+    and are_zeros(unsigned.replace(".", ""))
+    and are_zeros((exponent else "0").trim_prefix("+"))
+}
+
+fn are_zeros(text: Str) -> Bool { not text.is_empty() and text.bytes.all(byte => byte == '0') }
+
+test "a text in quotes is an amount exactly if it has a number's form" {
+  var texts: List<Text> = [""]
+  for _ in 0..=5 {
+    for text in texts {
+      report = report_with("\"payroll\": \"{text}\"", `"incurred": 2`, :amounts)
+      expect (text, report.exposures == :sound([Exposure { payroll: 0 }]))
+        == (text, is_number(text))
+    }
+
+    texts = texts.flat_map(text => "0.eE+- ,".char_list().map(next => "{text}{next}"))
+  }
 }

@@ -1,5 +1,6 @@
 // These tests run the real main against a fake bureau, on a simulated machine.
 import json
+import random
 import server/scenarios {
   CommandResult, FakeResponse, PeerRequest, Peers, peer_address, run_command, set_peer,
   start_command, write_file,
@@ -120,15 +121,16 @@ test "so do they with varied rating values" (seed: u64, values_seed: u64) {
 fn expect_model_rows(seed: u64, sets: [model.RatingSet]) {
   with_bureau(() => {
     var list = list_of([]), expected = if sets.is_empty() { "{header}" } else { "{mod_header}" }
+    var rng = random.new(seed)
     for policy in model.any_policies(seed) {
-      Peers.answers[policy.number] = policy.answer()
+      Peers.answers[policy.number] = policy.answer(edit rng)
       for rating_date in policy.rating_dates {
         list.add("{policy.number},{rating_date}\n")
         expected.add(policy.rows(rating_date, sets))
       }
     }
 
-    write_file("values.json", model.values_json(sets))
+    write_file("values.json", model.values_json(sets, edit rng))
     options = if sets.is_empty() { "" } else { "--values values.json" }
     run = run_command("--limit 60 {options}", input: list)
     expect run.stdout.lines() == expected.lines()

@@ -6,7 +6,8 @@ import time { Date }
 // `code` is the JSON of a line's class or medical_only, and is empty if it has none.
 pub data Line { cents: Int, code: Text }
 
-// A bad list is given as its JSON, with NAME for the amount's field.
+// A bad list is given as its JSON, with NAME for the amount's field. In all the JSON here, an
+// amount or a rating value is written as <12.50>, until `spelled` chooses how to send it.
 pub type Figures = amounts(List<Line>) | bad(Text) | absent
 pub data Filed { filing: Int, year: Int, corrects: Int?, payrolls: Figures, losses: Figures }
 pub data Policy { number: Text, inception: Date, filed: List<Filed>, rating_dates: List<Date> }
@@ -16,7 +17,7 @@ fn dollars(cents: Int) -> Text { "{cents / 100}.{(cents % 100).zero_pad(2)}" }
 // The code goes in both fields, of which each kind of line has to ignore one.
 fn Line.json(self, name: Str) -> Text {
   codes = if @code.is_empty() { "" } else { ", \"class\": {@code}, \"medical_only\": {@code}" }
-  "\{\"{name}\": {dollars(@cents)}{codes}\}"
+  "\{\"{name}\": <{dollars(@cents)}>{codes}\}"
 }
 
 fn Figures.json(self, name: Str) -> Text? {
@@ -65,8 +66,8 @@ fn Filed.json(self) -> Text {
 }
 
 // What the bureau answers for this policy.
-pub fn Policy.answer(self) -> Text {
-  reports = @filed.map(report => report.json()).join(", ")
+pub fn Policy.answer(self, edit rng: Rng) -> Text {
+  reports = spelled(@filed.map(report => report.json()).join(", "), edit rng)
   "\{\"policy\": \"{@number}\", \"inception\": \"{@inception}\", \"reports\": [{reports}]\}"
 }
 
@@ -189,21 +190,23 @@ fn four_places(units: Int) -> Text { "{units / 10_000}.{(units % 10_000).zero_pa
 
 fn RatingSet.json(self) -> Text {
   classes = @classes.map(class => {
-    "\{\"class\": {class.code}, \"rate\": {four_places(class.rate)}, "
-      + "\"primary_share\": {four_places(class.primary_share)}\}"
+    "\{\"class\": {class.code}, \"rate\": <{four_places(class.rate)}>, "
+      + "\"primary_share\": <{four_places(class.primary_share)}>\}"
   })
 
   bands = @bands.map(band => {
-    "\{\"from\": {dollars(band.from)}, \"weight\": {four_places(band.weight)}, "
-      + "\"ballast\": {dollars(band.ballast)}, \"max_mod\": {dollars(band.max_mod)}\}"
+    "\{\"from\": <{dollars(band.from)}>, \"weight\": <{four_places(band.weight)}>, "
+      + "\"ballast\": <{dollars(band.ballast)}>, \"max_mod\": <{dollars(band.max_mod)}>\}"
   })
 
-  "\{\"effective\": \"{@effective}\", \"split\": {dollars(@split)}, "
-    + "\"loss_limit\": {dollars(@loss_limit)}, "
+  "\{\"effective\": \"{@effective}\", \"split\": <{dollars(@split)}>, "
+    + "\"loss_limit\": <{dollars(@loss_limit)}>, "
     + "\"classes\": [{classes.join(", ")}], \"bands\": [{bands.join(", ")}]\}"
 }
 
-pub fn values_json(sets: [RatingSet]) -> Text { "[{sets.map(set => set.json()).join(", ")}]" }
+pub fn values_json(sets: [RatingSet], edit rng: Rng) -> Text {
+  spelled("[{sets.map(set => set.json()).join(", ")}]", edit rng)
+}
 
 fn nearest(numerator: i128, denominator: i128) -> i128 {
   numerator / denominator + if 2 * (numerator % denominator) >= denominator { 1 } else { 0 }
@@ -263,6 +266,54 @@ fn RatingSet.cells(self, years: [Filed?]) -> List<Text>? {
   cells.map(own => ",{own},{shared}")
 }
 
+// ## Made-up spellings
+
+fn any_of(edit rng: Rng, choices: [Str]) -> Text { choices[rng.below(choices.size)] }
+
+fn any_zeros(edit rng: Rng) -> Text { "0".repeat(rng.below(3) * rng.below(15)) }
+
+// It pads the digits with zeros, and may move the point and make up for that with an exponent.
+fn any_spelling(edit rng: Rng, number: Str) -> Text {
+  (whole, fraction) = number.trim_prefix("-").cut('.')
+  padded = any_zeros(edit rng) + whole
+  digits = padded + (fraction else "") + any_zeros(edit rng)
+  point = if rng.below(2) == 0 { padded.size } else { rng.below(digits.size + 1) }
+  (before, after, shift) = (digits[..point], digits[point..], padded.size - point)
+
+  var exponent = ""
+  if shift != 0 or rng.below(4) == 0 {
+    exponent.add(any_of(edit rng, ["e", "E"]))
+    exponent.add(if shift < 0 { "-" } else { any_of(edit rng, ["", "+"]) })
+    exponent.add("{any_zeros(edit rng)}{shift.abs()}")
+  }
+
+  sign = if number.starts_with("-") { "-" } else { "" }
+  if rng.below(2) == 0 {
+    lead = if sign.is_empty() { any_of(edit rng, ["", "+"]) } else { sign }
+    mark = if after.is_empty() { any_of(edit rng, ["", "."]) } else { "." }
+    return "\"{lead}{before}{mark}{after}{exponent}\""
+  }
+
+  // Without quotes, it has to be JSON.
+  units = before[before.bytes.skip(0, "0")..].pad_start(1, '0')
+  "{sign}{units}{if after.is_empty() { "" } else { "." }}{after}{exponent}"
+}
+
+// Half the time, all the numbers are left plain.
+pub fn spelled(json: Str, edit rng: Rng) -> Text {
+  is_plain = rng.below(2) == 0
+  var sent = ""
+  for piece in json.split('>') {
+    (text, marked) = piece.cut('<')
+    sent.add(text)
+    if marked is some(number) {
+      sent.add(if is_plain { number } else { any_spelling(edit rng, number) })
+    }
+  }
+
+  sent
+}
+
 // ## Made-up policies
 
 // Half of these fall on the ends of the year or around a leap day, so that they often coincide.
@@ -311,14 +362,14 @@ const bad_lists: [Str] = [
 ]
 
 const bad_amounts: [Str] = [
-  "-5",
-  "-0.01",
+  "<-5>",
+  "<-0.01>",
   "null",
   "true",
   `"lots"`,
   "[7]",
-  "0.001",
-  "92233720368547758.08",
+  "<0.001>",
+  "<92233720368547758.08>",
   "1e400",
 ]
 
@@ -326,7 +377,7 @@ fn any_bad_figures(edit rng: Rng) -> Figures {
   match rng.below(8) {
     0 => :absent
     1..=3 => :bad(bad_lists[rng.below(bad_lists.size)])
-    else => :bad(`[{"NAME": 7}, {"NAME": ` + bad_amounts[rng.below(bad_amounts.size)] + "}]")
+    else => :bad(`[{"NAME": <7>}, {"NAME": ` + bad_amounts[rng.below(bad_amounts.size)] + "}]")
   }
 }
 
