@@ -86,6 +86,8 @@ Below every band the mod is 1.00, and `weight` and `ballast` are blank. With no 
       {"filing": 3, "policy_year": 2023, "corrects": 1, "exposures": [{"payroll": 250000}], "losses": [{"incurred": 1800.50}]}
     ]}
 
+An amount may be in quotes, and so may any number in the values file. It's then an optional sign, one or more digits with at most one point before, among or after them, and an optional exponent as in JSON, such as `"0000250000"`, `".5"` or `"1.25E7"`. Its exact value has the usual limits, and any other text is refused.
+
 With `--values`, each exposure also needs a `class`, as text that exactly matches one in the set, and a loss may have `medical_only`, true or false. Absent or null means false.
 
 A report and all its corrections are versions of one report, and only the latest stands. Each year is rated on its highest filing that stands. A `corrects` of 0 counts as absent, unless the policy has a filing 0 on file, which it then corrects.
@@ -102,7 +104,7 @@ All of this is proved of runs that don't crash. That the largest amounts don't o
 - A list of exposures or losses is bad exactly when it isn't a list of valid amounts.
 - The JSON reader never refuses a well-formed answer for this policy, even one with bad figures.
 
-Which fields are required, and which amounts are valid, is only tested. If an answer has bad figures, or `--values` is given, the proof trusts the JSON library to split it into reports and lists.
+Which fields are required, which amounts are valid, and that respelling a number for the JSON library keeps its value, is only tested. If an answer has bad figures, or `--values` is given, the proof trusts the JSON library to split it into reports and lists.
 
 **From the reports to a rating**
 - A rating has the latest complete policy years that end by the cutoff: three of them, or all that there are. None overlap, and none is skipped.
@@ -143,9 +145,10 @@ The proof stops at the limiter and the client, so it doesn't say when a request 
 - With `--stop-after`: that the run ends on time, doesn't stop asking early, uses an answer that comes late, doesn't exit during a pause, and names and counts the right policies. Runs with made-up times, faults and pauses are compared with the same runs without the option, and each slice's marks with the requests that the bureau saw.
 - Asking for the right address, collecting the body and handing it to the JSON reader, its limits of time and size, trying again, and when to give up on the rest of the list. The tests try every status from 200 to 599, and cut responses at every byte.
 - What standard error says is wrong with bad figures, and telling a repeat of a bad report from a different one.
+- That the spelling of an amount or a rating value never changes a rating, and which texts in quotes are numbers.
 - Reading each line's `class` and `medical_only`, and ignoring them without `--values`.
 - Refusing each mistake in the values file, and a rating date before every set, and that the order of the file's lists makes no difference.
 - Reading the list, filling in `missing_years`, writing rows as CSV, the order of the rows and that none is repeated, and the exit code.
-- The whole way from the bureau's JSON to the output, against a plain model in src/model.tests, on made-up policies with varied dates, corrections, ties, amounts, bad figures, classes and rating values.
+- The whole way from the bureau's JSON to the output, against a plain model in src/model.tests, on made-up policies with varied dates, corrections, ties, amounts, spellings, bad figures, classes and rating values.
 
 Nothing has been tried against a real bureau.

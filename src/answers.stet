@@ -1,6 +1,7 @@
 // Reads the JSON of the bureau's answer, which README.md describes.
 import json { Json, RawJson }
 import time { Date }
+import ./numbers
 import ./reports { BadLines, Class, Codes, Exposure, Filing, Lines, Loss, LossKind, Report }
 
 // How much of each line is read: just its amount, or its class or medical_only too.
@@ -23,17 +24,24 @@ type RawEntry = Entry<RawJson?, RawJson?>
 
 data RawLine is Json { payroll: RawJson?, incurred: RawJson? }
 
-// What a bad list says, less its spacing and the fields that are ignored.
-fn amounts_in(list: RawJson) -> Text {
-  json.encode(list.decode<List<RawLine>>()) catch _ { list.json() }
+fn respelled(list: RawJson) -> Text { numbers.respell(list, ["payroll", "incurred"]) }
+
+// What a bad list says, less the fields that are ignored.
+fn amounts_in(list: Str) -> Text {
+  json.encode(json.decode<List<RawLine>>(list)) catch _ { list }
+}
+
+// Whether a raw list means these items, as it was sent or once its numbers are respelled.
+spec fn means<T: Json>(list: RawJson, items: List<T>) -> Bool {
+  json.means(json.unmarked(list.text()), items) or json.means(json.unmarked(respelled(list)), items)
 }
 
 // Whether these are the lines that a raw list means, or are bad and it means none.
 spec fn is_read_as<T: Json>(raw: RawJson?, lines: Lines<T>) -> Bool {
   match lines {
-    :sound(items) => raw is some(list) and json.means(json.unmarked(list.text()), items)
+    :sound(items) => raw is some(list) and means(list, items)
     :bad(_) => if raw is some(list) {
-      every items: List<T> { not json.means(json.unmarked(list.text()), items) }
+      every items: List<T> { not means(list, items) }
     }
   }
 }
@@ -42,9 +50,14 @@ fn read_lines<T: Json + Owned>(raw: RawJson?, name: Str) -> Lines<T> {
   claim is_read_as(raw, result)
 
   list = raw else return :bad(Box.of(BadLines { problem: "{name} is needed", amounts: "" }))
-  :sound(json.decode<List<T>>(list.text()) catch e {
+
+  // Most lists can be read as they're sent, which is quicker.
+  { return :sound(json.decode<List<T>>(list.text())) } catch _ {}
+
+  plain = respelled(list)
+  :sound(json.decode<List<T>>(plain) catch e {
     reason = if e.path.is_empty() { "must be a list" } else { "{e.reason}" }
-    return :bad(Box.of(BadLines { problem: "{name}{e.path} {reason}", amounts: amounts_in(list) }))
+    return :bad(Box.of(BadLines { problem: "{name}{e.path} {reason}", amounts: amounts_in(plain) }))
   })
 }
 
@@ -56,7 +69,9 @@ fn class_of(line: RawClass) -> Class {
   if class.text() == "null" { return :absent }
 
   // A lenient reader would take half a surrogate pair for another character.
-  :named(json.decode_strict<Text>(class.text()) catch _ { return :not_text(class.json()) })
+  :named(json.decode_strict<Text>(class.text()) catch _ {
+    return :not_text(numbers.respell(class, []))
+  })
 }
 
 fn kind_of(line: RawKind) -> LossKind {
@@ -75,7 +90,7 @@ fn read_codes<S: Json + Owned, T: Owned>(
 ) -> Lines<T> {
   list = raw else return :sound([])
   lines = list.decode<List<S>>() catch e {
-    return :bad(Box.of(BadLines { problem: "{name}{e.path} {e.reason}", amounts: list.json() }))
+    return :bad(Box.of(BadLines { problem: "{name}{e.path} {e.reason}", amounts: respelled(list) }))
   }
 
   :sound(lines.map(code_of))

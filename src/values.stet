@@ -1,6 +1,7 @@
 // The rating values that a mod is worked out from, and the JSON file that gives them.
 import json { Json }
 import time { Date }
+import ./numbers
 import ./reports { Amount, Usd }
 
 // Expected losses for each $100 of payroll.
@@ -115,10 +116,17 @@ fn ListedSet.checked(self, path: Str) -> ValueSet {
   }
 }
 
+const number_fields: [Str] = [
+  "split", "loss_limit", "rate", "primary_share", "from", "weight", "ballast", "max_mod",
+]
+
+fn read_sets(source: [u8]) -> List<ListedSet> {
+  plain = numbers.respell(json.decode<json.RawJson>(source), number_fields)
+  json.decode_strict<List<ListedSet>>(plain, ignores_unknown_names: true)
+}
+
 pub fn parse(source: [u8]) -> Values {
-  listed = json.decode_strict<List<ListedSet>>(source, ignores_unknown_names: true) catch e {
-    fail Mistake { path: e.path, problem: "{e.reason}" }
-  }
+  listed = read_sets(source) catch e { fail Mistake { path: e.path, problem: "{e.reason}" } }
 
   var sets = List<ValueSet>()
   for i, set in listed { sets.push(set.checked("[{i}]")) }

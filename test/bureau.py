@@ -31,6 +31,10 @@ def answer_for(policy):
     if policy == "HUGE-BAD":  # An old report's last loss is negative.
         losses = [*reports[0]["losses"], {"incurred": -5}]
         reports.append({**reports[0], "filing": 2016, "policy_year": 2016, "losses": losses})
+    if policy == "HUGE-QUOTED":
+        for report in reports:
+            for loss in report["losses"]:
+                loss["incurred"] = "+007E-2"
     if policy == "HUGE-CODED":  # Each class has a payroll, and every other loss is medical-only.
         for report in reports:
             report["exposures"] += [{"class": f"C{n}", "payroll": 10} for n in range(100_000)]
@@ -137,7 +141,7 @@ assert [subprocess.check_output(picker, shell=True, text=True).splitlines(True) 
 ]
 
 # Answers of over 30 MB.
-assert [row["losses"] for row in rate(["HUGE", "HUGE-BAD"], limit=10)] == ["21000.00"] * 6
+assert [row["losses"] for row in rate(["HUGE", "HUGE-BAD", "HUGE-QUOTED"], limit=10)] == ["21000.00"] * 9
 
 # A report with 200,000 corrections.
 assert [row["filing"] for row in rate(["CHAIN"], limit=10)] == ["2023", "", "300000"]
