@@ -104,7 +104,7 @@ All of this is proved of runs that don't crash. That the largest amounts don't o
 - A list of exposures or losses is bad exactly when it isn't a list of valid amounts.
 - The JSON reader never refuses a well-formed answer for this policy, even one with bad figures.
 
-Which fields are required, which amounts are valid, and that respelling a number for the JSON library keeps its value, is only tested. If an answer has bad figures, or `--values` is given, the proof trusts the JSON library to split it into reports and lists.
+Which fields are required, which amounts are valid, and that respelling a number for the JSON library keeps its value, is only tested. If an answer has bad figures or a number that needs respelling, or `--values` is given, the proof trusts the JSON library to split it into reports and lists.
 
 **From the reports to a rating**
 - A rating has the latest complete policy years that end by the cutoff: three of them, or all that there are. None overlap, and none is skipped.
@@ -128,7 +128,7 @@ Which fields are required, which amounts are valid, and that respelling a number
 - A mod that's written was worked out from that rating and those reports, by the set for that date. Each row then has its own year's four figures, and the rating's weight, ballast and mod.
 - A rating has a row for each year, with the rating's status, and that year's dates and figures. A year's figures are blank exactly when its report is missing, so never in a `final` row.
 - Once work on the list has begun, every listed policy and date gets a whole rating or its `unrated` row, whenever the time runs out, unless writing fails.
-- An `unrated` row is written as not tried exactly when its policy's fetch made no try. Putting `not_tried` in its cell is only tested.
+- An `unrated` row is written as not tried exactly when its policy's fetch made no try, so never after a request for it. That a wait for a turn which runs out of time isn't taken for a try, and that `not_tried` is put in the cell, is only tested.
 
 The proof stops before the cells become CSV text. It's only tested that work on the list begins even if the time is already up, that a policy which can be rated isn't written as `unrated`, and that with `--values` a rating isn't written without its mod.
 
