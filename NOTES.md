@@ -1,8 +1,5 @@
 # Notes
 
-## Open questions
-- **Does rule 16 cover `filing`, `policy_year` and `corrects`?** The form of a number in quotes was given only for amounts and the values file. So these three still can't be read in quotes or with an exponent, as in `"corrects": "0"` or `"filing": 3e0`, and the policy is unrated, with a message.
-
 ## Rules that must always hold
 1. A rating uses the latest policy years that ended at least a year before its date. There are at most three, and no day is counted twice.
 2. A year's figures come from its highest filing that stands. No rating uses two versions of one report, or any version but the latest. The order in which reports arrive makes no difference.
@@ -19,7 +16,7 @@
 13. A rating that's issued is exactly what it would be without `--stop-after`.
 14. No rating uses a report that has losses but no exposures.
 15. A run marks exactly the policies for which it made no try, so a slice that tries any leaves fewer for the next.
-16. The way a number is spelled never changes a rating.
+16. The way an amount or a rating value is spelled never changes a rating.
 
 ## Other rules
 - Without `--values` there's no mod, and `class` and `medical_only` are ignored, even in telling a repeat of a report from a different one.
@@ -28,7 +25,7 @@
 - A policy that began on February 29 renews on February 28, even in a leap year.
 - A report and all its corrections, including corrections of corrections, are versions of one report, even if the original never arrived. Only the version with the highest filing number stands, under the year that it gives. A `corrects` that names the report's own number or a higher one replaces nothing. Nor does a `corrects` of 0 if there's no filing 0, and a report that differs only by having it is an exact repeat. A correction that names a reused number is a version of each report that has it.
 - Filing numbers are unique within a policy. A policy is unrated if a different report shares the number of the one that counts for a year in the period or before the inception, or of a later one that's filed under that year. If none counts, that goes for any of the year's reports. An exact repeat is harmless, even of bad amounts and however they're spelled, and so is any other reuse of a number. A report whose lines are reordered or split another way is a different one.
-- A policy is unrated if any report's `filing`, `policy_year` or `corrects` can't be read, if a report gives one of those or one of its lists twice, if a report stands for a year before its inception, or if the answer isn't JSON (as with a bare `NaN`) or is over 256 MiB.
+- A policy is unrated if any report's `filing`, `policy_year` or `corrects` can't be read (as when it's in quotes or has an exponent), if a report gives one of those or one of its lists twice, if a report stands for a year before its inception, or if the answer isn't JSON (as with a bare `NaN`) or is over 256 MiB.
 - A report has bad figures if it has losses but no exposures, its `exposures` or `losses` is absent or isn't a list, or an amount is absent, negative, not a number, over 2^63 - 1 cents, or has a fraction of a cent. A report with bad figures still replaces what it corrects, and outranks earlier filings.
 - A rating is unrated if a report that counts in its period has bad figures, or adds up to more than 2^63 - 1 cents. Standard error names the policy, the filing number and the first thing that's wrong. The policy's other rating dates are judged on their own.
 - With `--values`, a rating is also unrated if a report that counts in its period has a `class` that's absent, isn't text or isn't in the rating's set, even on a payroll of 0, or a `medical_only` that isn't true, false or null. So is one with either field twice in a line. Whenever a policy's reports stop a rating, standard error then names the rating date too.
