@@ -1,11 +1,11 @@
 import random
 import ./model
+import ./wire
 
-// The one report of an answer, with this exposure and this loss.
+// The one report of an answer, whose exposure and loss have these members.
 fn report_with(exposure: Str, loss: Str, detail: Detail) -> Report {
-  body = `{"policy": "WC-1", "inception": "2015-07-01", "reports": [`
-    + "\{\"filing\": 1, \"policy_year\": 2024, \"exposures\": [\{{exposure}\}], \"losses\": [\{{loss}\}]\}]\}"
-  read(body, detail).reports[0]
+  report = wire.filed(1, 2024, losses: [wire.object(loss)], exposures: [wire.object(exposure)])
+  read(wire.answer([report]), detail).reports[0]
 }
 
 test "a class is text, and anything else leaves the payroll sound" {

@@ -3,6 +3,7 @@ import client
 import fake_net
 import test_peers { Step, with_peers }
 import time
+import ./wire { answer }
 
 with fake_net, Http = client.new_pool(quiet: true)
 
@@ -17,12 +18,7 @@ fn reply(status: Int, body: Str = "", headers: [Str] = [], after_ms: Int = 10) -
 
 const hang_up: Reply = [Step { action: :close }]
 
-// An answer about the policy WC-1 that lists these reports.
-fn answer(reports: Str = "") -> Text {
-  `{"policy": "WC-1", "inception": "2015-07-01", "reports": [` + reports + "]}"
-}
-
-const one_report = `{"filing": 1, "policy_year": 2024, "exposures": [{"payroll": 9.50}], "losses": [{"incurred": 2}]}`
+const one_report = wire.filed(1, 2024, [wire.loss("2")], [wire.exposure("9.50", class: none)])
 
 data Arrival { at_ms: Int, request: Text }
 
@@ -74,13 +70,13 @@ fn play(
 }
 
 test "it fetches a policy's reports" {
-  session = play([reply(200, answer(one_report))])
+  session = play([reply(200, answer([one_report]))])
   expect session.outcomes == ["filings [1]"]
   expect session.arrivals[0].request.starts_with("GET /reports?policy=WC-1 ")
 }
 
 test "an answer may come in chunks, or end when its connection closes" {
-  body = answer(one_report)
+  body = answer([one_report])
   rest = each(
     "transfer-encoding: chunked\r\n\r\n5\r\n{body[..5]}\r\n{(body.size - 5).hex(1)}\r\n{body[5..]}\r\n0\r\n\r\n",
     "\r\n{body}",
@@ -102,14 +98,14 @@ test "another policy's reports are refused" {
 
 test "a policy number that's nearly the same is another policy's" {
   sent = each("WC-10", "AWC-1", "WC-", "", "wc-1", "WC-1 ", "WC1", "WC-01")
-  expect play([reply(200, answer(one_report).replace("WC-1", sent))]).outcomes
+  expect play([reply(200, answer([one_report], policy: sent))]).outcomes
     == ["the bureau sent another policy's reports"]
 }
 
 // The claims take an answer's meaning from its types, so they wouldn't notice a new default.
 test "an answer that lacks a field is refused" {
   field = each("policy", "inception", "reports", "filing", "policy_year")
-  body = answer(one_report).replace("\"{field}\"", `"other"`)
+  body = answer([one_report]).replace("\"{field}\"", `"other"`)
   expect play([reply(200, body)]).outcomes[0].starts_with("the bureau's answer can't be read: ")
 }
 
@@ -122,7 +118,7 @@ test "an answer that's cut at the size limit is refused, even if what's left can
 }
 
 test "a damaged answer isn't taken for a year with no losses" {
-  whole = answer(one_report)
+  whole = answer([one_report])
   body = each(
     "<html>",
     whole.replace("reports", "items"),
@@ -152,7 +148,7 @@ test "nor are bad figures, which say what's wrong with them" {
     ("9.50", "true", "exposures[0].payroll must be a number"),
     ("9.50", "92233720368547758.08", "exposures[0].payroll is out of range"),
   )
-  history = parse_history(answer(one_report.replace(sound, bad)), "WC-1", each(Detail.all))
+  history = parse_history(answer([one_report.replace(sound, bad)]), "WC-1", each(Detail.all))
   expect history.reports[0].totals() fails :bad_figures(1, problem)
 }
 
@@ -204,7 +200,7 @@ test "a date in either header may end in UTC, +0000 or -0000" {
     "date: Wed, 01 Jan 2020 00:00:00 {each(zones)}",
     "retry-after: {each("", "2, ")}Wed, 01 Jan 2020 00:00:04 {each(zones)}",
   ]
-  replies = [reply(429, "", [headers[0], headers[1]]), reply(200, answer(one_report))]
+  replies = [reply(429, "", [headers[0], headers[1]]), reply(200, answer([one_report]))]
   session = play(replies, limit: pace.Limit { requests: 100, per: 1s })
   expect 4000 <= session.gaps()[0] < 4100
   expect session.outcomes == ["filings [1]"]
@@ -389,7 +385,7 @@ const too_many_headers: [Str] = ["x: 1"; 1100]
 
 test "a request that goes wrong is tried again" {
   trouble = each(Trouble.all).steps()
-  expect play([trouble, trouble, trouble, reply(200, answer(one_report))]).outcomes
+  expect play([trouble, trouble, trouble, reply(200, answer([one_report]))]).outcomes
     == ["filings [1]"]
 }
 
@@ -400,7 +396,7 @@ test "so is an answer with no stated length that's cut off, or an error with too
 }
 
 test "however an answer is framed, and wherever it's cut, it's asked for again" {
-  body = answer(one_report.replace("9.50", each("9.50", "-5") + `, "job": "café"`))
+  body = answer([one_report.replace("9.50", each("9.50", "-5") + `, "job": "café"`)])
   whole = "HTTP/1.1 200 OK\r\n" + each(
     "content-length: {body.size}\r\n\r\n{body}",
     "transfer-encoding: chunked\r\n\r\n{body.size.hex(1)}\r\n{body}\r\n",
@@ -413,7 +409,7 @@ test "however an answer is framed, and wherever it's cut, it's asked for again" 
 }
 
 test "an answer that came whole isn't asked for again, even if it's refused" {
-  body = each(answer().replace("WC-1", "WC-2"), answer().replace("reports", "items"))
+  body = each(answer(policy: "WC-2"), answer().replace("reports", "items"))
   response: Reply = [test_peers.send(10, "HTTP/1.1 200 OK\r\n\r\n{body}")]
   expect play([response + hang_up]).arrivals.size == 1
 }

@@ -1,16 +1,12 @@
 import ./answers
 import ./samples { set_of_2027 }
+import ./wire
 
 // Filing 3, whose first exposure and loss are sound, and whose second have these other fields.
 fn coded_with(exposure: Str, loss: Str) -> CodedReport {
-  body =
-    `{"policy": "WC-1", "inception": "2015-07-01", "reports": [{"filing": 3, "policy_year": 2024, `
-      + `"exposures": [{"payroll": 9, "class": "8810"}, {"payroll": 0, `
-      + exposure
-      + "}], "
-      + `"losses": [{"incurred": 2}, {"incurred": 0, `
-      + loss
-      + "}]}]}"
+  exposures = [wire.exposure("9", `"8810"`), wire.object("\"payroll\": 0, {exposure}")]
+  losses = [wire.loss("2"), wire.object("\"incurred\": 0, {loss}")]
+  body = wire.answer([wire.filed(3, 2024, losses, exposures)])
   CodedReport(answers.read(body, :codes).reports[0], set_of_2027())
 }
 
