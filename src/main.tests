@@ -5,33 +5,19 @@ import server/scenarios {
   CommandResult, FakeResponse, PeerRequest, Peers, peer_address, run_command, set_peer,
   start_command, write_file,
 }
-import ./answers
 import ./model
-import ./reports { Report }
-import ./samples { date, report, values_file }
+import ./samples { values_file }
+import ./wire { answer, exposure, filed, loss }
 
 with scenarios
 
 shared type FakeBureau {
-  filed: Map<Text, List<Report>>,    // These policies began on 2015-07-01.
-  answers: Map<Text, Text> = Map(),  // These are answered with just this body.
+  answers: Map<Text, Text> = Map(),  // The body for each policy that it knows.
   token: Text? = "Bearer placeholder-token",
-  script: List<FakeResponse> = [],  // The first requests get these, with a body from `answers`.
+  script: List<FakeResponse> = [],  // The first requests get these, with their usual body.
   delay_ms: Int = 0,
   arrivals: List<Moment> = [],
   asked_for: Set<Text> = Set(),
-}
-
-fn entry_of(filed: Report) -> answers.SoundEntry {
-  (:sound(exposures), :sound(losses)) =
-    (filed.exposures, filed.losses) else panic("bad figures go in `answers`")
-  answers.Entry {
-    filing: filed.filing,
-    policy_year: filed.policy_year,
-    corrects: filed.corrects,
-    exposures,
-    losses,
-  }
 }
 
 FakeBureau is Peers {
@@ -45,24 +31,27 @@ FakeBureau is Peers {
       return FakeResponse { ..response, body: @answers.get(policy) else "" }
     }
 
-    if @answers.get(policy) is some(body) { return FakeResponse { body, delay_ms: @delay_ms } }
-    filed = @filed.get(policy) else return FakeResponse { status: 404 }
-    answer = answers.Answer { policy, inception: date("2015-07-01"), reports: filed.map(entry_of) }
-    FakeResponse { body: json.encode(answer), delay_ms: @delay_ms }
+    body = @answers.get(policy) else return FakeResponse { status: 404 }
+    FakeResponse { body, delay_ms: @delay_ms }
   }
 }
 
+fn FakeBureau.put(edit self, policy: Str, reports: [Text]) {
+  @answers[policy] = answer(reports, policy)
+}
+
+const renewals: [Str] = ["WC-1", "WC-2", "WC-3", "WC-4"]
+
+// A report for each year of the period that a rating on 2027-07-01 has.
+const usual_reports: List<Text> = [filed(1, 2023), filed(2, 2024), filed(3, 2025)]
+
+// WC-1 to WC-4 have the usual reports. WHOLE has a correction too, and LATE lacks 2025.
 fn fake_bureau() -> FakeBureau {
-  var filed = Map<Text, List<Report>>()
-  filed["WHOLE"] = [
-    report(4, 2023, 1, incurred: 7.25),
-    report(1, 2023),
-    report(2, 2024),
-    report(3, 2025),
-  ]
-  filed["LATE"] = [report(1, 2023), report(2, 2024)]
-  filed["TIED"] = [report(1, 2024), report(1, 2024, incurred: 99)]
-  FakeBureau { filed }
+  var bureau = FakeBureau {}
+  for policy in renewals { bureau.put(policy, usual_reports) }
+  bureau.put("WHOLE", [filed(4, 2023, [loss("7.25")], corrects: "1")] + usual_reports)
+  bureau.put("LATE", usual_reports[..2])
+  bureau
 }
 
 with Peers = fake_bureau()
@@ -83,15 +72,15 @@ fn rate_renewals(policies: [Str]) -> CommandResult {
 const header = "policy,rating_date,status,missing_years,year_start,year_end,filing,payroll,losses\n"
 
 const whole_rows = """
-  WHOLE,2027-07-01,final,,2023-07-01,2024-07-01,4,1000.00,7.25
-  WHOLE,2027-07-01,final,,2024-07-01,2025-07-01,2,1000.00,10.00
-  WHOLE,2027-07-01,final,,2025-07-01,2026-07-01,3,1000.00,10.00
+  WHOLE,2027-07-01,final,,2023-07-01,2024-07-01,4,1000000.00,7.25
+  WHOLE,2027-07-01,final,,2024-07-01,2025-07-01,2,1000000.00,0.00
+  WHOLE,2027-07-01,final,,2025-07-01,2026-07-01,3,1000000.00,0.00
 
   """
 
 const late_rows = """
-  LATE,2027-07-01,contingent,2025,2023-07-01,2024-07-01,1,1000.00,10.00
-  LATE,2027-07-01,contingent,2025,2024-07-01,2025-07-01,2,1000.00,10.00
+  LATE,2027-07-01,contingent,2025,2023-07-01,2024-07-01,1,1000000.00,0.00
+  LATE,2027-07-01,contingent,2025,2024-07-01,2025-07-01,2,1000000.00,0.00
   LATE,2027-07-01,contingent,2025,2025-07-01,2026-07-01,,,
 
   """
@@ -158,11 +147,11 @@ test "and every kind of mod" {
 test "a contingent rating is reissued as final once the late report arrives" {
   with_bureau(() => {
     first = rate_renewals(["LATE"])
-    Peers.filed["LATE"].push(report(3, 2025, incurred: 500))
+    Peers.put("LATE", [filed(1, 2023), filed(2, 2024), filed(3, 2025, [loss("500")])])
     expect run_command("--limit 60", input: first.stdout).stdout == header + """
-      LATE,2027-07-01,final,,2023-07-01,2024-07-01,1,1000.00,10.00
-      LATE,2027-07-01,final,,2024-07-01,2025-07-01,2,1000.00,10.00
-      LATE,2027-07-01,final,,2025-07-01,2026-07-01,3,1000.00,500.00
+      LATE,2027-07-01,final,,2023-07-01,2024-07-01,1,1000000.00,0.00
+      LATE,2027-07-01,final,,2024-07-01,2025-07-01,2,1000000.00,0.00
+      LATE,2027-07-01,final,,2025-07-01,2026-07-01,3,1000000.00,500.00
 
       """
   })
@@ -178,6 +167,7 @@ test "a policy with two rating dates is fetched once" {
 
 test "a policy that can't be rated doesn't hold up the rest" {
   with_bureau(() => {
+    Peers.put("TIED", [filed(1, 2024), filed(1, 2024, [loss("99")])])
     expect rate_renewals(["NOBODY", "TIED", "WHOLE"]) == CommandResult {
       exit_code: 1,
       stdout: header + unrated_row("NOBODY") + unrated_row("TIED") + whole_rows,
@@ -189,9 +179,9 @@ test "a policy that can't be rated doesn't hold up the rest" {
 
 test "standard error says which filing stopped a rating" {
   with_bureau(() => {
-    most = reports.Loss { incurred: reports.Amount(reports.Usd.units(Int.max_value())) }
-    Peers.filed["EARLY"] = [report(7, 2014)]
-    Peers.filed["HUGE"] = [Report { ..report(8, 2024), losses: :sound([most, most]) }]
+    most = loss("92233720368547758.07")
+    Peers.put("EARLY", [filed(7, 2014)])
+    Peers.put("HUGE", [filed(8, 2024, [most, most])])
     expect rate_renewals(["EARLY", "HUGE"]) == CommandResult {
       exit_code: 1,
       stdout: header + unrated_row("EARLY") + unrated_row("HUGE"),
@@ -306,26 +296,13 @@ test "it stops asking once its output is closed" {
 
 // ## Corrections
 
-// A report as the bureau writes it, with one payroll and one loss.
-fn filed(
-  filing: Int,
-  year: Int,
-  corrects: Str = "null",
-  payroll: Str = "1000",
-  loss: Str = "10",
-) -> Text {
-  "\{\"filing\": {filing}, \"policy_year\": {year}, \"corrects\": {corrects}, "
-    + "\"exposures\": [\{\"payroll\": {payroll}\}], \"losses\": [\{\"incurred\": {loss}\}]\}"
-}
-
 // Rates WC-1, which began on 2015-07-01 and has these reports.
 fn rate_reports(
   on_file: [Text],
   list: Str = "policy,rating_date\nWC-1,2027-07-01\n",
   options: Str = "",
 ) -> CommandResult {
-  Peers.answers["WC-1"] =
-    `{"policy": "WC-1", "inception": "2015-07-01", "reports": [` + on_file.join(", ") + "]}"
+  Peers.put("WC-1", on_file)
   run_command("--limit 60 {options}", input: list)
 }
 
@@ -343,10 +320,10 @@ test "two corrections of one report don't put its losses in two years" {
   with_bureau(() => {
     expect rate_reports([
       filed(1, 2023),
-      filed(2, 2024, loss: "90000"),
-      filed(3, 2024, corrects: "2", loss: "95000"),
-      filed(4, 2025, corrects: "2", loss: "95000"),
-    ]) == rated("contingent", ["1,1000.00,10.00", ",,", "4,1000.00,95000.00"], missing: "2024")
+      filed(2, 2024, [loss("90000")]),
+      filed(3, 2024, [loss("95000")], corrects: "2"),
+      filed(4, 2025, [loss("95000")], corrects: "2"),
+    ]) == rated("contingent", ["1,1000000.00,0.00", ",,", "4,1000000.00,95000.00"], missing: "2024")
   })
 }
 
@@ -357,7 +334,7 @@ test "corrections of corrections are versions of one report, even if it never ar
       filed(3, 2024, corrects: "2"),
       filed(4, 2024, corrects: "3"),
       filed(5, 2025, corrects: "2"),
-    ]) == rated("contingent", ["1,1000.00,10.00", ",,", "5,1000.00,10.00"], missing: "2024")
+    ]) == rated("contingent", ["1,1000000.00,0.00", ",,", "5,1000000.00,0.00"], missing: "2024")
   })
 }
 
@@ -366,9 +343,9 @@ test "a year's report counts again once a misfiled one has been moved away" {
     expect rate_reports([
       filed(1, 2023),
       filed(2, 2024),
-      filed(3, 2024, payroll: "7700"),
-      filed(4, 2025, corrects: "3", payroll: "7700"),
-    ]) == rated("final", ["1,1000.00,10.00", "2,1000.00,10.00", "4,7700.00,10.00"])
+      filed(3, 2024, exposures: [exposure("7700")]),
+      filed(4, 2025, exposures: [exposure("7700")], corrects: "3"),
+    ]) == rated("final", ["1,1000000.00,0.00", "2,1000000.00,0.00", "4,7700.00,0.00"])
   })
 }
 
@@ -377,9 +354,17 @@ test "it doesn't if the one that was moved was its own correction" {
     expect rate_reports([
       filed(1, 2023),
       filed(2, 2024),
-      filed(3, 2024, corrects: "2", payroll: "7700"),
-      filed(4, 2025, corrects: "3", payroll: "7700"),
-    ]) == rated("contingent", ["1,1000.00,10.00", ",,", "4,7700.00,10.00"], missing: "2024")
+      filed(3, 2024, exposures: [exposure("7700")], corrects: "2"),
+      filed(4, 2025, exposures: [exposure("7700")], corrects: "3"),
+    ]) == rated("contingent", ["1,1000000.00,0.00", ",,", "4,7700.00,0.00"], missing: "2024")
+  })
+}
+
+test "a `corrects` of null corrects nothing" {
+  with_bureau(() => {
+    on_file = [1, 2, 3].map(filing => filed(filing, 2022 + filing, corrects: "null"))
+    expect rate_reports(on_file)
+      == rated("final", ["1,1000000.00,0.00", "2,1000000.00,0.00", "3,1000000.00,0.00"])
   })
 }
 
@@ -388,13 +373,13 @@ test "it doesn't if the one that was moved was its own correction" {
 test "bad figures that were corrected, or are outside the period, stop nothing" {
   with_bureau(() => {
     expect rate_reports([
-      filed(1, 2016, loss: "-5"),
+      filed(1, 2016, [loss("-5")]),
       filed(2, 2023),
       filed(3, 2024),
-      filed(4, 2025, payroll: "-5"),
-      filed(5, 2025, corrects: "4", payroll: "500"),
-      filed(6, 2026, loss: "null"),
-    ]) == rated("final", ["2,1000.00,10.00", "3,1000.00,10.00", "5,500.00,10.00"])
+      filed(4, 2025, exposures: [exposure("-5")]),
+      filed(5, 2025, exposures: [exposure("500")], corrects: "4"),
+      filed(6, 2026, [loss("null")]),
+    ]) == rated("final", ["2,1000000.00,0.00", "3,1000000.00,0.00", "5,500.00,0.00"])
   })
 }
 
@@ -405,9 +390,9 @@ test "bad figures stop the rating that would use them, and not the policy's othe
       filed(2, 2024),
       filed(3, 2025),
       filed(4, 2026),
-      filed(5, 2026, corrects: "4", loss: "10.005"),
+      filed(5, 2026, [loss("10.005")], corrects: "4"),
     ]
-    first = rated("final", ["1,1000.00,10.00", "2,1000.00,10.00", "3,1000.00,10.00"])
+    first = rated("final", ["1,1000000.00,0.00", "2,1000000.00,0.00", "3,1000000.00,0.00"])
     expect rate_reports(on_file, list: list_of(["WC-1"]) + "WC-1,2028-07-01\n") == CommandResult {
       exit_code: 1,
       stdout: first.stdout + "WC-1,2028-07-01,unrated,,,,,,\n",
@@ -422,11 +407,11 @@ test "a report that can't be placed leaves the policy unrated, whatever its year
   with_bureau(() => {
     unplaced = each(
       filed(4, 2016, corrects: `"three"`),
-      filed(4, 2016, corrects: `"three"`, loss: "-5"),
+      filed(4, 2016, [loss("-5")], corrects: `"three"`),
       filed(-4, 2016),
       filed(4, 2016).replace("2016", "null"),
     )
-    run = rate_reports([filed(1, 2023), filed(2, 2024), filed(3, 2025), unplaced])
+    run = rate_reports(usual_reports + [unplaced])
     expect run.exit_code == 1 and run.stdout == header + unrated_row("WC-1")
   })
 }
@@ -437,12 +422,12 @@ test "a repeat of a bad report is harmless, and different bad figures under its 
     run = rate_reports([
       filed(1, 2023),
       filed(2, 2024),
-      filed(3, 2024, loss: "-5"),
-      filed(3, 2024, loss: twin),
+      filed(3, 2024, [loss("-5")]),
+      filed(3, 2024, [loss(twin)]),
       filed(4, 2025, corrects: "3"),
     ])
     if is_repeat {
-      expect run == rated("final", ["1,1000.00,10.00", "2,1000.00,10.00", "4,1000.00,10.00"])
+      expect run == rated("final", ["1,1000000.00,0.00", "2,1000000.00,0.00", "4,1000000.00,0.00"])
     } else {
       expect run.stderr == "unitstat: WC-1: two different reports have filing number 3\n"
     }
@@ -453,22 +438,6 @@ test "a repeat of a bad report is harmless, and different bad figures under its 
 
 const mod_header =
   header.trim_end() + ",expected,expected_primary,primary,excess,weight,ballast,mod\n"
-
-fn payroll(amount: Str = "1000000", class: Str = `"5403"`) -> Text {
-  "\{\"payroll\": {amount}, \"class\": {class}\}"
-}
-
-fn loss(amount: Str) -> Text { "\{\"incurred\": {amount}\}" }
-
-fn medical(amount: Str, mark: Str = "true") -> Text {
-  "\{\"incurred\": {amount}, \"medical_only\": {mark}\}"
-}
-
-// Filings 1, 2 and 3 are for 2023, 2024 and 2025.
-fn coded(filing: Int, losses: [Text] = [], exposures: [Text] = [payroll()]) -> Text {
-  "\{\"filing\": {filing}, \"policy_year\": {2022 + filing}, "
-    + "\"exposures\": [{exposures.join(", ")}], \"losses\": [{losses.join(", ")}]\}"
-}
 
 fn modify(
   on_file: [Text],
@@ -490,7 +459,11 @@ fn mods(run: CommandResult) -> List<Text> {
 }
 
 fn with_losses() -> List<Text> {
-  [coded(1, [loss("300000")]), coded(2, [loss("5000"), medical("30000")]), coded(3)]
+  [
+    filed(1, 2023, [loss("300000")]),
+    filed(2, 2024, [loss("5000"), loss("30000", medical_only: "true")]),
+    filed(3, 2025),
+  ]
 }
 
 test "each row has its year's figures and its rating's mod" {
@@ -514,34 +487,40 @@ test "a contingent rating gets its mod from the reported years, and can be reiss
       == "WC-1,2027-07-01,contingent,2025,2025-07-01,2026-07-01,,,,,,,,0.1000,30000.00,1.39"
     expect mods(first) == ["1.39"; 3]
     expect mods(modify(with_losses(), list: first.stdout)) == ["1.34"; 3]
-    expect mods(modify([coded(1, [loss("300000"), loss("300000")]), with_losses()[1]]))
+    expect mods(modify([filed(1, 2023, [loss("300000"), loss("300000")]), with_losses()[1]]))
       == ["1.60"; 3]
   })
 }
 
 test "halves round up, in a class's expected losses, a medical-only loss and the mod" {
   with_bureau(() => {
-    small = payroll("2.50", `"8810"`)
+    small = exposure("2.50", `"8810"`)
     (first, cells) = each(
-      (coded(1, [loss("475")]), "25000.00,10000.00,475.00,0.00,0.2000,40000.00,0.67"),
-      (coded(1, [loss("474.99")]), "25000.00,10000.00,474.99,0.00,0.2000,40000.00,0.66"),
-      (coded(1, [], [payroll(), small, small]), "25000.01,10000.01,0.00,0.00,0.2000,40000.00,0.66"),
-      (coded(1, [medical("20000.05")]), "25000.00,10000.00,6000.00,0.02,0.2000,40000.00,0.71"),
+      (filed(1, 2023, [loss("475")]), "25000.00,10000.00,475.00,0.00,0.2000,40000.00,0.67"),
+      (filed(1, 2023, [loss("474.99")]), "25000.00,10000.00,474.99,0.00,0.2000,40000.00,0.66"),
+      (
+        filed(1, 2023, exposures: [exposure(), small, small]),
+        "25000.01,10000.01,0.00,0.00,0.2000,40000.00,0.66",
+      ),
+      (
+        filed(1, 2023, [loss("20000.05", medical_only: "true")]),
+        "25000.00,10000.00,6000.00,0.02,0.2000,40000.00,0.71",
+      ),
     )
-    expect mod_cells(modify([first, coded(2), coded(3)]))[0] == cells
+    expect mod_cells(modify([first, filed(2, 2024), filed(3, 2025)]))[0] == cells
   })
 }
 
 test "each rating date has its own set, and a class that one lacks stops only that rating" {
   with_bureau(() => {
     list = "policy,rating_date\nWC-1,2027-12-31\nWC-1,2028-01-01\n"
-    both = modify([coded(1), coded(2), coded(3)], list)
+    both = modify(usual_reports, list)
     expect mods(both)[..3] == ["0.66"; 3]
     expect mod_cells(both)[3..] == ["20000.00,10000.00,0.00,0.00,0.1000,30000.00,0.63"; 3]
     expect Peers.arrivals.size == 1
 
-    clerical = coded(3, [], [payroll(), payroll("0", `"8810"`)])
-    expect modify([coded(1), coded(2), clerical], list) == CommandResult {
+    clerical = filed(3, 2025, exposures: [exposure(), exposure("0", `"8810"`)])
+    expect modify([filed(1, 2023), filed(2, 2024), clerical], list) == CommandResult {
       exit_code: 1,
       stdout: both.stdout.lines()[..4].join("\n") + "\nWC-1,2028-01-01,unrated,,,,,,,,,,,,,\n",
       stderr: "unitstat: WC-1: filing 3 can't be used for a mod: exposures[1].class is \"8810\", "
@@ -552,17 +531,16 @@ test "each rating date has its own set, and a class that one lacks stops only th
 
 test "a bad code stops a rating only if its report counts, and only with values" {
   with_bureau(() => {
-    old_report = `{"filing": 5, "policy_year": 2016, "exposures": [{"payroll": 1000000}], `
-      + "\"losses\": [{medical("10", `"yes"`)}]\}"
-    numeric = coded(3, [], [payroll(class: "5403")])
-    correction = coded(3).replace(`"filing": 3`, `"filing": 4, "corrects": 3`)
-    twin = coded(3, [], [payroll(class: `"8810"`)])
+    old_report = filed(5, 2016, [loss("10", medical_only: `"yes"`)], [exposure(class: none)])
+    numeric = filed(3, 2025, exposures: [exposure(class: "5403")])
+    correction = filed(4, 2025, corrects: "3")
+    twin = filed(3, 2025, exposures: [exposure(class: `"8810"`)])
     (for_2025, filing, problem) = each(
       ("{numeric}, {correction}", 4, ""),
       (numeric, 3, "filing 3 can't be used for a mod: exposures[0].class must be text"),
-      ("{coded(3)}, {twin}", 3, "two different reports have filing number 3"),
+      ("{filed(3, 2025)}, {twin}", 3, "two different reports have filing number 3"),
     )
-    on_file = [coded(1), coded(2), for_2025, old_report]
+    on_file = [filed(1, 2023), filed(2, 2024), for_2025, old_report]
     plain = [1, 2, filing].map(number => "{number},1000000.00,0.00")
     expect rate_reports(on_file) == rated("final", plain.map(cells => cells[..]))
 
@@ -583,14 +561,18 @@ test "a bad code stops a rating only if its report counts, and only with values"
 
 test "an insured that's too small has a mod of 1.00, and one with no reports has none" {
   with_bureau(() => {
-    small = [payroll("66666.40")]
-    on_file = [coded(1, [loss("90000")], small), coded(2, [], small), coded(3, [], small)]
+    small = [exposure("66666.40")]
+    on_file = [
+      filed(1, 2023, [loss("90000")], small),
+      filed(2, 2024, exposures: small),
+      filed(3, 2025, exposures: small),
+    ]
     expect mod_cells(modify(on_file))[0] == "1666.66,666.66,20000.00,70000.00,,,1.00"
 
     unreported = modify([])
     expect mod_cells(unreported) == [",,,,,,"; 3] and unreported.stdout.count(",contingent,") == 3
 
-    Peers.answers["NEW"] = `{"policy": "NEW", "inception": "2026-07-01", "reports": []}`
+    Peers.answers["NEW"] = answer(policy: "NEW", inception: "2026-07-01")
     expect modify([], list_of(["NEW", "NOBODY"])).stdout
       == mod_header
         + "NEW,2027-07-01,no_experience,,,,,,,,,,,,,\nNOBODY,2027-07-01,unrated,,,,,,,,,,,,,\n"
@@ -599,8 +581,9 @@ test "an insured that's too small has a mod of 1.00, and one with no reports has
 
 test "the mod is exact when the years' total is too large for an amount" {
   with_bureau(() => {
-    on_file =
-      [1, 2, 3].map(filing => coded(filing, [loss("300000")], [payroll("90000000000000000")]))
+    on_file = [1, 2, 3].map(
+      filing => filed(filing, 2022 + filing, [loss("300000")], [exposure("90000000000000000")])
+    )
     expect mod_cells(modify(on_file, values_json: values_file.replace("2.5", "100")))
       == ["90000000000000000.00,36000000000000000.00,20000.00,230000.00,0.2000,40000.00,0.48"; 3]
   })
@@ -640,17 +623,11 @@ const readme_values = `
     "bands": [{"from": 5000, "weight": 0.1, "ballast": 30000, "max_mod": 1.6}]}]
   `
 
-// The same report under another number, as a correction.
-fn refiled(original: Str, filing: Int, corrects: Int) -> Text {
-  rest = original.cut(',').1 else panic("a report has several fields")
-  "\{\"filing\": {filing}, \"corrects\": {corrects},{rest}"
-}
-
 const no_exposures = "has bad figures: exposures can't be empty when there are losses"
 
 test "losses without exposures don't pass for an insured that's too small to modify" {
   with_bureau(() => {
-    on_file = [1, 2, 3].map(filing => coded(filing, [loss("200000")], exposures: []))
+    on_file = [1, 2, 3].map(filing => filed(filing, 2022 + filing, [loss("200000")], exposures: []))
     expect modify(on_file, values_json: readme_values) == CommandResult {
       exit_code: 1,
       stdout: mod_header + "WC-1,2027-07-01,unrated,,,,,,,,,,,,,\n",
@@ -661,8 +638,8 @@ test "losses without exposures don't pass for an insured that's too small to mod
 
 test "a correction that sends only its losses stops its year's ratings, until it's corrected" {
   with_bureau(() => {
-    partial = refiled(coded(3, [loss("60000")], exposures: []), 4, corrects: 3)
-    on_file = [coded(1), coded(2), coded(3, [loss("80000")]), partial]
+    partial = filed(4, 2025, [loss("60000")], exposures: [], corrects: "3")
+    on_file = [filed(1, 2023), filed(2, 2024), filed(3, 2025, [loss("80000")]), partial]
     expect rate_reports(on_file, list_of(["WC-1"]) + "WC-1,2026-07-01\n") == CommandResult {
       exit_code: 1,
       stdout: header + """
@@ -675,7 +652,7 @@ test "a correction that sends only its losses stops its year's ratings, until it
       stderr: "unitstat: WC-1: filing 4 {no_exposures}\n",
     }
 
-    whole = refiled(coded(3, [loss("60000")]), 5, corrects: 4)
+    whole = filed(5, 2025, [loss("60000")], corrects: "4")
     mended = modify(on_file + [whole], values_json: readme_values)
     expect mods(mended) == ["0.90"; 3] and mended.stdout.count(",final,") == 3
   })
@@ -684,11 +661,11 @@ test "a correction that sends only its losses stops its year's ratings, until it
 test "an empty report is sound, and so is a payroll of 0, but a loss of 0 needs an exposure" {
   with_bureau(() => {
     (third, cells) = each<(Text, Str?)>(
-      (coded(3, [], exposures: []), some("3,0.00,0.00")),
-      (coded(3, [loss("500")], [payroll("0")]), some("3,0.00,500.00")),
-      (coded(3, [loss("0")], exposures: []), none),
+      (filed(3, 2025, exposures: []), some("3,0.00,0.00")),
+      (filed(3, 2025, [loss("500")], [exposure("0")]), some("3,0.00,500.00")),
+      (filed(3, 2025, [loss("0")], exposures: []), none),
     )
-    expect rate_reports([coded(1), coded(2), third])
+    expect rate_reports([filed(1, 2023), filed(2, 2024), third])
       == if cells is some(figures) {
         rated("final", ["1,1000000.00,0.00", "2,1000000.00,0.00", figures])
       } else {
@@ -705,21 +682,25 @@ test "an empty report is sound, and so is a payroll of 0, but a loss of 0 needs 
 
 test "reports that correct 0 are all originals, if there's no filing 0" {
   with_bureau(() => {
-    originals = [coded(1, [loss("80000")]), coded(2), coded(3)]
-    on_file = [1, 2, 3].map(filing => refiled(originals[filing - 1], filing, corrects: 0))
+    originals = [filed(1, 2023, [loss("80000")]), filed(2, 2024), filed(3, 2025)]
+    on_file = [
+      filed(1, 2023, [loss("80000")], corrects: "0"),
+      filed(2, 2024, corrects: "0"),
+      filed(3, 2025, corrects: "0"),
+    ]
     expect rate_reports(on_file)
       == rated("final", ["1,1000000.00,80000.00", "2,1000000.00,0.00", "3,1000000.00,0.00"])
     expect mods(modify(on_file, values_json: readme_values)) == ["0.92"; 3]
 
     // So a report that's sent again without it is only a repeat.
-    expect rate_reports(on_file + originals) == rate_reports(on_file)
+    expect rate_reports(on_file[..] + originals) == rate_reports(on_file)
   })
 }
 
 test "a filing 0 that's on file can be corrected" {
   with_bureau(() => {
-    first = coded(1, [loss("80000")]).replace(`"filing": 1`, `"filing": 0`)
-    on_file = [first, coded(2), coded(3), refiled(coded(0), 4, corrects: 0)]
+    first = filed(0, 2023, [loss("80000")])
+    on_file = [first, filed(2, 2024), filed(3, 2025), filed(4, 2022, corrects: "0")]
     expect rate_reports(on_file)
       == rated("contingent", [",,", "2,1000000.00,0.00", "3,1000000.00,0.00"], missing: "2023")
     expect mods(modify(on_file, values_json: readme_values)) == ["0.71"; 3]
@@ -729,7 +710,11 @@ test "a filing 0 that's on file can be corrected" {
 // ## How numbers are spelled
 
 fn with_quoted_payroll(text: Str) -> CommandResult {
-  rate_reports([coded(1), coded(2), coded(3, [], [payroll(json.quote(text))])])
+  rate_reports([
+    filed(1, 2023),
+    filed(2, 2024),
+    filed(3, 2025, exposures: [exposure(json.quote(text))]),
+  ])
 }
 
 test "an amount in quotes is the number that it spells" {
@@ -770,10 +755,13 @@ test "it's held to the usual limits, and any other text is bad" {
 
 test "so it is in the values file" {
   with_bureau(() => {
-    plain = modify([coded(1, [loss("80000")]), coded(2), coded(3)], values_json: readme_values)
+    plain = modify(
+      [filed(1, 2023, [loss("80000")]), filed(2, 2024), filed(3, 2025)],
+      values_json: readme_values,
+    )
     expect mods(plain) == ["0.92"; 3] and plain.stdout.count(",final,") == 3
 
-    on_file = [coded(1, [loss(`"8e+4"`)]), coded(2), coded(3)]
+    on_file = [filed(1, 2023, [loss(`"8e+4"`)]), filed(2, 2024), filed(3, 2025)]
     quoted = readme_values.replace("20000", `"020000"`).replace("250000", `"2.5E5"`)
     expect modify(on_file, values_json: quoted.replace("0.1", `".1"`)) == plain
     expect modify(on_file, values_json: quoted.replace("0.1", `"1E-5"`)) == CommandResult {
@@ -790,28 +778,14 @@ test "a bad report that's sent again with its amounts spelled another way is onl
     expect rate_reports([
       filed(1, 2023),
       filed(2, 2024),
-      filed(3, 2024, loss: first),
-      filed(3, 2024, loss: again),
+      filed(3, 2024, [loss(first)]),
+      filed(3, 2024, [loss(again)]),
       filed(4, 2025, corrects: "3"),
-    ]) == rated("final", ["1,1000.00,10.00", "2,1000.00,10.00", "4,1000.00,10.00"])
+    ]) == rated("final", ["1,1000000.00,0.00", "2,1000000.00,0.00", "4,1000000.00,0.00"])
   })
 }
 
 // ## Ending on time
-
-// WC-1 to WC-4 each have all three years.
-fn with_renewals(scene: fn()) {
-  with_bureau(() => {
-    for policy in renewals {
-      Peers.answers[policy] = "\{\"policy\": \"{policy}\", \"inception\": \"2015-07-01\", "
-        + "\"reports\": [{coded(1)}, {coded(2)}, {coded(3)}]\}"
-    }
-
-    scene()
-  })
-}
-
-const renewals: [Str] = ["WC-1", "WC-2", "WC-3", "WC-4"]
 
 fn final_rows(policy: Str, rating_date: Str = "2027-07-01") -> Text {
   """
@@ -844,7 +818,7 @@ fn run_within(
 }
 
 test "the policies that time ran out for are unrated, and the next run takes them up" {
-  with_renewals(() => {
+  with_bureau(() => {
     rest = untried_row("WC-3") + untried_row("WC-4")
     expect run_within(6s, "--stop-after 5s", list_of(renewals)) == CommandResult {
       exit_code: 1,
@@ -860,7 +834,7 @@ test "the policies that time ran out for are unrated, and the next run takes the
 }
 
 test "a run doesn't wait for a turn that would come too late" {
-  with_renewals(() => {
+  with_bureau(() => {
     hourly = "--limit 1 --per 1h"
     expect run_within(2s, "--stop-after 1s", list_of(renewals[..2]), hourly) == CommandResult {
       exit_code: 1,
@@ -875,7 +849,7 @@ test "a run doesn't wait for a turn that would come too late" {
 }
 
 test "an answer that comes after the time is up is used for each of its dates" {
-  with_renewals(() => {
+  with_bureau(() => {
     Peers.delay_ms = 3000
     first = list_of(["WC-1"]) + "WC-1,2027-12-31\n"
     rows = header + final_rows("WC-1") + final_rows("WC-1", "2027-12-31")
@@ -892,7 +866,7 @@ test "an answer that comes after the time is up is used for each of its dates" {
 }
 
 test "a policy that's still owed another try is left for lack of time" {
-  with_renewals(() => {
+  with_bureau(() => {
     Peers.script = [FakeResponse { status: 500 }; 8]
     expect run_within(4s, "--stop-after 3s", list_of(renewals[..2])) == CommandResult {
       exit_code: 1,
@@ -905,7 +879,7 @@ test "a policy that's still owed another try is left for lack of time" {
 }
 
 test "one that's unrated for another reason isn't counted, and mods are as usual" {
-  with_renewals(() => {
+  with_bureau(() => {
     write_file("values.json", readme_values)
     rows = final_rows("WC-1").replace("\n", ",25000.00,10000.00,0.00,0.00,0.1000,30000.00,0.67\n")
     expect run_within(6s, "--stop-after 5s --values values.json", list_of(["WC-9", "WC-1", "WC-2"]))
@@ -919,7 +893,7 @@ test "one that's unrated for another reason isn't counted, and mods are as usual
 }
 
 test "a bad time is refused, and a short one doesn't cut the checks short" {
-  with_renewals(() => {
+  with_bureau(() => {
     write_file("values.json", "[]")
     good = list_of(renewals)
     for (options, list) in [
@@ -945,7 +919,7 @@ fn pausing(status: Int, seconds: Int) -> FakeResponse {
 }
 
 test "a pause that outlasts the time holds up the exit, but not the rows" {
-  with_renewals(() => {
+  with_bureau(() => {
     (response, first_rows, left, seconds) = each(
       (pausing(429, 600), unrated_row("WC-1"), "2 policies", 600),
       (pausing(500, 600), unrated_row("WC-1"), "2 policies", 600),
@@ -968,7 +942,7 @@ test "a pause that outlasts the time holds up the exit, but not the rows" {
 }
 
 test "so the next slice doesn't ask during it, whatever is put on top" {
-  with_renewals(() => {
+  with_bureau(() => {
     Peers.script = [pausing(429, 600)]
     first = run_command("--limit 30 --stop-after 5s", input: list_of(["WC-1"]))
     list = first.stdout.replace(header, header + unrated_row("WC-2"))
@@ -979,7 +953,7 @@ test "so the next slice doesn't ask during it, whatever is put on top" {
 }
 
 test "nor does a run end during it because it's done, has given up or has lost its output" {
-  with_renewals(() => {
+  with_bureau(() => {
     (status, is_closed, exit_code) = each((200, false, 0), (401, false, 1), (200, true, 3))
     Peers.script = [pausing(status, 600)]
     write_file("list.csv", list_of(["WC-1"]))
@@ -993,7 +967,7 @@ test "nor does a run end during it because it's done, has given up or has lost i
 }
 
 test "a pause that ends in time is waited out, and the run goes on" {
-  with_renewals(() => {
+  with_bureau(() => {
     Peers.script = [pausing(429, 10)]
     expect run_within(13s, "--stop-after 13s", list_of(renewals[..2])) == CommandResult {
       exit_code: 1,
@@ -1004,7 +978,7 @@ test "a pause that ends in time is waited out, and the run goes on" {
 }
 
 test "the time counts from the start, though the list is slow to come" {
-  with_renewals(() => {
+  with_bureau(() => {
     process = start_command("--limit 30 --stop-after 5s")
     process.type_text(list_of(["WC-1"]))
     expect process.wait_for_exit(10s) is none
@@ -1016,7 +990,7 @@ test "the time counts from the start, though the list is slow to come" {
 }
 
 test "a list that's given up on wasn't left for lack of time" {
-  with_renewals(() => {
+  with_bureau(() => {
     Peers.script = [FakeResponse { status: 401, delay_ms: 3000 }]
     expect run_within(6s, "--stop-after 3s", list_of(renewals)).stderr
       == "unitstat: WC-1: the bureau needs a valid BUREAU_TOKEN\n"
@@ -1025,7 +999,7 @@ test "a list that's given up on wasn't left for lack of time" {
 }
 
 test "the wait before another try ends with the time too" {
-  with_renewals(() => {
+  with_bureau(() => {
     Peers.script = [FakeResponse { status: 500 }]
     run = run_within(600ms, "--stop-after 500ms", list_of(renewals), "--limit 100 --per 1s")
     expect run.stderr == cut_off("WC-1", got_status(500)) + ran_out("4 policies")
@@ -1062,7 +1036,7 @@ test "whenever the time runs out, the usual rows are followed by unrated ones fo
   turns: List<Turn>,
   stop_ms: StopMs,
 ) {
-  with_renewals(() => {
+  with_bureau(() => {
     Peers.script = turns.map(turn => turn.response())
     list = list_of(renewals) + renewals.map(policy => "{policy},2027-12-31\n").join("")
     usual = run_command("--limit 30", input: list)
@@ -1116,7 +1090,7 @@ fn possible_rows(policy: Str) -> List<Text> {
 }
 
 test "whatever fails, a run with a time gives each policy its true rating or an unrated row" {
-  with_renewals(() => {
+  with_bureau(() => {
     run = simulate(() => run_command("--limit 30 --stop-after 5s", input: list_of(renewals[..3])))
     possible = possible_rows("WC-1").flat_map(first => {
       possible_rows("WC-2").map(second => header + first + second + untried_row("WC-3"))
@@ -1137,7 +1111,7 @@ fn next_slice(ratings: Str) -> Text {
 }
 
 test "policies that can't be rated don't keep the next slice from the rest" {
-  with_renewals(() => {
+  with_bureau(() => {
     write_file("values.json", readme_values)
     (options, top, end) =
       each(("", header[..], "\n"), ("--values values.json", mod_header[..], ",,,,,,,\n"))
@@ -1158,7 +1132,7 @@ test "policies that can't be rated don't keep the next slice from the rest" {
 }
 
 test "a policy that's cut off between tries is unmarked, and named with what its last try got" {
-  with_renewals(() => {
+  with_bureau(() => {
     (response, last_try) = each<(scenarios.PeerResponse, Str)>(
       (:status(500), "the bureau answered with status 500"),
       (
@@ -1176,7 +1150,7 @@ test "a policy that's cut off between tries is unmarked, and named with what its
 }
 
 test "the rest of a list that's given up on is marked" {
-  with_renewals(() => {
+  with_bureau(() => {
     Peers.script = [pausing(503, 1); 20]
     expect run_command("--limit 30", input: list_of(renewals[..2])) == CommandResult {
       exit_code: 1,
@@ -1192,7 +1166,7 @@ test "whatever the bureau does, each slice hands on just the policies that it di
   turns: List<Turn>,
   stop_ms: StopMs?,
 ) {
-  with_renewals(() => {
+  with_bureau(() => {
     Peers.script = turns.map(turn => turn.response())
     options = if stop_ms is some(ms) { "--stop-after {ms}ms" } else { "" }
     var list = list_of(renewals) + renewals.map(policy => "{policy},2027-12-31\n").join("")
@@ -1216,7 +1190,7 @@ test "whatever the bureau does, each slice hands on just the policies that it di
 }
 
 test "a line break in a policy number is refused, with the line on which its row starts" {
-  with_renewals(() => {
+  with_bureau(() => {
     line_break = each("\n", "\r", "\r\n")
     list = list_of(["WC-1", "\"WC-2{line_break}\""])
     expect run_command("--limit 60", input: list) == CommandResult {
@@ -1229,7 +1203,7 @@ test "a line break in a policy number is refused, with the line on which its row
 }
 
 test "one in a column that's ignored does no harm" {
-  with_renewals(() => {
+  with_bureau(() => {
     list = "policy,rating_date,address\nWC-1,2027-07-01,\"1 Main St\nSpringfield\"\n"
     expect run_command("--limit 60", input: list)
       == CommandResult { stdout: header + final_rows("WC-1") }
