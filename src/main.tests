@@ -6,6 +6,7 @@ import server/scenarios {
   start_command, write_file,
 }
 import ./model
+import ./output { blank_mods, header, mod_header, rows, usual, year }
 import ./samples { values_file }
 import ./wire { answer, exposure, filed, loss }
 
@@ -69,33 +70,24 @@ fn rate_renewals(policies: [Str]) -> CommandResult {
   run_command("--limit 60", input: list_of(policies))
 }
 
-const header = "policy,rating_date,status,missing_years,year_start,year_end,filing,payroll,losses\n"
-
-const whole_rows = """
-  WHOLE,2027-07-01,final,,2023-07-01,2024-07-01,4,1000000.00,7.25
-  WHOLE,2027-07-01,final,,2024-07-01,2025-07-01,2,1000000.00,0.00
-  WHOLE,2027-07-01,final,,2025-07-01,2026-07-01,3,1000000.00,0.00
-
-  """
-
-const late_rows = """
-  LATE,2027-07-01,contingent,2025,2023-07-01,2024-07-01,1,1000000.00,0.00
-  LATE,2027-07-01,contingent,2025,2024-07-01,2025-07-01,2,1000000.00,0.00
-  LATE,2027-07-01,contingent,2025,2025-07-01,2026-07-01,,,
-
-  """
-
-fn unrated_row(policy: Str) -> Text { "{policy},2027-07-01,unrated,,,,,,\n" }
-
-fn untried_row(policy: Str, rating_date: Str = "2027-07-01") -> Text {
-  "{policy},{rating_date},unrated,not_tried,,,,,\n"
-}
+const whole_rows = rows("WHOLE", :final([year(4, losses: "7.25"), year(2), year(3)]))
+const late_rows = rows("LATE", :contingent("2025", [year(1), year(2), none]))
 
 test "it rates each policy in a file" {
   with_bureau(() => {
     write_file("list.csv", list_of(["WHOLE", "LATE"]))
-    expect run_command("--limit 60 list.csv")
-      == CommandResult { stdout: header + whole_rows + late_rows }
+    expect run_command("--limit 60 list.csv") == CommandResult {
+      stdout: """
+        policy,rating_date,status,missing_years,year_start,year_end,filing,payroll,losses
+        WHOLE,2027-07-01,final,,2023-07-01,2024-07-01,4,1000000.00,7.25
+        WHOLE,2027-07-01,final,,2024-07-01,2025-07-01,2,1000000.00,0.00
+        WHOLE,2027-07-01,final,,2025-07-01,2026-07-01,3,1000000.00,0.00
+        LATE,2027-07-01,contingent,2025,2023-07-01,2024-07-01,1,1000000.00,0.00
+        LATE,2027-07-01,contingent,2025,2024-07-01,2025-07-01,2,1000000.00,0.00
+        LATE,2027-07-01,contingent,2025,2025-07-01,2026-07-01,,,
+
+        """,
+    }
   })
 }
 
@@ -128,39 +120,36 @@ fn expect_model_rows(seed: u64, sets: [model.RatingSet]) {
 }
 
 test "the model's policies get every kind of rating" {
-  rows = model.any_policies(1).flat_map(policy => policy.rating_dates.map(day => policy.rows(day)))
+  ratings =
+    model.any_policies(1).flat_map(policy => policy.rating_dates.map(day => policy.rows(day)))
   for status in ["final", "contingent", "no_experience", "unrated"] {
-    expect rows.count(rating => rating.contains(",{status},")) >= 3
+    expect ratings.count(rating => rating.contains(",{status},")) >= 3
   }
 }
 
 test "and every kind of mod" {
   (policies, sets) = (model.any_policies(1) + model.any_policies(2), model.any_sets(1))
   plain = policies.flat_map(policy => policy.rating_dates.map(day => policy.rows(day)))
-  rows = policies.flat_map(policy => policy.rating_dates.map(day => policy.rows(day, sets)))
-  expect rows.count(rating => rating.contains(",unrated,"))
+  ratings = policies.flat_map(policy => policy.rating_dates.map(day => policy.rows(day, sets)))
+  expect ratings.count(rating => rating.contains(",unrated,"))
     >= plain.count(rating => rating.contains(",unrated,")) + 3
-  expect rows.count(rating => rating.ends_with(",,,1.00\n")) >= 3
-  expect Set.of(rows.map(rating => "{rating.cut_last(',').1 else ""}")).size >= 10
+  expect ratings.count(rating => rating.ends_with(",,,1.00\n")) >= 3
+  expect Set.of(ratings.map(rating => "{rating.cut_last(',').1 else ""}")).size >= 10
 }
 
 test "a contingent rating is reissued as final once the late report arrives" {
   with_bureau(() => {
     first = rate_renewals(["LATE"])
     Peers.put("LATE", [filed(1, 2023), filed(2, 2024), filed(3, 2025, [loss("500")])])
-    expect run_command("--limit 60", input: first.stdout).stdout == header + """
-      LATE,2027-07-01,final,,2023-07-01,2024-07-01,1,1000000.00,0.00
-      LATE,2027-07-01,final,,2024-07-01,2025-07-01,2,1000000.00,0.00
-      LATE,2027-07-01,final,,2025-07-01,2026-07-01,3,1000000.00,500.00
-
-      """
+    expect run_command("--limit 60", input: first.stdout).stdout
+      == header + rows("LATE", :final([year(1), year(2), year(3, losses: "500.00")]))
   })
 }
 
 test "a policy with two rating dates is fetched once" {
   with_bureau(() => {
     run = run_command("--limit 60", input: list_of(["WHOLE"]) + "WHOLE,2016-07-01\n")
-    expect run.stdout == header + whole_rows + "WHOLE,2016-07-01,no_experience,,,,,,\n"
+    expect run.stdout == header + whole_rows + rows("WHOLE", :no_experience, "2016-07-01")
     expect Peers.arrivals.size == 1
   })
 }
@@ -170,7 +159,7 @@ test "a policy that can't be rated doesn't hold up the rest" {
     Peers.put("TIED", [filed(1, 2024), filed(1, 2024, [loss("99")])])
     expect rate_renewals(["NOBODY", "TIED", "WHOLE"]) == CommandResult {
       exit_code: 1,
-      stdout: header + unrated_row("NOBODY") + unrated_row("TIED") + whole_rows,
+      stdout: header + rows("NOBODY", :unrated) + rows("TIED", :unrated) + whole_rows,
       stderr: "unitstat: NOBODY: the bureau doesn't know this policy\n"
         + "unitstat: TIED: two different reports have filing number 1\n",
     }
@@ -184,7 +173,7 @@ test "standard error says which filing stopped a rating" {
     Peers.put("HUGE", [filed(8, 2024, [most, most])])
     expect rate_renewals(["EARLY", "HUGE"]) == CommandResult {
       exit_code: 1,
-      stdout: header + unrated_row("EARLY") + unrated_row("HUGE"),
+      stdout: header + rows("EARLY", :unrated) + rows("HUGE", :unrated),
       stderr: "unitstat: EARLY: filing 7 is for a year before the policy began\n"
         + "unitstat: HUGE: the amounts in filing 8 are too large to add up\n",
     }
@@ -196,8 +185,13 @@ test "an outage leaves policies unrated, and not contingent" {
     outage: scenarios.PeerResponse = each(:down, :stall, :drop, :status(500), :status(429))
     set_peer("bureau", outage)
     run = rate_renewals(["WHOLE", "LATE"])
-    rest = if outage is :down | :status(429) { untried_row("LATE") } else { unrated_row("LATE") }
-    expect run.exit_code == 1 and run.stdout == header + unrated_row("WHOLE") + rest
+    rest = if outage is :down | :status(429) {
+      rows("LATE", :not_tried)
+    } else {
+      rows("LATE", :unrated)
+    }
+
+    expect run.exit_code == 1 and run.stdout == header + rows("WHOLE", :unrated) + rest
   })
 }
 
@@ -248,15 +242,15 @@ test "a run doesn't end during a pause" {
 test "whatever fails, a policy gets its true rating or none" {
   with_bureau(() => {
     run = simulate(() => rate_renewals(["WHOLE", "LATE"]))
-    var possible = [whole_rows, unrated_row("WHOLE")].flat_map(first => {
-      [header + first + late_rows, header + first + unrated_row("LATE")]
+    var possible = [whole_rows, rows("WHOLE", :unrated)].flat_map(first => {
+      [header + first + late_rows, header + first + rows("LATE", :unrated)]
     })
 
     if not Peers.asked_for.has("LATE") {
-      possible.push(header + unrated_row("WHOLE") + untried_row("LATE"))
+      possible.push(header + rows("WHOLE", :unrated) + rows("LATE", :not_tried))
     }
 
-    expect possible.any(output => output.starts_with(run.stdout))  // It may have been killed.
+    expect possible.any(whole => whole.starts_with(run.stdout))  // It may have been killed.
     if run.exit_code == 0 { expect run.stdout == header + whole_rows + late_rows }
   })
 }
@@ -306,14 +300,9 @@ fn rate_reports(
   run_command("--limit 60 {options}", input: list)
 }
 
-// A run that rates WC-1 with this status, and these figures for 2023 to 2025.
-fn rated(status: Str, figures: [Str], missing: Str = "") -> CommandResult {
-  var stdout = "{header}"
-  for i, cells in figures {
-    stdout.add("WC-1,2027-07-01,{status},{missing},{2023 + i}-07-01,{2024 + i}-07-01,{cells}\n")
-  }
-
-  CommandResult { stdout }
+// A run that writes just this rating of WC-1, and nothing on standard error.
+fn rated(outcome: output.Outcome) -> CommandResult {
+  CommandResult { stdout: header + rows("WC-1", outcome) }
 }
 
 test "two corrections of one report don't put its losses in two years" {
@@ -323,7 +312,7 @@ test "two corrections of one report don't put its losses in two years" {
       filed(2, 2024, [loss("90000")]),
       filed(3, 2024, [loss("95000")], corrects: "2"),
       filed(4, 2025, [loss("95000")], corrects: "2"),
-    ]) == rated("contingent", ["1,1000000.00,0.00", ",,", "4,1000000.00,95000.00"], missing: "2024")
+    ]) == rated(:contingent("2024", [year(1), none, year(4, losses: "95000.00")]))
   })
 }
 
@@ -334,7 +323,7 @@ test "corrections of corrections are versions of one report, even if it never ar
       filed(3, 2024, corrects: "2"),
       filed(4, 2024, corrects: "3"),
       filed(5, 2025, corrects: "2"),
-    ]) == rated("contingent", ["1,1000000.00,0.00", ",,", "5,1000000.00,0.00"], missing: "2024")
+    ]) == rated(:contingent("2024", [year(1), none, year(5)]))
   })
 }
 
@@ -345,7 +334,7 @@ test "a year's report counts again once a misfiled one has been moved away" {
       filed(2, 2024),
       filed(3, 2024, exposures: [exposure("7700")]),
       filed(4, 2025, exposures: [exposure("7700")], corrects: "3"),
-    ]) == rated("final", ["1,1000000.00,0.00", "2,1000000.00,0.00", "4,7700.00,0.00"])
+    ]) == rated(:final([year(1), year(2), year(4, payroll: "7700.00")]))
   })
 }
 
@@ -356,15 +345,14 @@ test "it doesn't if the one that was moved was its own correction" {
       filed(2, 2024),
       filed(3, 2024, exposures: [exposure("7700")], corrects: "2"),
       filed(4, 2025, exposures: [exposure("7700")], corrects: "3"),
-    ]) == rated("contingent", ["1,1000000.00,0.00", ",,", "4,7700.00,0.00"], missing: "2024")
+    ]) == rated(:contingent("2024", [year(1), none, year(4, payroll: "7700.00")]))
   })
 }
 
 test "a `corrects` of null corrects nothing" {
   with_bureau(() => {
     on_file = [1, 2, 3].map(filing => filed(filing, 2022 + filing, corrects: "null"))
-    expect rate_reports(on_file)
-      == rated("final", ["1,1000000.00,0.00", "2,1000000.00,0.00", "3,1000000.00,0.00"])
+    expect rate_reports(on_file) == rated(usual)
   })
 }
 
@@ -379,7 +367,7 @@ test "bad figures that were corrected, or are outside the period, stop nothing" 
       filed(4, 2025, exposures: [exposure("-5")]),
       filed(5, 2025, exposures: [exposure("500")], corrects: "4"),
       filed(6, 2026, [loss("null")]),
-    ]) == rated("final", ["2,1000000.00,0.00", "3,1000000.00,0.00", "5,500.00,0.00"])
+    ]) == rated(:final([year(2), year(3), year(5, payroll: "500.00")]))
   })
 }
 
@@ -392,10 +380,9 @@ test "bad figures stop the rating that would use them, and not the policy's othe
       filed(4, 2026),
       filed(5, 2026, [loss("10.005")], corrects: "4"),
     ]
-    first = rated("final", ["1,1000000.00,0.00", "2,1000000.00,0.00", "3,1000000.00,0.00"])
     expect rate_reports(on_file, list: list_of(["WC-1"]) + "WC-1,2028-07-01\n") == CommandResult {
       exit_code: 1,
-      stdout: first.stdout + "WC-1,2028-07-01,unrated,,,,,,\n",
+      stdout: header + rows("WC-1", usual) + rows("WC-1", :unrated, "2028-07-01"),
       stderr: "unitstat: WC-1: filing 5 has bad figures: losses[0].incurred must have at most 2 digits after the point\n",
     }
 
@@ -412,7 +399,7 @@ test "a report that can't be placed leaves the policy unrated, whatever its year
       filed(4, 2016).replace("2016", "null"),
     )
     run = rate_reports(usual_reports + [unplaced])
-    expect run.exit_code == 1 and run.stdout == header + unrated_row("WC-1")
+    expect run.exit_code == 1 and run.stdout == header + rows("WC-1", :unrated)
   })
 }
 
@@ -427,7 +414,7 @@ test "a repeat of a bad report is harmless, and different bad figures under its 
       filed(4, 2025, corrects: "3"),
     ])
     if is_repeat {
-      expect run == rated("final", ["1,1000000.00,0.00", "2,1000000.00,0.00", "4,1000000.00,0.00"])
+      expect run == rated(:final([year(1), year(2), year(4)]))
     } else {
       expect run.stderr == "unitstat: WC-1: two different reports have filing number 3\n"
     }
@@ -435,9 +422,6 @@ test "a repeat of a bad report is harmless, and different bad figures under its 
 }
 
 // ## Mods
-
-const mod_header =
-  header.trim_end() + ",expected,expected_primary,primary,excess,weight,ballast,mod\n"
 
 fn modify(
   on_file: [Text],
@@ -522,7 +506,9 @@ test "each rating date has its own set, and a class that one lacks stops only th
     clerical = filed(3, 2025, exposures: [exposure(), exposure("0", `"8810"`)])
     expect modify([filed(1, 2023), filed(2, 2024), clerical], list) == CommandResult {
       exit_code: 1,
-      stdout: both.stdout.lines()[..4].join("\n") + "\nWC-1,2028-01-01,unrated,,,,,,,,,,,,,\n",
+      stdout: both.stdout.lines()[..4].join("\n")
+        + "\n"
+        + rows("WC-1", :unrated, "2028-01-01", blank_mods),
       stderr: "unitstat: WC-1: filing 3 can't be used for a mod: exposures[1].class is \"8810\", "
         + "which isn't in the values effective 2028-01-01 (rating date 2028-01-01)\n",
     }
@@ -541,18 +527,17 @@ test "a bad code stops a rating only if its report counts, and only with values"
       ("{filed(3, 2025)}, {twin}", 3, "two different reports have filing number 3"),
     )
     on_file = [filed(1, 2023), filed(2, 2024), for_2025, old_report]
-    plain = [1, 2, filing].map(number => "{number},1000000.00,0.00")
-    expect rate_reports(on_file) == rated("final", plain.map(cells => cells[..]))
+    rating = output.Outcome.final([year(1), year(2), year(filing)])
+    expect rate_reports(on_file) == rated(rating)
 
     if problem.is_empty() {
-      rows = rate_reports(on_file).stdout
-        .lines()[1..]
-        .map(row => "{row},25000.00,10000.00,0.00,0.00,0.2000,40000.00,0.66\n")
-      expect modify(on_file) == CommandResult { stdout: mod_header + rows.join("") }
+      mod: [Str] = ["25000.00", "10000.00", "0.00", "0.00", "0.2000", "40000.00", "0.66"]
+      expect modify(on_file)
+        == CommandResult { stdout: mod_header + rows("WC-1", rating, mods: mod) }
     } else {
       expect modify(on_file) == CommandResult {
         exit_code: 1,
-        stdout: mod_header + "WC-1,2027-07-01,unrated,,,,,,,,,,,,,\n",
+        stdout: mod_header + rows("WC-1", :unrated, mods: blank_mods),
         stderr: "unitstat: WC-1: {problem} (rating date 2027-07-01)\n",
       }
     }
@@ -570,12 +555,14 @@ test "an insured that's too small has a mod of 1.00, and one with no reports has
     expect mod_cells(modify(on_file))[0] == "1666.66,666.66,20000.00,70000.00,,,1.00"
 
     unreported = modify([])
-    expect mod_cells(unreported) == [",,,,,,"; 3] and unreported.stdout.count(",contingent,") == 3
+    expect mod_cells(unreported) == List.filled(3, blank_mods.join(","))
+      and unreported.stdout.count(",contingent,") == 3
 
     Peers.answers["NEW"] = answer(policy: "NEW", inception: "2026-07-01")
     expect modify([], list_of(["NEW", "NOBODY"])).stdout
       == mod_header
-        + "NEW,2027-07-01,no_experience,,,,,,,,,,,,,\nNOBODY,2027-07-01,unrated,,,,,,,,,,,,,\n"
+        + rows("NEW", :no_experience, mods: blank_mods)
+        + rows("NOBODY", :unrated, mods: blank_mods)
   })
 }
 
@@ -630,7 +617,7 @@ test "losses without exposures don't pass for an insured that's too small to mod
     on_file = [1, 2, 3].map(filing => filed(filing, 2022 + filing, [loss("200000")], exposures: []))
     expect modify(on_file, values_json: readme_values) == CommandResult {
       exit_code: 1,
-      stdout: mod_header + "WC-1,2027-07-01,unrated,,,,,,,,,,,,,\n",
+      stdout: mod_header + rows("WC-1", :unrated, mods: blank_mods),
       stderr: "unitstat: WC-1: filing 1 {no_exposures} (rating date 2027-07-01)\n",
     }
   })
@@ -642,13 +629,9 @@ test "a correction that sends only its losses stops its year's ratings, until it
     on_file = [filed(1, 2023), filed(2, 2024), filed(3, 2025, [loss("80000")]), partial]
     expect rate_reports(on_file, list_of(["WC-1"]) + "WC-1,2026-07-01\n") == CommandResult {
       exit_code: 1,
-      stdout: header + """
-        WC-1,2027-07-01,unrated,,,,,,
-        WC-1,2026-07-01,contingent,2022,2022-07-01,2023-07-01,,,
-        WC-1,2026-07-01,contingent,2022,2023-07-01,2024-07-01,1,1000000.00,0.00
-        WC-1,2026-07-01,contingent,2022,2024-07-01,2025-07-01,2,1000000.00,0.00
-
-        """,
+      stdout: header
+        + rows("WC-1", :unrated)
+        + rows("WC-1", :contingent("2022", [none, year(1), year(2)]), "2026-07-01"),
       stderr: "unitstat: WC-1: filing 4 {no_exposures}\n",
     }
 
@@ -660,18 +643,18 @@ test "a correction that sends only its losses stops its year's ratings, until it
 
 test "an empty report is sound, and so is a payroll of 0, but a loss of 0 needs an exposure" {
   with_bureau(() => {
-    (third, cells) = each<(Text, Str?)>(
-      (filed(3, 2025, exposures: []), some("3,0.00,0.00")),
-      (filed(3, 2025, [loss("500")], [exposure("0")]), some("3,0.00,500.00")),
+    (third, shown) = each<(Text, output.Year?)>(
+      (filed(3, 2025, exposures: []), some(year(3, payroll: "0.00"))),
+      (filed(3, 2025, [loss("500")], [exposure("0")]), some(year(3, "500.00", payroll: "0.00"))),
       (filed(3, 2025, [loss("0")], exposures: []), none),
     )
     expect rate_reports([filed(1, 2023), filed(2, 2024), third])
-      == if cells is some(figures) {
-        rated("final", ["1,1000000.00,0.00", "2,1000000.00,0.00", figures])
+      == if shown is not none {
+        rated(:final([year(1), year(2), shown]))
       } else {
         CommandResult {
           exit_code: 1,
-          stdout: header + unrated_row("WC-1"),
+          stdout: header + rows("WC-1", :unrated),
           stderr: "unitstat: WC-1: filing 3 {no_exposures}\n",
         }
       }
@@ -688,8 +671,7 @@ test "reports that correct 0 are all originals, if there's no filing 0" {
       filed(2, 2024, corrects: "0"),
       filed(3, 2025, corrects: "0"),
     ]
-    expect rate_reports(on_file)
-      == rated("final", ["1,1000000.00,80000.00", "2,1000000.00,0.00", "3,1000000.00,0.00"])
+    expect rate_reports(on_file) == rated(:final([year(1, losses: "80000.00"), year(2), year(3)]))
     expect mods(modify(on_file, values_json: readme_values)) == ["0.92"; 3]
 
     // So a report that's sent again without it is only a repeat.
@@ -701,8 +683,7 @@ test "a filing 0 that's on file can be corrected" {
   with_bureau(() => {
     first = filed(0, 2023, [loss("80000")])
     on_file = [first, filed(2, 2024), filed(3, 2025), filed(4, 2022, corrects: "0")]
-    expect rate_reports(on_file)
-      == rated("contingent", [",,", "2,1000000.00,0.00", "3,1000000.00,0.00"], missing: "2023")
+    expect rate_reports(on_file) == rated(:contingent("2023", [none, year(2), year(3)]))
     expect mods(modify(on_file, values_json: readme_values)) == ["0.71"; 3]
   })
 }
@@ -729,8 +710,7 @@ test "an amount in quotes is the number that it spells" {
       ("1e+0002", "100.00"),
       ("-0e99999999999999999999", "0.00"),
     )
-    expect with_quoted_payroll(text)
-      == rated("final", ["1,1000000.00,0.00", "2,1000000.00,0.00", "3,{amount},0.00"])
+    expect with_quoted_payroll(text) == rated(:final([year(1), year(2), year(3, payroll: amount)]))
   })
 }
 
@@ -747,7 +727,7 @@ test "it's held to the usual limits, and any other text is bad" {
     )
     expect with_quoted_payroll(text) == CommandResult {
       exit_code: 1,
-      stdout: header + unrated_row("WC-1"),
+      stdout: header + rows("WC-1", :unrated),
       stderr: "unitstat: WC-1: filing 3 has bad figures: exposures[0].payroll {problem}\n",
     }
   })
@@ -781,20 +761,11 @@ test "a bad report that's sent again with its amounts spelled another way is onl
       filed(3, 2024, [loss(first)]),
       filed(3, 2024, [loss(again)]),
       filed(4, 2025, corrects: "3"),
-    ]) == rated("final", ["1,1000000.00,0.00", "2,1000000.00,0.00", "4,1000000.00,0.00"])
+    ]) == rated(:final([year(1), year(2), year(4)]))
   })
 }
 
 // ## Ending on time
-
-fn final_rows(policy: Str, rating_date: Str = "2027-07-01") -> Text {
-  """
-    {policy},{rating_date},final,,2023-07-01,2024-07-01,1,1000000.00,0.00
-    {policy},{rating_date},final,,2024-07-01,2025-07-01,2,1000000.00,0.00
-    {policy},{rating_date},final,,2025-07-01,2026-07-01,3,1000000.00,0.00
-
-    """
-}
 
 fn ran_out(policies: Str) -> Text { "unitstat: time ran out, which left {policies} unrated\n" }
 
@@ -819,16 +790,16 @@ fn run_within(
 
 test "the policies that time ran out for are unrated, and the next run takes them up" {
   with_bureau(() => {
-    rest = untried_row("WC-3") + untried_row("WC-4")
+    rest = rows("WC-3", :not_tried) + rows("WC-4", :not_tried)
     expect run_within(6s, "--stop-after 5s", list_of(renewals)) == CommandResult {
       exit_code: 1,
-      stdout: header + final_rows("WC-1") + final_rows("WC-2") + rest,
+      stdout: header + rows("WC-1", usual) + rows("WC-2", usual) + rest,
       stderr: ran_out("2 policies"),
     }
 
     expect Peers.arrivals.size == 2
     expect run_within(5s, "--stop-after 24h", header + rest)
-      == CommandResult { stdout: header + final_rows("WC-3") + final_rows("WC-4") }
+      == CommandResult { stdout: header + rows("WC-3", usual) + rows("WC-4", usual) }
     expect Peers.arrivals.size == 4
   })
 }
@@ -838,7 +809,7 @@ test "a run doesn't wait for a turn that would come too late" {
     hourly = "--limit 1 --per 1h"
     expect run_within(2s, "--stop-after 1s", list_of(renewals[..2]), hourly) == CommandResult {
       exit_code: 1,
-      stdout: header + untried_row("WC-1") + untried_row("WC-2"),
+      stdout: header + rows("WC-1", :not_tried) + rows("WC-2", :not_tried),
       stderr: ran_out("2 policies"),
     }
 
@@ -852,16 +823,16 @@ test "an answer that comes after the time is up is used for each of its dates" {
   with_bureau(() => {
     Peers.delay_ms = 3000
     first = list_of(["WC-1"]) + "WC-1,2027-12-31\n"
-    rows = header + final_rows("WC-1") + final_rows("WC-1", "2027-12-31")
+    written = header + rows("WC-1", usual) + rows("WC-1", usual, "2027-12-31")
     expect run_within(6s, "--stop-after 3s", first + "WC-2,2027-07-01\nWC-2,2027-12-31\n")
       == CommandResult {
         exit_code: 1,
-        stdout: rows + untried_row("WC-2") + untried_row("WC-2", "2027-12-31"),
+        stdout: written + rows("WC-2", :not_tried) + rows("WC-2", :not_tried, "2027-12-31"),
         stderr: ran_out("1 policy"),
       }
 
     expect Peers.arrivals.size == 1
-    expect run_within(6s, "--stop-after 3s", first) == CommandResult { stdout: rows }
+    expect run_within(6s, "--stop-after 3s", first) == CommandResult { stdout: written }
   })
 }
 
@@ -870,7 +841,7 @@ test "a policy that's still owed another try is left for lack of time" {
     Peers.script = [FakeResponse { status: 500 }; 8]
     expect run_within(4s, "--stop-after 3s", list_of(renewals[..2])) == CommandResult {
       exit_code: 1,
-      stdout: header + unrated_row("WC-1") + untried_row("WC-2"),
+      stdout: header + rows("WC-1", :unrated) + rows("WC-2", :not_tried),
       stderr: cut_off("WC-1", got_status(500)) + ran_out("2 policies"),
     }
 
@@ -881,12 +852,14 @@ test "a policy that's still owed another try is left for lack of time" {
 test "one that's unrated for another reason isn't counted, and mods are as usual" {
   with_bureau(() => {
     write_file("values.json", readme_values)
-    rows = final_rows("WC-1").replace("\n", ",25000.00,10000.00,0.00,0.00,0.1000,30000.00,0.67\n")
+    mod: [Str] = ["25000.00", "10000.00", "0.00", "0.00", "0.1000", "30000.00", "0.67"]
     expect run_within(6s, "--stop-after 5s --values values.json", list_of(["WC-9", "WC-1", "WC-2"]))
       == CommandResult {
         exit_code: 1,
         stdout: mod_header
-          + "WC-9,2027-07-01,unrated,,,,,,,,,,,,,\n{rows}WC-2,2027-07-01,unrated,not_tried,,,,,,,,,,,,\n",
+          + rows("WC-9", :unrated, mods: blank_mods)
+          + rows("WC-1", usual, mods: mod)
+          + rows("WC-2", :not_tried, mods: blank_mods),
         stderr: "unitstat: WC-9: the bureau doesn't know this policy\n" + ran_out("1 policy"),
       }
   })
@@ -921,16 +894,16 @@ fn pausing(status: Int, seconds: Int) -> FakeResponse {
 test "a pause that outlasts the time holds up the exit, but not the rows" {
   with_bureau(() => {
     (response, first_rows, left, seconds) = each(
-      (pausing(429, 600), unrated_row("WC-1"), "2 policies", 600),
-      (pausing(500, 600), unrated_row("WC-1"), "2 policies", 600),
-      (pausing(200, 600), final_rows("WC-1"), "1 policy", 600),
-      (FakeResponse { status: 429 }, unrated_row("WC-1"), "2 policies", 60),
+      (pausing(429, 600), rows("WC-1", :unrated), "2 policies", 600),
+      (pausing(500, 600), rows("WC-1", :unrated), "2 policies", 600),
+      (pausing(200, 600), rows("WC-1", usual), "1 policy", 600),
+      (FakeResponse { status: 429 }, rows("WC-1", :unrated), "2 policies", 60),
     )
     Peers.script = [FakeResponse { ..response, delay_ms: each(0, 3500) }]
     write_file("list.csv", list_of(renewals[..2]))
     process = start_command("--limit 30 --stop-after 5s list.csv")
     expect process.wait_for_exit(6s) is none
-    expect process.stdout() == header + first_rows + untried_row("WC-2")
+    expect process.stdout() == header + first_rows + rows("WC-2", :not_tried)
     named = if response.status == 200 { "" } else { cut_off("WC-1", got_status(response.status)) }
     expect process.stderr()
       == "unitstat: pausing for {seconds}s, as the bureau asked\n" + named + ran_out(left)
@@ -945,9 +918,9 @@ test "so the next slice doesn't ask during it, whatever is put on top" {
   with_bureau(() => {
     Peers.script = [pausing(429, 600)]
     first = run_command("--limit 30 --stop-after 5s", input: list_of(["WC-1"]))
-    list = first.stdout.replace(header, header + unrated_row("WC-2"))
+    list = first.stdout.replace(header, header + rows("WC-2", :unrated))
     expect run_within(5s, "--stop-after 5s", list)
-      == CommandResult { stdout: header + final_rows("WC-2") + final_rows("WC-1") }
+      == CommandResult { stdout: header + rows("WC-2", usual) + rows("WC-1", usual) }
     expect Peers.arrivals[1] - Peers.arrivals[0] >= 10m
   })
 }
@@ -971,7 +944,7 @@ test "a pause that ends in time is waited out, and the run goes on" {
     Peers.script = [pausing(429, 10)]
     expect run_within(13s, "--stop-after 13s", list_of(renewals[..2])) == CommandResult {
       exit_code: 1,
-      stdout: header + final_rows("WC-1") + untried_row("WC-2"),
+      stdout: header + rows("WC-1", usual) + rows("WC-2", :not_tried),
       stderr: "unitstat: pausing for 10s, as the bureau asked\n" + ran_out("1 policy"),
     }
   })
@@ -985,7 +958,7 @@ test "the time counts from the start, though the list is slow to come" {
     process.type_text("WC-2,2027-07-01\n")
     process.close_input()
     expect process.wait_for_exit(100ms) == 1 and Peers.arrivals.is_empty()
-    expect process.stdout() == header + untried_row("WC-1") + untried_row("WC-2")
+    expect process.stdout() == header + rows("WC-1", :not_tried) + rows("WC-2", :not_tried)
   })
 }
 
@@ -1039,8 +1012,8 @@ test "whenever the time runs out, the usual rows are followed by unrated ones fo
   with_bureau(() => {
     Peers.script = turns.map(turn => turn.response())
     list = list_of(renewals) + renewals.map(policy => "{policy},2027-12-31\n").join("")
-    usual = run_command("--limit 30", input: list)
-    usual_requests = Peers.arrivals.size
+    untimed = run_command("--limit 30", input: list)
+    untimed_requests = Peers.arrivals.size
     Peers.arrivals = []
     Peers.asked_for = Set()
 
@@ -1053,8 +1026,8 @@ test "whenever the time runs out, the usual rows are followed by unrated ones fo
     if turns.get(Peers.arrivals.size - 1) is some(turn) { free_at += turn.length() }
     expect free_at <= Clock.now() < max(free_at, stop_at) + 50ms
 
-    if Peers.arrivals.size == usual_requests {
-      expect timed == usual and Clock.now() < free_at + 50ms
+    if Peers.arrivals.size == untimed_requests {
+      expect timed == untimed and Clock.now() < free_at + 50ms
       return
     }
 
@@ -1063,11 +1036,10 @@ test "whenever the time runs out, the usual rows are followed by unrated ones fo
     }) else panic("it doesn't say that time ran out")
 
     rest = renewals[4 - left..]
-    kept = usual.stdout.lines().filter(row => not rest.any(policy => row.starts_with(policy)))
-    unrated = rest.map(policy => if Peers.asked_for.has(policy) {
-      unrated_row(policy) + "{policy},2027-12-31,unrated,,,,,,\n"
-    } else {
-      untried_row(policy) + untried_row(policy, "2027-12-31")
+    kept = untimed.stdout.lines().filter(row => not rest.any(policy => row.starts_with(policy)))
+    unrated = rest.map(policy => {
+      outcome: output.Outcome = if Peers.asked_for.has(policy) { :unrated } else { :not_tried }
+      rows(policy, outcome) + rows(policy, outcome, "2027-12-31")
     })
 
     expect timed.stdout == kept.join("\n") + "\n" + unrated.join("") and timed.exit_code == 1
@@ -1077,15 +1049,16 @@ test "whenever the time runs out, the usual rows are followed by unrated ones fo
       ending.insert(0, cut_off(rest[0], got_status(turns[Peers.arrivals.size - 1].mood.status)))
     }
 
-    expect timed.stderr.strip_suffix(ending) is some(earlier) and usual.stderr.starts_with(earlier)
+    expect timed.stderr.strip_suffix(ending) is some(earlier)
+      and untimed.stderr.starts_with(earlier)
   })
 }
 
 // A try may fail before the bureau sees it, but a policy that it was asked for is never marked.
 fn possible_rows(policy: Str) -> List<Text> {
   [
-    unrated_row(policy),
-    if Peers.asked_for.has(policy) { final_rows(policy) } else { untried_row(policy) },
+    rows(policy, :unrated),
+    if Peers.asked_for.has(policy) { rows(policy, usual) } else { rows(policy, :not_tried) },
   ]
 }
 
@@ -1093,10 +1066,10 @@ test "whatever fails, a run with a time gives each policy its true rating or an 
   with_bureau(() => {
     run = simulate(() => run_command("--limit 30 --stop-after 5s", input: list_of(renewals[..3])))
     possible = possible_rows("WC-1").flat_map(first => {
-      possible_rows("WC-2").map(second => header + first + second + untried_row("WC-3"))
+      possible_rows("WC-2").map(second => header + first + second + rows("WC-3", :not_tried))
     })
 
-    expect possible.any(output => output.starts_with(run.stdout))  // It may have been killed.
+    expect possible.any(whole => whole.starts_with(run.stdout))  // It may have been killed.
     if run.exit_code is 0 | 1 { expect run.exit_code == 1 and possible.has(run.stdout) }
   })
 }
@@ -1113,20 +1086,23 @@ fn next_slice(ratings: Str) -> Text {
 test "policies that can't be rated don't keep the next slice from the rest" {
   with_bureau(() => {
     write_file("values.json", readme_values)
-    (options, top, end) =
-      each(("", header[..], "\n"), ("--values values.json", mod_header[..], ",,,,,,,\n"))
-    rows = unrated_row("X-1") + unrated_row("X-2") + untried_row("WC-1") + untried_row("WC-2")
+    (options, top, blanks) =
+      each<(Str, Str, [Str])>(("", header, []), ("--values values.json", mod_header, blank_mods))
     first = run_within(6s, "--stop-after 5s {options}", list_of(["X-1", "X-2", "WC-1", "WC-2"]))
     expect first == CommandResult {
       exit_code: 1,
-      stdout: top + rows.replace("\n", end),
+      stdout: top
+        + rows("X-1", :unrated, mods: blanks)
+        + rows("X-2", :unrated, mods: blanks)
+        + rows("WC-1", :not_tried, mods: blanks)
+        + rows("WC-2", :not_tried, mods: blanks),
       stderr: "unitstat: X-1: the bureau doesn't know this policy\n"
         + "unitstat: X-2: the bureau doesn't know this policy\n"
         + ran_out("2 policies"),
     }
 
     expect run_within(5s, "--stop-after 5s", next_slice(first.stdout))
-      == CommandResult { stdout: header + final_rows("WC-1") + final_rows("WC-2") }
+      == CommandResult { stdout: header + rows("WC-1", usual) + rows("WC-2", usual) }
     expect Peers.arrivals.size == 4
   })
 }
@@ -1143,7 +1119,7 @@ test "a policy that's cut off between tries is unmarked, and named with what its
     set_peer("bureau", response)
     expect run_within(4s, "--stop-after 3s", list_of(renewals[..2])) == CommandResult {
       exit_code: 1,
-      stdout: header + unrated_row("WC-1") + untried_row("WC-2"),
+      stdout: header + rows("WC-1", :unrated) + rows("WC-2", :not_tried),
       stderr: cut_off("WC-1", last_try) + ran_out("2 policies"),
     }
   })
@@ -1154,7 +1130,7 @@ test "the rest of a list that's given up on is marked" {
     Peers.script = [pausing(503, 1); 20]
     expect run_command("--limit 30", input: list_of(renewals[..2])) == CommandResult {
       exit_code: 1,
-      stdout: header + unrated_row("WC-1") + untried_row("WC-2"),
+      stdout: header + rows("WC-1", :unrated) + rows("WC-2", :not_tried),
       stderr: "unitstat: pausing for 1s, as the bureau asked\n".repeat(20)
         + "unitstat: WC-1: the bureau put off one request 20 times\n"
         + "unitstat: any policies after this one are left unrated\n",
@@ -1178,12 +1154,13 @@ test "whatever the bureau does, each slice hands on just the policies that it di
       waiting.remove_range(0, Peers.asked_for.size)
 
       list = next_slice(run.stdout)
-      marked = waiting.map(policy => untried_row(policy) + untried_row(policy, "2027-12-31"))
+      marked =
+        waiting.map(policy => rows(policy, :not_tried) + rows(policy, :not_tried, "2027-12-31"))
       expect list == header + marked.join("")
 
       // Any other that's unrated has a message of its own.
       for policy in renewals {
-        expect run.stdout.contains(unrated_row(policy)) == run.stderr.contains(": {policy}: ")
+        expect run.stdout.contains(rows(policy, :unrated)) == run.stderr.contains(": {policy}: ")
       }
     }
   })
@@ -1206,6 +1183,6 @@ test "one in a column that's ignored does no harm" {
   with_bureau(() => {
     list = "policy,rating_date,address\nWC-1,2027-07-01,\"1 Main St\nSpringfield\"\n"
     expect run_command("--limit 60", input: list)
-      == CommandResult { stdout: header + final_rows("WC-1") }
+      == CommandResult { stdout: header + rows("WC-1", usual) }
   })
 }
