@@ -69,7 +69,7 @@ fn play(
   Session { outcomes: run.result else panic("the fetches never ended"), arrivals }
 }
 
-test "it fetches a policy's reports" {
+test "a policy's reports are fetched by its number" {
   session = play([reply(200, answer([one_report]))])
   expect session.outcomes == ["filings [1]"]
   expect session.arrivals[0].request.starts_with("GET /reports?policy=WC-1 ")
@@ -131,7 +131,7 @@ test "a damaged answer isn't taken for a year with no losses" {
   expect play([reply(200, body)]).outcomes[0].starts_with("the bureau's answer can't be read: ")
 }
 
-test "nor are bad figures, which say what's wrong with them" {
+test "bad figures aren't taken for a year with no losses, and say what's wrong with them" {
   (sound, bad, problem) = each(
     ("exposures", "other", "exposures is needed"),
     ("losses", "claims", "losses is needed"),
@@ -194,7 +194,7 @@ test "a pause until a date is measured by the bureau's clock" {
   expect 300_000 <= session.gaps()[0] < 300_100
 }
 
-test "a date in either header may end in UTC, +0000 or -0000" {
+test "a date in Retry-After or in Date may end in UTC, +0000 or -0000" {
   zones: [Str] = ["UTC", "+0000", "-0000", "GMT"]
   headers = [
     "date: Wed, 01 Jan 2020 00:00:00 {each(zones)}",
@@ -252,7 +252,7 @@ test "a response whose headers can't be read gets a whole window, in case they a
   expect (session.outcomes[0] == "filings []") == (status != 200)
 }
 
-test "so does a redirect that breaks off, since the client drops its headers" {
+test "a redirect that breaks off gets a whole window, since the client drops its headers" {
   head = "HTTP/1.1 301 Moved\r\nretry-after: 50\r\ncontent-length: 50\r\n\r\n"
   broken: Reply = [test_peers.send(10, head), Step { action: :close }]
 
@@ -260,7 +260,7 @@ test "so does a redirect that breaks off, since the client drops its headers" {
   expect 60_000 <= play([broken, reply(200, answer())]).gaps()[0] < 62_100
 }
 
-test "so does a response whose headers break off or contradict each other" {
+test "a response whose headers break off or contradict each other gets a whole window" {
   cut: Reply = [test_peers.send(10, "HTTP/1.1 429 Status\r\nretry-after: 50\r\n")]
   damaged = each(cut + hang_up, reply(429, "", ["retry-after: 50", "content-length: 3"]))
   expect 60_000 <= play([damaged, reply(200, answer())]).gaps()[0] < 62_100
@@ -285,7 +285,7 @@ test "of several pauses in one response, the longest is waited out" {
   expect 90_000 <= play(replies).gaps()[0] < 90_100
 }
 
-test "so it is if a proxy has joined them into one line" {
+test "of several pauses that a proxy has joined into one line, the longest is waited out" {
   replies = [reply(each(200, 429), answer(), ["retry-after: 5, 90"]), reply(200, answer())]
   expect 90_000 <= play(replies, policies: twice).gaps()[0] < 90_100
 }
@@ -389,7 +389,7 @@ test "a request that goes wrong is tried again" {
     == ["filings [1]"]
 }
 
-test "so is an answer with no stated length that's cut off, or an error with too many headers" {
+test "a cut answer with no stated length, or an error with too many headers, is tried again" {
   cut: Reply = [test_peers.send(10, "HTTP/1.0 200 OK\r\n\r\n{answer()[..20]}")]
   trouble = each(cut + hang_up, reply(503, "", too_many_headers))
   expect play([trouble, reply(200, answer())]).outcomes == ["filings []"]
@@ -470,7 +470,7 @@ test "a request has 30 seconds" {
   expect play([reply(200, answer(), after_ms: 30_100)]).outcomes[0].starts_with("no answer")
 }
 
-test "an answer that trickles in has no longer" {
+test "an answer that trickles in has only the request's 30 seconds" {
   head = "HTTP/1.1 200 OK\r\ncontent-length: {answer().size + 1}\r\n\r\n"
   trickle: Reply = [
     test_peers.send(10, head),
@@ -575,7 +575,7 @@ test "a request that's out keeps its 30 seconds, and no more" {
   expect session.outcomes == [outcome] and session.arrivals.size == 1
 }
 
-test "it's out from when it starts to connect" {
+test "a request is out from when it starts to connect" {
   expect play([reply(200, answer())], dials: [:delay(5000)], stop_after: 2s).outcomes
     == ["filings []"]
 }

@@ -34,7 +34,7 @@ test "a bad class is named, even on a payroll of zero" {
   expect coded_with(field, `"other": 1`) fails BadCode { filing: 3, problem }
 }
 
-test "so is a bad medical_only, even on a loss of zero" {
+test "a bad medical_only is named, even on a loss of zero" {
   (field, problem) = each(
     (`"medical_only": "yes"`, "losses[1].medical_only must be true or false"),
     (`"medical_only": 1`, "losses[1].medical_only must be true or false"),

@@ -73,7 +73,7 @@ fn rate_renewals(policies: [Str]) -> CommandResult {
 const whole_rows = rows("WHOLE", :final([year(4, losses: "7.25"), year(2), year(3)]))
 const late_rows = rows("LATE", :contingent("2025", [year(1), year(2), none]))
 
-test "it rates each policy in a file" {
+test "each policy in a file is rated" {
   with_bureau(() => {
     write_file("list.csv", list_of(["WHOLE", "LATE"]))
     expect run_command("--limit 60 list.csv") == CommandResult {
@@ -95,7 +95,10 @@ test "varied policies get the model's rows, from the bureau's answer to the outp
   expect_model_rows(seed, [])
 }
 
-test "so do they with varied rating values" (seed: u64, values_seed: u64) {
+test "varied policies get the model's rows and mods, with varied rating values" (
+  seed: u64,
+  values_seed: u64,
+) {
   expect_model_rows(seed, model.any_sets(values_seed))
 }
 
@@ -127,7 +130,7 @@ test "the model's policies get every kind of rating" {
   }
 }
 
-test "and every kind of mod" {
+test "the model's policies get every kind of mod" {
   (policies, sets) = (model.any_policies(1) + model.any_policies(2), model.any_sets(1))
   plain = policies.flat_map(policy => policy.rating_dates.map(day => policy.rows(day)))
   ratings = policies.flat_map(policy => policy.rating_dates.map(day => policy.rows(day, sets)))
@@ -279,7 +282,7 @@ test "a mistake in the command or the list is reported before any request" {
   })
 }
 
-test "it stops asking once its output is closed" {
+test "a run stops asking once its output is closed" {
   with_bureau(() => {
     write_file("list.csv", list_of(["WHOLE", "LATE"]))
     process = start_command("--limit 60 list.csv")
@@ -338,7 +341,7 @@ test "a year's report counts again once a misfiled one has been moved away" {
   })
 }
 
-test "it doesn't if the one that was moved was its own correction" {
+test "a year's report doesn't count again if its own correction is moved to another year" {
   with_bureau(() => {
     expect rate_reports([
       filed(1, 2023),
@@ -714,7 +717,7 @@ test "an amount in quotes is the number that it spells" {
   })
 }
 
-test "it's held to the usual limits, and any other text is bad" {
+test "an amount in quotes is held to the usual limits, and any other text is bad" {
   with_bureau(() => {
     (text, problem) = each(
       ("1E-3", "must have at most 2 digits after the point"),
@@ -733,7 +736,7 @@ test "it's held to the usual limits, and any other text is bad" {
   })
 }
 
-test "so it is in the values file" {
+test "a rating value in quotes is the number that it spells, within the usual limits" {
   with_bureau(() => {
     plain = modify(
       [filed(1, 2023, [loss("80000")]), filed(2, 2024), filed(3, 2025)],
@@ -849,7 +852,7 @@ test "a policy that's still owed another try is left for lack of time" {
   })
 }
 
-test "one that's unrated for another reason isn't counted, and mods are as usual" {
+test "a policy that's unknown isn't counted as left for lack of time, and mods are as usual" {
   with_bureau(() => {
     write_file("values.json", readme_values)
     mod: [Str] = ["25000.00", "10000.00", "0.00", "0.00", "0.1000", "30000.00", "0.67"]
@@ -865,7 +868,7 @@ test "one that's unrated for another reason isn't counted, and mods are as usual
   })
 }
 
-test "a bad time is refused, and a short one doesn't cut the checks short" {
+test "a bad --stop-after is refused, and a short one doesn't cut the checks short" {
   with_bureau(() => {
     write_file("values.json", "[]")
     good = list_of(renewals)
@@ -914,7 +917,7 @@ test "a pause that outlasts the time holds up the exit, but not the rows" {
   })
 }
 
-test "so the next slice doesn't ask during it, whatever is put on top" {
+test "the next slice doesn't ask during the last one's pause, whatever is put on top" {
   with_bureau(() => {
     Peers.script = [pausing(429, 600)]
     first = run_command("--limit 30 --stop-after 5s", input: list_of(["WC-1"]))
@@ -925,7 +928,7 @@ test "so the next slice doesn't ask during it, whatever is put on top" {
   })
 }
 
-test "nor does a run end during it because it's done, has given up or has lost its output" {
+test "a pause past the time holds up a run that's done, has given up or has lost its output" {
   with_bureau(() => {
     (status, is_closed, exit_code) = each((200, false, 0), (401, false, 1), (200, true, 3))
     Peers.script = [pausing(status, 600)]
@@ -1179,7 +1182,7 @@ test "a line break in a policy number is refused, with the line on which its row
   })
 }
 
-test "one in a column that's ignored does no harm" {
+test "a line break in a column that's ignored does no harm" {
   with_bureau(() => {
     list = "policy,rating_date,address\nWC-1,2027-07-01,\"1 Main St\nSpringfield\"\n"
     expect run_command("--limit 60", input: list)

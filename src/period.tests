@@ -33,7 +33,7 @@ test "a rating on a leap day has its cutoff on February 28" {
   expect period_text("2020-03-01", "2028-02-29").ends_with("/2026-03-01")
 }
 
-test "the ends of the calendar" {
+test "a period can be found at either end of the calendar" {
   expect period_text("0000-01-01", "0000-01-01") == ""
   expect period_text("9999-12-31", "9999-12-31") == ""
   expect period_text("0000-12-31", "9999-12-31").ends_with("9997-12-31/9998-12-31")
@@ -42,7 +42,7 @@ test "the ends of the calendar" {
 // Some twelve years, which include leap days.
 type DayOffset = Int where 0 <= it <= 4400
 
-test "matches a model that renews the policy a year at a time" (
+test "the period matches a model that renews the policy a year at a time" (
   began: DayOffset,
   rated: DayOffset,
 ) {

@@ -37,13 +37,13 @@ test "a report from before the policy began is refused" {
   expect rate_renewal([report(7, 2025)], inception: "2026-07-01") fails :before_inception(7)
 }
 
-test "once a correction has moved such a report to its right year, it does no harm" {
+test "a report from before the policy began does no harm once a correction has moved it" {
   rating = rate_renewal([report(1, 2023), report(2, 2014), report(3, 2025), report(4, 2024, 2)])
   expect rating.status == :final
   expect rating.years.filter_map(experience => experience.totals?.filing) == [1, 4, 3]
 }
 
-test "moving one such report doesn't hide another" {
+test "moving one report from before the policy began doesn't hide another" {
   expect rate_renewal([
     report(1, 2014),
     report(2, 2014),

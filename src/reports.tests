@@ -47,7 +47,7 @@ test "a number that's reused is refused only if it's the year's latest" {
   expect current_filing([report(1, 2024), report(1, 2010)], 2024) fails :reused_filing(1)
 }
 
-test "if that one was moved away, the numbers down to the one that counts mustn't be reused" {
+test "if a year's latest report was moved away, no number down to the one that counts is reused" {
   reused = each(1..=4)
   filed = [
     report(1, 2024),
@@ -64,7 +64,7 @@ test "if that one was moved away, the numbers down to the one that counts mustn'
   }
 }
 
-test "if none counts, none of the year's numbers may be reused" {
+test "if no report counts for a year, none of its numbers may be reused" {
   filed = [report(1, 2024), report(2, 2024, 1), report(3, 2025, 2), report(1, 2020)]
   expect current_filing(filed, 2024) fails :reused_filing(1)
 }
@@ -92,7 +92,7 @@ test "a total that doesn't fit is refused" {
 type FewYears = Int where 2023 <= it <= 2025
 type FewFilings = Int where 0 <= it <= 6
 
-test "matches a model that applies the reports in filing order" (
+test "the report that counts matches a model that applies the reports in filing order" (
   history: List<(FewYears, FewFilings?)>,
   seed: u64,
 ) {

@@ -80,7 +80,7 @@ test "a mistake is named, with its place in the file" {
   expect mistake_in(values_file.replace(from, to)) == mistake
 }
 
-test "every field is needed" {
+test "every field of the values file is needed" {
   field = each(
     "effective split loss_limit classes class rate primary_share bands from weight ballast max_mod".words()
       .list()
