@@ -1,5 +1,5 @@
-// These tests run the real main against a fake bureau, on a simulated machine.
-import json
+// Runs the real main against a fake bureau, on a simulated machine. This file has the fake, the
+// helpers and the plainest runs. The rest are in runs/, by topic.
 import random
 import server/scenarios {
   CommandResult, FakeResponse, PeerRequest, Peers, peer_address, run_command, set_peer,
@@ -7,21 +7,21 @@ import server/scenarios {
 }
 import ./model
 import ./output { blank_mods, header, mod_header, rows, usual, year }
-import ./samples { values_file }
+import ./samples { readme_values, values_file }
 import ./wire { answer, exposure, filed, loss }
 
 with scenarios
 
-shared type FakeBureau {
-  answers: Map<Text, Text> = Map(),  // The body for each policy that it knows.
-  token: Text? = "Bearer placeholder-token",
-  script: List<FakeResponse> = [],  // The first requests get these, with their usual body.
-  delay_ms: Int = 0,
-  arrivals: List<Moment> = [],
-  asked_for: Set<Text> = Set(),
+pub shared type FakeBureau {
+  pub answers: Map<Text, Text> = Map(),  // The body for each policy that it knows.
+  pub token: Text? = "Bearer placeholder-token",
+  pub script: List<FakeResponse> = [],  // The first requests get these, with their usual body.
+  pub delay_ms: Int = 0,
+  pub arrivals: List<Moment> = [],
+  pub asked_for: Set<Text> = Set(),
 }
 
-FakeBureau is Peers {
+pub FakeBureau is Peers {
   fn respond(edit self, request: PeerRequest) -> FakeResponse {
     @arrivals.push(request.at)
     if request.header("authorization") != @token { return FakeResponse { status: 401 } }
@@ -37,17 +37,17 @@ FakeBureau is Peers {
   }
 }
 
-fn FakeBureau.put(edit self, policy: Str, reports: [Text]) {
+pub fn FakeBureau.put(edit self, policy: Str, reports: [Text]) {
   @answers[policy] = answer(reports, policy)
 }
 
-const renewals: [Str] = ["WC-1", "WC-2", "WC-3", "WC-4"]
+pub const renewals: [Str] = ["WC-1", "WC-2", "WC-3", "WC-4"]
 
 // A report for each year of the period that a rating on 2027-07-01 has.
-const usual_reports: List<Text> = [filed(1, 2023), filed(2, 2024), filed(3, 2025)]
+pub const usual_reports: List<Text> = [filed(1, 2023), filed(2, 2024), filed(3, 2025)]
 
 // WC-1 to WC-4 have the usual reports. WHOLE has a correction too, and LATE lacks 2025.
-fn fake_bureau() -> FakeBureau {
+pub fn fake_bureau() -> FakeBureau {
   var bureau = FakeBureau {}
   for policy in renewals { bureau.put(policy, usual_reports) }
   bureau.put("WHOLE", [filed(4, 2023, [loss("7.25")], corrects: "1")] + usual_reports)
@@ -57,21 +57,57 @@ fn fake_bureau() -> FakeBureau {
 
 with Peers = fake_bureau()
 
-fn with_bureau(scene: fn()) {
+pub fn with_bureau(scene: fn()) {
   variables: [Str] = ["BUREAU_URL={peer_address("bureau")}", "BUREAU_TOKEN=placeholder-token"]
   scenarios.run(main, autostart: false, settings: variables, scene)
 }
 
-fn list_of(policies: [Str]) -> Text {
+pub fn list_of(policies: [Str]) -> Text {
   "policy,rating_date\n" + policies.map(policy => "{policy},2027-07-01\n").join("")
 }
 
-fn rate_renewals(policies: [Str]) -> CommandResult {
+pub fn rate_renewals(policies: [Str]) -> CommandResult {
   run_command("--limit 60", input: list_of(policies))
 }
 
-const whole_rows = rows("WHOLE", :final([year(4, losses: "7.25"), year(2), year(3)]))
-const late_rows = rows("LATE", :contingent("2025", [year(1), year(2), none]))
+// Rates WC-1, which began on 2015-07-01 and has these reports.
+pub fn rate_reports(
+  on_file: [Text],
+  list: Str = "policy,rating_date\nWC-1,2027-07-01\n",
+  options: Str = "",
+) -> CommandResult {
+  Peers.put("WC-1", on_file)
+  run_command("--limit 60 {options}", input: list)
+}
+
+// A run that writes just this rating of WC-1, and nothing on standard error.
+pub fn rated(outcome: output.Outcome) -> CommandResult {
+  CommandResult { stdout: header + rows("WC-1", outcome) }
+}
+
+// Rates WC-1 with these reports and rating values.
+pub fn modify(
+  on_file: [Text],
+  list: Str = "policy,rating_date\nWC-1,2027-07-01\n",
+  values_json: Str = values_file,
+) -> CommandResult {
+  write_file("values.json", values_json)
+  rate_reports(on_file, list, "--values values.json")
+}
+
+// The seven cells that follow `losses`, for each row of a run that rated everything.
+pub fn mod_cells(run: CommandResult) -> List<Text> {
+  expect run.exit_code == 0 and run.stderr == "" and run.stdout.starts_with(mod_header)
+  run.stdout.lines()[1..].map(row => row.split(',').list()[9..].join(","))
+}
+
+// The mod on each row.
+pub fn mods(run: CommandResult) -> List<Text> {
+  mod_cells(run).map(cells => cells.split(',').list()[6])
+}
+
+pub const whole_rows = rows("WHOLE", :final([year(4, losses: "7.25"), year(2), year(3)]))
+pub const late_rows = rows("LATE", :contingent("2025", [year(1), year(2), none]))
 
 test "each policy in a file is rated" {
   with_bureau(() => {
@@ -165,20 +201,6 @@ test "a policy that can't be rated doesn't hold up the rest" {
       stdout: header + rows("NOBODY", :unrated) + rows("TIED", :unrated) + whole_rows,
       stderr: "unitstat: NOBODY: the bureau doesn't know this policy\n"
         + "unitstat: TIED: two different reports have filing number 1\n",
-    }
-  })
-}
-
-test "standard error says which filing stopped a rating" {
-  with_bureau(() => {
-    most = loss("92233720368547758.07")
-    Peers.put("EARLY", [filed(7, 2014)])
-    Peers.put("HUGE", [filed(8, 2024, [most, most])])
-    expect rate_renewals(["EARLY", "HUGE"]) == CommandResult {
-      exit_code: 1,
-      stdout: header + rows("EARLY", :unrated) + rows("HUGE", :unrated),
-      stderr: "unitstat: EARLY: filing 7 is for a year before the policy began\n"
-        + "unitstat: HUGE: the amounts in filing 8 are too large to add up\n",
     }
   })
 }
@@ -291,159 +313,7 @@ test "a run stops asking once its output is closed" {
   })
 }
 
-// ## Corrections
-
-// Rates WC-1, which began on 2015-07-01 and has these reports.
-fn rate_reports(
-  on_file: [Text],
-  list: Str = "policy,rating_date\nWC-1,2027-07-01\n",
-  options: Str = "",
-) -> CommandResult {
-  Peers.put("WC-1", on_file)
-  run_command("--limit 60 {options}", input: list)
-}
-
-// A run that writes just this rating of WC-1, and nothing on standard error.
-fn rated(outcome: output.Outcome) -> CommandResult {
-  CommandResult { stdout: header + rows("WC-1", outcome) }
-}
-
-test "two corrections of one report don't put its losses in two years" {
-  with_bureau(() => {
-    expect rate_reports([
-      filed(1, 2023),
-      filed(2, 2024, [loss("90000")]),
-      filed(3, 2024, [loss("95000")], corrects: "2"),
-      filed(4, 2025, [loss("95000")], corrects: "2"),
-    ]) == rated(:contingent("2024", [year(1), none, year(4, losses: "95000.00")]))
-  })
-}
-
-test "corrections of corrections are versions of one report, even if it never arrived" {
-  with_bureau(() => {
-    expect rate_reports([
-      filed(1, 2023),
-      filed(3, 2024, corrects: "2"),
-      filed(4, 2024, corrects: "3"),
-      filed(5, 2025, corrects: "2"),
-    ]) == rated(:contingent("2024", [year(1), none, year(5)]))
-  })
-}
-
-test "a year's report counts again once a misfiled one has been moved away" {
-  with_bureau(() => {
-    expect rate_reports([
-      filed(1, 2023),
-      filed(2, 2024),
-      filed(3, 2024, exposures: [exposure("7700")]),
-      filed(4, 2025, exposures: [exposure("7700")], corrects: "3"),
-    ]) == rated(:final([year(1), year(2), year(4, payroll: "7700.00")]))
-  })
-}
-
-test "a year's report doesn't count again if its own correction is moved to another year" {
-  with_bureau(() => {
-    expect rate_reports([
-      filed(1, 2023),
-      filed(2, 2024),
-      filed(3, 2024, exposures: [exposure("7700")], corrects: "2"),
-      filed(4, 2025, exposures: [exposure("7700")], corrects: "3"),
-    ]) == rated(:contingent("2024", [year(1), none, year(4, payroll: "7700.00")]))
-  })
-}
-
-test "a `corrects` of null corrects nothing" {
-  with_bureau(() => {
-    on_file = [1, 2, 3].map(filing => filed(filing, 2022 + filing, corrects: "null"))
-    expect rate_reports(on_file) == rated(usual)
-  })
-}
-
-// ## Bad figures
-
-test "bad figures that were corrected, or are outside the period, stop nothing" {
-  with_bureau(() => {
-    expect rate_reports([
-      filed(1, 2016, [loss("-5")]),
-      filed(2, 2023),
-      filed(3, 2024),
-      filed(4, 2025, exposures: [exposure("-5")]),
-      filed(5, 2025, exposures: [exposure("500")], corrects: "4"),
-      filed(6, 2026, [loss("null")]),
-    ]) == rated(:final([year(2), year(3), year(5, payroll: "500.00")]))
-  })
-}
-
-test "bad figures stop the rating that would use them, and not the policy's others" {
-  with_bureau(() => {
-    on_file = [
-      filed(1, 2023),
-      filed(2, 2024),
-      filed(3, 2025),
-      filed(4, 2026),
-      filed(5, 2026, [loss("10.005")], corrects: "4"),
-    ]
-    expect rate_reports(on_file, list: list_of(["WC-1"]) + "WC-1,2028-07-01\n") == CommandResult {
-      exit_code: 1,
-      stdout: header + rows("WC-1", usual) + rows("WC-1", :unrated, "2028-07-01"),
-      stderr: "unitstat: WC-1: filing 5 has bad figures: losses[0].incurred must have at most 2 digits after the point\n",
-    }
-
-    expect Peers.arrivals.size == 1
-  })
-}
-
-test "a report that can't be placed leaves the policy unrated, whatever its year" {
-  with_bureau(() => {
-    unplaced = each(
-      filed(4, 2016, corrects: `"three"`),
-      filed(4, 2016, [loss("-5")], corrects: `"three"`),
-      filed(-4, 2016),
-      filed(4, 2016).replace("2016", "null"),
-    )
-    run = rate_reports(usual_reports + [unplaced])
-    expect run.exit_code == 1 and run.stdout == header + rows("WC-1", :unrated)
-  })
-}
-
-test "a repeat of a bad report is harmless, and different bad figures under its number aren't" {
-  with_bureau(() => {
-    (twin, is_repeat) = each(("-5", true), (` -5, "claim": "C1"`, true), ("-6", false))
-    run = rate_reports([
-      filed(1, 2023),
-      filed(2, 2024),
-      filed(3, 2024, [loss("-5")]),
-      filed(3, 2024, [loss(twin)]),
-      filed(4, 2025, corrects: "3"),
-    ])
-    if is_repeat {
-      expect run == rated(:final([year(1), year(2), year(4)]))
-    } else {
-      expect run.stderr == "unitstat: WC-1: two different reports have filing number 3\n"
-    }
-  })
-}
-
 // ## Mods
-
-fn modify(
-  on_file: [Text],
-  list: Str = "policy,rating_date\nWC-1,2027-07-01\n",
-  values_json: Str = values_file,
-) -> CommandResult {
-  write_file("values.json", values_json)
-  rate_reports(on_file, list, "--values values.json")
-}
-
-// The seven cells that follow `losses`, for each row of a run that rated everything.
-fn mod_cells(run: CommandResult) -> List<Text> {
-  expect run.exit_code == 0 and run.stderr == "" and run.stdout.starts_with(mod_header)
-  run.stdout.lines()[1..].map(row => row.split(',').list()[9..].join(","))
-}
-
-fn mods(run: CommandResult) -> List<Text> {
-  mod_cells(run).map(cells => cells.split(',').list()[6])
-}
 
 fn with_losses() -> List<Text> {
   [
@@ -602,169 +472,6 @@ test "a mistake in the values, or a date before them all, is reported before any
     }
 
     expect Peers.arrivals.is_empty()
-  })
-}
-
-// ## Losses without exposures
-
-const readme_values = `
-  [{"effective": "2027-01-01", "split": 20000, "loss_limit": 250000,
-    "classes": [{"class": "5403", "rate": 2.5, "primary_share": 0.4}],
-    "bands": [{"from": 5000, "weight": 0.1, "ballast": 30000, "max_mod": 1.6}]}]
-  `
-
-const no_exposures = "has bad figures: exposures can't be empty when there are losses"
-
-test "losses without exposures don't pass for an insured that's too small to modify" {
-  with_bureau(() => {
-    on_file = [1, 2, 3].map(filing => filed(filing, 2022 + filing, [loss("200000")], exposures: []))
-    expect modify(on_file, values_json: readme_values) == CommandResult {
-      exit_code: 1,
-      stdout: mod_header + rows("WC-1", :unrated, mods: blank_mods),
-      stderr: "unitstat: WC-1: filing 1 {no_exposures} (rating date 2027-07-01)\n",
-    }
-  })
-}
-
-test "a correction that sends only its losses stops its year's ratings, until it's corrected" {
-  with_bureau(() => {
-    partial = filed(4, 2025, [loss("60000")], exposures: [], corrects: "3")
-    on_file = [filed(1, 2023), filed(2, 2024), filed(3, 2025, [loss("80000")]), partial]
-    expect rate_reports(on_file, list_of(["WC-1"]) + "WC-1,2026-07-01\n") == CommandResult {
-      exit_code: 1,
-      stdout: header
-        + rows("WC-1", :unrated)
-        + rows("WC-1", :contingent("2022", [none, year(1), year(2)]), "2026-07-01"),
-      stderr: "unitstat: WC-1: filing 4 {no_exposures}\n",
-    }
-
-    whole = filed(5, 2025, [loss("60000")], corrects: "4")
-    mended = modify(on_file + [whole], values_json: readme_values)
-    expect mods(mended) == ["0.90"; 3] and mended.stdout.count(",final,") == 3
-  })
-}
-
-test "an empty report is sound, and so is a payroll of 0, but a loss of 0 needs an exposure" {
-  with_bureau(() => {
-    (third, shown) = each<(Text, output.Year?)>(
-      (filed(3, 2025, exposures: []), some(year(3, payroll: "0.00"))),
-      (filed(3, 2025, [loss("500")], [exposure("0")]), some(year(3, "500.00", payroll: "0.00"))),
-      (filed(3, 2025, [loss("0")], exposures: []), none),
-    )
-    expect rate_reports([filed(1, 2023), filed(2, 2024), third])
-      == if shown is not none {
-        rated(:final([year(1), year(2), shown]))
-      } else {
-        CommandResult {
-          exit_code: 1,
-          stdout: header + rows("WC-1", :unrated),
-          stderr: "unitstat: WC-1: filing 3 {no_exposures}\n",
-        }
-      }
-  })
-}
-
-// ## A `corrects` of 0
-
-test "reports that correct 0 are all originals, if there's no filing 0" {
-  with_bureau(() => {
-    originals = [filed(1, 2023, [loss("80000")]), filed(2, 2024), filed(3, 2025)]
-    on_file = [
-      filed(1, 2023, [loss("80000")], corrects: "0"),
-      filed(2, 2024, corrects: "0"),
-      filed(3, 2025, corrects: "0"),
-    ]
-    expect rate_reports(on_file) == rated(:final([year(1, losses: "80000.00"), year(2), year(3)]))
-    expect mods(modify(on_file, values_json: readme_values)) == ["0.92"; 3]
-
-    // So a report that's sent again without it is only a repeat.
-    expect rate_reports(on_file[..] + originals) == rate_reports(on_file)
-  })
-}
-
-test "a filing 0 that's on file can be corrected" {
-  with_bureau(() => {
-    first = filed(0, 2023, [loss("80000")])
-    on_file = [first, filed(2, 2024), filed(3, 2025), filed(4, 2022, corrects: "0")]
-    expect rate_reports(on_file) == rated(:contingent("2023", [none, year(2), year(3)]))
-    expect mods(modify(on_file, values_json: readme_values)) == ["0.71"; 3]
-  })
-}
-
-// ## How numbers are spelled
-
-fn with_quoted_payroll(text: Str) -> CommandResult {
-  rate_reports([
-    filed(1, 2023),
-    filed(2, 2024),
-    filed(3, 2025, exposures: [exposure(json.quote(text))]),
-  ])
-}
-
-test "an amount in quotes is the number that it spells" {
-  with_bureau(() => {
-    (text, amount) = each(
-      ("1.25E7", "12500000.00"),
-      ("0000250000", "250000.00"),
-      ("0E-8", "0.00"),
-      (".5", "0.50"),
-      ("+5.", "5.00"),
-      ("1250e-3", "1.25"),
-      ("1e+0002", "100.00"),
-      ("-0e99999999999999999999", "0.00"),
-    )
-    expect with_quoted_payroll(text) == rated(:final([year(1), year(2), year(3, payroll: amount)]))
-  })
-}
-
-test "an amount in quotes is held to the usual limits, and any other text is bad" {
-  with_bureau(() => {
-    (text, problem) = each(
-      ("1E-3", "must have at most 2 digits after the point"),
-      ("-05", "must be at least 0"),
-      ("1E999999999", "is out of range"),
-      ("1,000", "isn't valid"),
-      (" 5", "must be a number"),
-      (".", "must be a number"),
-      ("1E", "isn't valid"),
-    )
-    expect with_quoted_payroll(text) == CommandResult {
-      exit_code: 1,
-      stdout: header + rows("WC-1", :unrated),
-      stderr: "unitstat: WC-1: filing 3 has bad figures: exposures[0].payroll {problem}\n",
-    }
-  })
-}
-
-test "a rating value in quotes is the number that it spells, within the usual limits" {
-  with_bureau(() => {
-    plain = modify(
-      [filed(1, 2023, [loss("80000")]), filed(2, 2024), filed(3, 2025)],
-      values_json: readme_values,
-    )
-    expect mods(plain) == ["0.92"; 3] and plain.stdout.count(",final,") == 3
-
-    on_file = [filed(1, 2023, [loss(`"8e+4"`)]), filed(2, 2024), filed(3, 2025)]
-    quoted = readme_values.replace("20000", `"020000"`).replace("250000", `"2.5E5"`)
-    expect modify(on_file, values_json: quoted.replace("0.1", `".1"`)) == plain
-    expect modify(on_file, values_json: quoted.replace("0.1", `"1E-5"`)) == CommandResult {
-      exit_code: 2,
-      stderr: "unitstat: can't use the values file: "
-        + "[0].bands[0].weight must have at most 4 digits after the point\n",
-    }
-  })
-}
-
-test "a bad report that's sent again with its amounts spelled another way is only a repeat" {
-  with_bureau(() => {
-    (first, again) = each(("-5", "-5.0"), ("-5", `"-05"`), ("0.001", "1e-3"))
-    expect rate_reports([
-      filed(1, 2023),
-      filed(2, 2024),
-      filed(3, 2024, [loss(first)]),
-      filed(3, 2024, [loss(again)]),
-      filed(4, 2025, corrects: "3"),
-    ]) == rated(:final([year(1), year(2), year(4)]))
   })
 }
 

@@ -21,6 +21,13 @@ pub fn report(
   }
 }
 
+// The rating values of README.md's example.
+pub const readme_values = `
+  [{"effective": "2027-01-01", "split": 20000, "loss_limit": 250000,
+    "classes": [{"class": "5403", "rate": 2.5, "primary_share": 0.4}],
+    "bands": [{"from": 5000, "weight": 0.1, "ballast": 30000, "max_mod": 1.6}]}]
+  `
+
 // Two sets of rating values, with every list out of order.
 pub const values_file = `
   [{"effective": "2028-01-01", "split": 25000, "loss_limit": 250000,
