@@ -1,11 +1,9 @@
 // Runs the real main against a fake bureau, on a simulated machine. This file has the fake, the
 // helpers and the plainest runs. The rest are in runs/, by topic.
-import random
 import server/scenarios {
   CommandResult, FakeResponse, PeerRequest, Peers, peer_address, run_command, set_peer,
   start_command, write_file,
 }
-import ./model
 import ./output { blank_mods, header, mod_header, rows, usual, year }
 import ./samples { readme_values, values_file }
 import ./wire { answer, filed, loss }
@@ -127,55 +125,6 @@ test "each policy in a file is rated" {
   })
 }
 
-test "varied policies get the model's rows, from the bureau's answer to the output" (seed: u64) {
-  expect_model_rows(seed, [])
-}
-
-test "varied policies get the model's rows and mods, with varied rating values" (
-  seed: u64,
-  values_seed: u64,
-) {
-  expect_model_rows(seed, model.any_sets(values_seed))
-}
-
-fn expect_model_rows(seed: u64, sets: [model.RatingSet]) {
-  with_bureau(() => {
-    var list = list_of([]), expected = if sets.is_empty() { "{header}" } else { "{mod_header}" }
-    var rng = random.new(seed)
-    for policy in model.any_policies(seed) {
-      Peers.answers[policy.number] = policy.answer(edit rng)
-      for rating_date in policy.rating_dates {
-        list.add("{policy.number},{rating_date}\n")
-        expected.add(policy.rows(rating_date, sets))
-      }
-    }
-
-    write_file("values.json", model.values_json(sets, edit rng))
-    options = if sets.is_empty() { "" } else { "--values values.json" }
-    run = run_command("--limit 60 {options}", input: list)
-    expect run.stdout.lines() == expected.lines()
-    expect run.exit_code == if expected.contains(",unrated,") { 1 } else { 0 }
-  })
-}
-
-test "the model's policies get every kind of rating" {
-  ratings =
-    model.any_policies(1).flat_map(policy => policy.rating_dates.map(day => policy.rows(day)))
-  for status in ["final", "contingent", "no_experience", "unrated"] {
-    expect ratings.count(rating => rating.contains(",{status},")) >= 3
-  }
-}
-
-test "the model's policies get every kind of mod" {
-  (policies, sets) = (model.any_policies(1) + model.any_policies(2), model.any_sets(1))
-  plain = policies.flat_map(policy => policy.rating_dates.map(day => policy.rows(day)))
-  ratings = policies.flat_map(policy => policy.rating_dates.map(day => policy.rows(day, sets)))
-  expect ratings.count(rating => rating.contains(",unrated,"))
-    >= plain.count(rating => rating.contains(",unrated,")) + 3
-  expect ratings.count(rating => rating.ends_with(",,,1.00\n")) >= 3
-  expect Set.of(ratings.map(rating => "{rating.cut_last(',').1 else ""}")).size >= 10
-}
-
 test "a contingent rating is reissued as final once the late report arrives" {
   with_bureau(() => {
     first = rate_renewals(["LATE"])
@@ -202,90 +151,6 @@ test "a policy that can't be rated doesn't hold up the rest" {
       stderr: "unitstat: NOBODY: the bureau doesn't know this policy\n"
         + "unitstat: TIED: two different reports have filing number 1\n",
     }
-  })
-}
-
-test "an outage leaves policies unrated, and not contingent" {
-  with_bureau(() => {
-    outage: scenarios.PeerResponse = each(:down, :stall, :drop, :status(500), :status(429))
-    set_peer("bureau", outage)
-    run = rate_renewals(["WHOLE", "LATE"])
-    rest = if outage is :down | :status(429) {
-      rows("LATE", :not_tried)
-    } else {
-      rows("LATE", :unrated)
-    }
-
-    expect run.exit_code == 1 and run.stdout == header + rows("WHOLE", :unrated) + rest
-  })
-}
-
-test "a token that's refused is tried once, and never shown" {
-  with_bureau(() => {
-    run = run_command("BUREAU_TOKEN=stale-token --limit 60", input: list_of(["WHOLE", "LATE"]))
-    expect run.exit_code == 1 and Peers.arrivals.size == 1
-    expect run.stderr
-      == "unitstat: WHOLE: the bureau needs a valid BUREAU_TOKEN\n"
-        + "unitstat: any policies after this one are left unrated\n"
-  })
-}
-
-test "runs that follow one another stay within the limit together" {
-  with_bureau(() => {
-    for _ in 0..3 {
-      _ = run_command("--limit 3 --per 1h", input: list_of(["WHOLE", "LATE"]))
-    }
-
-    expect Peers.arrivals.size == 6
-    for i in 3..6 { expect Peers.arrivals[i] - Peers.arrivals[i - 3] > 1h }
-  })
-}
-
-test "the limit is by the minute unless it says otherwise, with a token or without" {
-  with_bureau(() => {
-    Peers.delay_ms = each(0, 5000)  // The gap is counted from the answer.
-    Peers.token = each(none, "Bearer placeholder-token")
-    unset = if Peers.token is none { "BUREAU_TOKEN= " } else { "" }
-    expect run_command("{unset}--limit 2", input: list_of(["WHOLE", "LATE"])).exit_code == 0
-    answered = Peers.arrivals[0] + Duration.from_ms(Peers.delay_ms)
-    expect 30s < Peers.arrivals[1] - answered < 31s
-  })
-}
-
-test "a run doesn't end during a pause" {
-  with_bureau(() => {
-    seconds = each(600, 7200)
-    behavior = scenarios.Behavior { headers: [("retry-after", "{seconds}")] }
-    scenarios.set_peer_behavior("bureau", behavior)
-    started = Clock.now()
-    expect rate_renewals(["WHOLE"]).stderr
-      == "unitstat: pausing for {seconds}s, as the bureau asked\n"
-    expect Clock.now() - started >= Duration.from_seconds(seconds)
-  })
-}
-
-test "whatever fails, a policy gets its true rating or none" {
-  with_bureau(() => {
-    run = simulate(() => rate_renewals(["WHOLE", "LATE"]))
-    var possible = [whole_rows, rows("WHOLE", :unrated)].flat_map(first => {
-      [header + first + late_rows, header + first + rows("LATE", :unrated)]
-    })
-
-    if not Peers.asked_for.has("LATE") {
-      possible.push(header + rows("WHOLE", :unrated) + rows("LATE", :not_tried))
-    }
-
-    expect possible.any(whole => whole.starts_with(run.stdout))  // It may have been killed.
-    if run.exit_code == 0 { expect run.stdout == header + whole_rows + late_rows }
-  })
-}
-
-test "a run stops asking once its output is closed" {
-  with_bureau(() => {
-    write_file("list.csv", list_of(["WHOLE", "LATE"]))
-    process = start_command("--limit 60 list.csv")
-    process.close_output()
-    expect process.wait_for_exit(1m) == 3 and Peers.arrivals.size <= 1
   })
 }
 
