@@ -3,7 +3,7 @@
 import server/scenarios {
   CommandResult, FakeResponse, PeerRequest, Peers, peer_address, run_command, write_file,
 }
-import ./output { header, mod_header, rows, year }
+import ./output { header, mod_header, rows, usual, year }
 import ./samples { values_file }
 import ./wire { answer, filed, loss }
 
@@ -16,11 +16,13 @@ pub shared type FakeBureau {
   pub delay_ms: Int = 0,
   pub arrivals: List<Moment> = [],
   pub asked_for: Set<Text> = Set(),
+  pub last_route: List<Text> = [],  // The method, and each part of the path.
 }
 
 pub FakeBureau is Peers {
   fn respond(edit self, request: PeerRequest) -> FakeResponse {
     @arrivals.push(request.at)
+    @last_route = request.route
     if request.header("authorization") != @token { return FakeResponse { status: 401 } }
 
     policy = request.query.get("policy") else return FakeResponse { status: 400 }
@@ -149,6 +151,15 @@ test "a policy that can't be rated doesn't hold up the rest" {
       stdout: header + rows("NOBODY", :unrated) + rows("TIED", :unrated) + whole_rows,
       stderr: "unitstat: NOBODY: the bureau doesn't know this policy\n"
         + "unitstat: TIED: two different reports have filing number 1\n",
+    }
+  })
+}
+
+test "a report for a far future year is ignored, and a date before the inception has no years" {
+  with_bureau(() => {
+    on_file = usual_reports + [filed(4, 2052, [loss("80000")])]
+    expect rate_reports(on_file, list_of(["WC-1"]) + "WC-1,2007-07-01\n") == CommandResult {
+      stdout: header + rows("WC-1", usual) + "WC-1,2007-07-01,no_experience,,,,,,\n",
     }
   })
 }

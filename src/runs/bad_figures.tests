@@ -151,3 +151,14 @@ test "an empty report is sound, and so is a payroll of 0, but a loss of 0 needs 
       }
   })
 }
+
+test "a bad loss is what's named, even if its report has no exposures" {
+  with_bureau(() => {
+    expect rate_reports(usual_reports[..2] + [filed(3, 2025, [loss("-5")], exposures: [])])
+      == CommandResult {
+        exit_code: 1,
+        stdout: header + rows("WC-1", :unrated),
+        stderr: "unitstat: WC-1: filing 3 has bad figures: losses[0].incurred must be at least 0\n",
+      }
+  })
+}

@@ -52,6 +52,19 @@ test "a year's report doesn't count again if its own correction is moved to anot
   })
 }
 
+test "a `corrects` that names a higher number leaves both reports standing" {
+  with_bureau(() => {
+    on_file = [
+      filed(1, 2023),
+      filed(4, 2024, [loss("80000")], corrects: "9"),
+      filed(9, 2025, [loss("80000")]),
+    ]
+    expect rate_reports(on_file)
+      == rated(:final([year(1), year(4, losses: "80000.00"), year(9, losses: "80000.00")]))
+    expect mods(modify(on_file, values_json: readme_values)) == ["1.17"; 3]
+  })
+}
+
 test "a `corrects` of null corrects nothing" {
   with_bureau(() => {
     on_file = [1, 2, 3].map(filing => filed(filing, 2022 + filing, corrects: "null"))

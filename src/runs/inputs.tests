@@ -1,8 +1,8 @@
 // What a run takes and refuses in its command, its list and its values file.
 import server/scenarios { CommandResult, Peers, run_command, write_file }
-import ../main { fake_bureau, list_of, modify, rate_reports, usual_reports, with_bureau }
+import ../main { fake_bureau, list_of, modify, mods, rate_reports, usual_reports, with_bureau }
 import ../output { header, rows, usual }
-import ../samples { values_file }
+import ../samples { readme_values, values_file }
 
 with scenarios
 with Peers = fake_bureau()
@@ -44,6 +44,26 @@ test "a line break in a policy number is refused, with the line on which its row
   })
 }
 
+test "a row's line is counted rightly after cells that span lines" {
+  with_bureau(() => {
+    list = """
+      address,policy,rating_date
+      "1 Main St
+      Springfield",WC-1,2027-07-01
+      "2 Elm St
+      Salem","WC-2
+      ",2027-07-01
+
+      """
+    expect run_command("--limit 60", input: list) == CommandResult {
+      exit_code: 2,
+      stderr: "unitstat: can't read the list: policy: can't have a line break, on line 4\n",
+    }
+
+    expect Peers.arrivals.is_empty()
+  })
+}
+
 test "a line break in a column that's ignored does no harm" {
   with_bureau(() => {
     list = "policy,rating_date,address\nWC-1,2027-07-01,\"1 Main St\nSpringfield\"\n"
@@ -75,5 +95,20 @@ test "a mistake in the values, or a date before them all, is reported before any
     }
 
     expect Peers.arrivals.is_empty()
+  })
+}
+
+test "a syntax error in the values file is reported with its line and column" {
+  with_bureau(() => {
+    broken = `[{"effective": "2027-01-01",` + "\n" + ` "split": 20000,,}]`
+    run = modify(usual_reports, values_json: broken)
+    expect run.exit_code == 2 and run.stdout == "" and Peers.arrivals.is_empty()
+    expect run.stderr.contains("syntax error at line 2, column 17")
+  })
+}
+
+test "a values file may begin with a byte order mark" {
+  with_bureau(() => {
+    expect mods(modify(usual_reports, values_json: "\u{feff}" + readme_values)) == ["0.67"; 3]
   })
 }

@@ -1,10 +1,19 @@
 // A run's requests: the limit, pauses, and a bureau that fails.
-import server/scenarios { Peers, run_command, set_peer, start_command, write_file }
+import server/scenarios { Peers, peer_address, run_command, set_peer, start_command, write_file }
 import ../main { fake_bureau, late_rows, list_of, rate_renewals, whole_rows, with_bureau }
 import ../output { header, rows }
 
 with scenarios
 with Peers = fake_bureau()
+
+test "a request goes below the path of BUREAU_URL, with or without its last slash" {
+  with_bureau(() => {
+    url = peer_address("bureau") + each("/api/v2", "/api/v2/")
+    expect run_command("BUREAU_URL={url} --limit 60", input: list_of(["WC-1"])).exit_code == 0
+    expect Peers.last_route == ["GET", "api", "v2", "reports"]
+      and Peers.asked_for.keys() == ["WC-1"]
+  })
+}
 
 test "runs that follow one another stay within the limit together" {
   with_bureau(() => {

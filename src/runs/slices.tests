@@ -1,5 +1,5 @@
 // Working through a list in slices, each of which takes what the last one marked.
-import server/scenarios { CommandResult, Peers, run_command, set_peer, write_file }
+import server/scenarios { CommandResult, FakeResponse, Peers, run_command, set_peer, write_file }
 import ../main { fake_bureau, list_of, renewals, with_bureau }
 import ../output { blank_mods, header, mod_header, rows, usual }
 import ../samples { readme_values }
@@ -78,6 +78,25 @@ test "the rest of a list that's given up on is marked" {
         + "unitstat: WC-1: the bureau put off one request 20 times\n"
         + "unitstat: any policies after this one are left unrated\n",
     }
+  })
+}
+
+test "the rows with mods that a refused token leaves can be given back without values" {
+  with_bureau(() => {
+    Peers.script = [FakeResponse { status: 200 }, FakeResponse { status: 401 }]
+    write_file("values.json", readme_values)
+    mod: [Str] = ["25000.00", "10000.00", "0.00", "0.00", "0.1000", "30000.00", "0.67"]
+    left = """
+      WC-2,2027-07-01,unrated,,,,,,,,,,,,,
+      WC-3,2027-07-01,unrated,not_tried,,,,,,,,,,,,
+
+      """
+    first = run_command("--limit 60 --values values.json", input: list_of(renewals[..3]))
+    expect first.stdout == mod_header + rows("WC-1", usual, mods: mod) + left
+    expect first.exit_code == 1 and Peers.arrivals.size == 2
+
+    expect run_command("--limit 60", input: mod_header + left)
+      == CommandResult { stdout: header + rows("WC-2", usual) + rows("WC-3", usual) }
   })
 }
 

@@ -2,7 +2,7 @@
 import json
 import server/scenarios { CommandResult, Peers }
 import ../main { fake_bureau, modify, mods, rate_reports, rated, with_bureau }
-import ../output { header, rows, year }
+import ../output { header, rows, usual, year }
 import ../samples { readme_values }
 import ../wire { exposure, filed, loss }
 
@@ -68,5 +68,31 @@ test "a rating value in quotes is the number that it spells, within the usual li
       stderr: "unitstat: can't use the values file: "
         + "[0].bands[0].weight must have at most 4 digits after the point\n",
     }
+  })
+}
+
+fn with_third_filing(number: Str) -> List<Text> {
+  [filed(1, 2023), filed(2, 2024), filed(3, 2025).replace(`"filing": 3`, "\"filing\": {number}")]
+}
+
+test "a filing, policy_year or corrects in quotes or with an exponent leaves the policy unrated" {
+  with_bureau(() => {
+    (on_file, place) = each<(List<Text>, Str)>(
+      ([filed(1, 2023, corrects: `"0"`), filed(2, 2024), filed(3, 2025)], "reports[0].corrects"),
+      ([filed(1, 2023, corrects: "0e0")], "reports[0].corrects"),
+      (with_third_filing("3e0"), "reports[2].filing"),
+      (with_third_filing(`"3"`), "reports[2].filing"),
+      ([filed(1, 2023).replace("2023", "2023e0")], "reports[0].policy_year"),
+      ([filed(1, 2023).replace("2023", `"2023"`)], "reports[0].policy_year"),
+    )
+    run = rate_reports(on_file)
+    expect run.stdout == header + "WC-1,2027-07-01,unrated,,,,,,\n"
+    expect run.exit_code == 1 and run.stderr.contains(place)
+  })
+}
+
+test "a filing of 3.0 is filing 3" {
+  with_bureau(() => {
+    expect rate_reports(with_third_filing("3.0")) == rated(usual)
   })
 }
