@@ -1,25 +1,29 @@
 #!/usr/bin/env python3
-"""Runs the built program against a bureau on the loopback address, by the real clock."""
+"""Runs the built program against a bureau on the loopback address, by the real clock.
+
+Each test has a bureau and a folder of its own. To run one, give its name, as in Size.test_a_long_list.
+"""
 import contextlib
 import csv
 import json
 import os
 import subprocess
+import tempfile
 import threading
 import time
+import unittest
 from http.server import BaseHTTPRequestHandler, HTTPServer
 from pathlib import Path
 from subprocess import PIPE
 from urllib.parse import parse_qs, urlparse
 
-arrivals = []
-pauses = []  # The Retry-After values for the next requests, last first. None is no pause.
-padded_sizes = {"AT-LIMIT": 256 << 20, "OVER-LIMIT": (256 << 20) + 1}
+PROGRAM = os.path.abspath(os.environ["PROGRAM"])
+PROJECT = Path(__file__).resolve().parent.parent
+MAX_ANSWER_BYTES = 256 << 20
 
 
-def answer_for(policy):
-    loss_count = 300_000 if policy.startswith("HUGE") else 2
-    reports = [
+def three_years(loss_count=2):
+    return [
         {
             "filing": year,
             "policy_year": year,
@@ -28,34 +32,48 @@ def answer_for(policy):
         }
         for year in (2023, 2024, 2025)
     ]
-    if policy == "HUGE-BAD":  # An old report's last loss is negative.
-        losses = [*reports[0]["losses"], {"incurred": -5}]
-        reports.append({**reports[0], "filing": 2016, "policy_year": 2016, "losses": losses})
-    if policy == "HUGE-QUOTED":
-        for report in reports:
-            for loss in report["losses"]:
-                loss["incurred"] = "+007E-2"
-    if policy == "HUGE-CODED":  # Each class has a payroll, and every other loss is medical-only.
-        for report in reports:
-            report["exposures"] += [{"class": f"C{n}", "payroll": 10} for n in range(100_000)]
-            for loss in report["losses"][::2]:
-                loss["medical_only"] = True
-    if policy == "CHAIN":  # Each filing corrects the one before, and the last corrects the first.
-        chain = [{**reports[1], "filing": n + 1, "corrects": n} for n in range(3000, 203_000)]
-        reports = [reports[0], *chain, {**reports[2], "filing": 300_000, "corrects": 3000}]
-    return {"policy": policy, "inception": "2015-07-01", "reports": reports}
 
 
-class Bureau(BaseHTTPRequestHandler):
+def answer(policy, reports):
+    return json.dumps({"policy": policy, "inception": "2015-07-01", "reports": reports}).encode()
+
+
+def numbered(count):
+    return [f"WC-{n}" for n in range(count)]
+
+
+def list_of(policies):
+    return "policy,rating_date\n" + "".join(f"{policy},2027-07-01\n" for policy in policies)
+
+
+class Bureau(HTTPServer):
+    """Has three years of reports for any policy, unless it's given others."""
+
+    def __init__(self):
+        super().__init__(("127.0.0.1", 0), Handler)
+        self.url = f"http://127.0.0.1:{self.server_port}"
+        self.answers = {}
+        self.pauses = {}  # The Retry-After of a 429, by the request's position.
+        self.arrivals = []
+        self.paths = []
+
+    def put(self, policy, reports, padded_to=0):
+        self.answers[policy] = answer(policy, reports).ljust(padded_to)
+
+
+class Handler(BaseHTTPRequestHandler):
     def do_GET(self):
-        arrivals.append(time.monotonic())
-        if pauses and (pause := pauses.pop()):
+        bureau = self.server
+        pause = bureau.pauses.get(len(bureau.arrivals))
+        bureau.arrivals.append(time.monotonic())
+        bureau.paths.append(self.path)
+        if pause:
             body = b""
             self.send_response(429)
             self.send_header("Retry-After", pause)
         else:
             policy = parse_qs(urlparse(self.path).query)["policy"][0]
-            body = json.dumps(answer_for(policy)).encode().ljust(padded_sizes.get(policy, 0))
+            body = bureau.answers.get(policy) or answer(policy, three_years())
             self.send_response(200)
         self.send_header("Content-Length", str(len(body)))
         self.end_headers()
@@ -66,100 +84,155 @@ class Bureau(BaseHTTPRequestHandler):
         pass
 
 
-def list_of(policies):
-    return "policy,rating_date\n" + "".join(f"{policy},2027-07-01\n" for policy in policies)
+class Scene(unittest.TestCase):
+    def setUp(self):
+        folder = tempfile.TemporaryDirectory(dir=os.getcwd())
+        self.addCleanup(folder.cleanup)
+        self.folder = Path(folder.name)
+        self.bureau = Bureau()
+        threading.Thread(target=self.bureau.serve_forever, args=[0.01], daemon=True).start()
+        self.addCleanup(self.bureau.server_close)
+        self.addCleanup(self.bureau.shutdown)
+
+    def start(self, limit, *options, url_path=""):
+        return subprocess.Popen(
+            [PROGRAM, "--limit", str(limit), "--per", "1s", *options],
+            cwd=self.folder,
+            env={**os.environ, "BUREAU_URL": self.bureau.url + url_path},
+            stdin=PIPE,
+            stdout=PIPE,
+            stderr=PIPE,
+            text=True,
+        )
+
+    def rate(self, policies, limit, *options, url_path="", complaint=None):
+        with self.start(limit, *options, url_path=url_path) as run:
+            try:
+                stdout, stderr = run.communicate(list_of(policies), timeout=120)
+            finally:
+                run.kill()
+        if complaint:
+            assert (run.returncode, stderr) == (1, complaint), stderr
+        else:
+            assert run.returncode == 0, stderr
+        return list(csv.DictReader(stdout.splitlines()))
 
 
-def environment():
-    return {**os.environ, "BUREAU_URL": f"http://127.0.0.1:{server.server_port}"}
+class Requests(Scene):
+    def test_a_pause_is_waited_out_and_two_runs_in_a_row_keep_to_the_limit(self):
+        self.bureau.pauses[0] = "2"
+        for _ in range(2):
+            self.rate(numbered(12), 10)
+        arrivals = self.bureau.arrivals
+        assert len(arrivals) == 25
+        assert arrivals[1] - arrivals[0] >= 2
+        assert all(later - earlier > 1 for earlier, later in zip(arrivals, arrivals[10:]))
+
+    def test_the_address_may_have_a_path_with_or_without_its_last_slash(self):
+        for url_path in ("/api/v2", "/api/v2/"):
+            self.rate(["WC-1"], 100, url_path=url_path)
+        assert self.bureau.paths == ["/api/v2/reports?policy=WC-1"] * 2, self.bureau.paths
+
+    def test_a_slice_writes_every_row_before_its_pause_is_over_and_ends_only_then(self):
+        listed = numbered(20_000)
+        (self.folder / "list.csv").write_text(list_of(listed))
+        self.bureau.pauses[1] = "5"
+        with self.start(10, "--stop-after", "4s", "list.csv") as run:
+            lines = [run.stdout.readline() for _ in range(1 + 3 + 19_999)]
+            written = time.monotonic()
+            assert run.stdout.read() == ""
+            assert run.stderr.read().splitlines()[1:] == [
+                "unitstat: WC-1: the bureau answered with status 429, and there was no time for another try",
+                "unitstat: time ran out, which left 19999 policies unrated",
+            ]
+        assert run.returncode == 1 and len(self.bureau.arrivals) == 2
+        assert written < self.bureau.arrivals[1] + 5 <= time.monotonic()
+        assert lines[4] == "WC-1,2027-07-01,unrated,,,,,,\n"
+        assert lines[5:] == [f"{policy},2027-07-01,unrated,not_tried,,,,,\n" for policy in listed[2:]]
 
 
-def rate(policies, limit, complaint=None, options=()):
-    run = subprocess.run(
-        [os.environ["PROGRAM"], "--limit", str(limit), "--per", "1s", *options],
-        input=list_of(policies),
-        env=environment(),
-        capture_output=True,
-        text=True,
-        timeout=120,
-    )
-    if complaint:
-        assert (run.returncode, run.stderr) == (1, complaint), run.stderr
-    else:
-        assert run.returncode == 0, run.stderr
-    return list(csv.DictReader(run.stdout.splitlines()))
+class Size(Scene):
+    def test_a_long_list(self):
+        policies = numbered(3000)
+        rows = self.rate(policies, 10_000)
+        assert [row["policy"] for row in rows] == [policy for policy in policies for _ in range(3)]
+        assert {(row["status"], row["losses"]) for row in rows} == {("final", "0.14")}
+
+    def test_answers_of_over_30_mb_that_are_sound_or_bad_or_in_quotes(self):
+        reports = three_years(loss_count=300_000)
+        self.bureau.put("HUGE", reports)
+
+        losses = [*reports[0]["losses"], {"incurred": -5}]
+        old_report = {**reports[0], "filing": 2016, "policy_year": 2016, "losses": losses}
+        self.bureau.put("HUGE-BAD", [*reports, old_report])
+
+        quoted = [{**loss, "incurred": "+007E-2"} for loss in reports[0]["losses"]]
+        self.bureau.put("HUGE-QUOTED", [{**report, "losses": quoted} for report in reports])
+
+        rows = self.rate(["HUGE", "HUGE-BAD", "HUGE-QUOTED"], 10)
+        assert [row["losses"] for row in rows] == ["21000.00"] * 9
+
+    def test_a_report_with_200_000_corrections(self):
+        # Each filing corrects the one before, and the last corrects the first.
+        first, second, third = three_years()
+        chain = [{**second, "filing": n + 1, "corrects": n} for n in range(3000, 203_000)]
+        self.bureau.put("CHAIN", [first, *chain, {**third, "filing": 300_000, "corrects": 3000}])
+        assert [row["filing"] for row in self.rate(["CHAIN"], 10)] == ["2023", "", "300000"]
+
+    def test_an_answer_of_256_mib_is_read_and_one_that_is_a_byte_longer_is_not(self):
+        self.bureau.put("AT-LIMIT", three_years(), padded_to=MAX_ANSWER_BYTES)
+        self.bureau.put("OVER-LIMIT", three_years(), padded_to=MAX_ANSWER_BYTES + 1)
+        too_large = "unitstat: OVER-LIMIT: the bureau's answer is too large\n"
+        rows = self.rate(["OVER-LIMIT", "AT-LIMIT"], 10, complaint=too_large)
+        assert [row["status"] for row in rows] == ["unrated", "final", "final", "final"]
+
+    def test_mods_from_values_with_100_000_classes_and_10_000_bands(self):
+        names = [f"C{n}" for n in range(100_000)]
+        classes = [{"class": name, "rate": 2, "primary_share": 0.4} for name in ["8810", *names]]
+        bands = [{"from": n * 100, "weight": n / 10_000, "ballast": 9000, "max_mod": 5} for n in range(10_000)]
+        values = {"effective": "2027-01-01", "split": 0.05, "loss_limit": 250000, "classes": classes, "bands": bands}
+        (self.folder / "values.json").write_text(json.dumps([values]))
+
+        # Each class has a payroll, and every other loss is medical-only.
+        reports = three_years(loss_count=300_000)
+        for report in reports:
+            report["exposures"] += [{"class": name, "payroll": 10} for name in names]
+            for loss in report["losses"][::2]:
+                loss["medical_only"] = True
+        self.bureau.put("HUGE-CODED", reports)
+        self.bureau.put("AT-LIMIT", three_years(), padded_to=MAX_ANSWER_BYTES)
+
+        rows = self.rate(["HUGE-CODED", "AT-LIMIT", *numbered(3000)], 10_000, "--values", "values.json")
+        cells = [",".join(list(row.values())[9:]) for row in rows]
+        assert cells[:3] == ["25000.00,10000.00,10500.00,4500.00,0.0750,9000.00,0.99"] * 3, cells[0]
+        assert cells[3:] == ["5000.00,2000.00,0.10,0.04,0.0150,9000.00,0.74"] * 9003, cells[3]
 
 
-server = HTTPServer(("127.0.0.1", 0), Bureau)
-threading.Thread(target=server.serve_forever, daemon=True).start()
+class Readme(Scene):
+    def shell(self, command):
+        return subprocess.check_output(command, shell=True, cwd=self.folder, text=True, timeout=120)
 
-# The pause is waited out, and two runs in a row keep to ten requests a second between them.
-pauses.append("2")
-for _ in range(2):
-    rate([f"WC-{n}" for n in range(12)], limit=10)
-assert len(arrivals) == 25
-assert arrivals[1] - arrivals[0] >= 2
-assert all(later - earlier > 1 for earlier, later in zip(arrivals, arrivals[10:]))
+    def test_its_commands_pick_the_rows_for_a_reissue_the_next_slice_and_a_last_run(self):
+        # WC-0 is final, WC-1 is cut off between tries, and the other two aren't tried.
+        self.bureau.pauses[1] = "3"
+        with self.start(100, "--stop-after", "2s") as run:
+            lines = run.communicate(list_of(numbered(4)))[0].splitlines(True)
+        header, cut_off, not_tried = lines[0], lines[4], lines[5:]
+        assert len(not_tried) == 2, lines
 
-# A long list.
-policies = [f"WC-{n}" for n in range(3000)]
-rows = rate(policies, limit=10_000)
-assert [row["policy"] for row in rows] == [policy for policy in policies for _ in range(3)]
-assert {(row["status"], row["losses"]) for row in rows} == {("final", "0.14")}
+        failed_later = "WC-2,2027-07-01,unrated,,,,,,\n"
+        for name in ("ratings.csv", "first.csv"):
+            (self.folder / name).write_text("".join(lines))
+        (self.folder / "second.csv").write_text(header + failed_later + not_tried[1])
 
-# A slice of 20,000 policies, whose second request meets a pause that outlasts the time. Every row
-# is written before the pause is over, and the run ends only when it is.
-listed = [f"WC-{n}" for n in range(20_000)]
-arrivals.clear()
-pauses.extend(["5", None])
-with open("list.csv", "w") as file:
-    file.write(list_of(listed))
-command = [os.environ["PROGRAM"], "--limit", "10", "--per", "1s", "--stop-after", "4s", "list.csv"]
-with subprocess.Popen(command, env=environment(), stdout=PIPE, stderr=PIPE, text=True) as run:
-    lines = [run.stdout.readline() for _ in range(1 + 3 + 19_999)]
-    written = time.monotonic()
-    assert run.stdout.read() == ""
-    assert run.stderr.read().splitlines()[1:] == [
-        "unitstat: WC-1: the bureau answered with status 429, and there was no time for another try",
-        "unitstat: time ran out, which left 19999 policies unrated",
-    ]
-assert run.returncode == 1 and len(arrivals) == 2
-assert written < arrivals[1] + 5 <= time.monotonic()
-assert lines[4] == "WC-1,2027-07-01,unrated,,,,,,\n"
-assert lines[5:] == [f"{policy},2027-07-01,unrated,not_tried,,,,,\n" for policy in listed[2:]]
+        readme = (PROJECT / "README.md").read_text().splitlines()
+        pickers = [line.split(" | tmp/main")[0] for line in readme if " | tmp/main" in line]
+        assert [self.shell(picker).splitlines(True) for picker in pickers] == [
+            [header, cut_off, *not_tried],
+            [header, *not_tried],
+            [header, cut_off, failed_later],
+        ]
 
-# README.md's commands pick the rows for a reissue, for the next slice and for a last run.
-for name in ("ratings.csv", "first.csv"):
-    Path(name).write_text("".join(lines))
-Path("second.csv").write_text(lines[0] + lines[5].replace("not_tried", "") + lines[6])
-readme = (Path(__file__).parent.parent / "README.md").read_text()
-pickers = [line.split(" | tmp/main")[0] for line in readme.splitlines() if " | tmp/main" in line]
-assert [subprocess.check_output(picker, shell=True, text=True).splitlines(True) for picker in pickers] == [
-    [lines[0], *lines[4:]],
-    [lines[0], *lines[5:]],
-    [lines[0], lines[4], "WC-2,2027-07-01,unrated,,,,,,\n"],
-]
 
-# Answers of over 30 MB.
-assert [row["losses"] for row in rate(["HUGE", "HUGE-BAD", "HUGE-QUOTED"], limit=10)] == ["21000.00"] * 9
-
-# A report with 200,000 corrections.
-assert [row["filing"] for row in rate(["CHAIN"], limit=10)] == ["2023", "", "300000"]
-
-# An answer of 256 MiB is read, and one that's a byte longer isn't.
-too_large = "unitstat: OVER-LIMIT: the bureau's answer is too large\n"
-rows = rate(["OVER-LIMIT", "AT-LIMIT"], limit=10, complaint=too_large)
-assert [row["status"] for row in rows] == ["unrated", "final", "final", "final"]
-
-# Mods, from values with 100,000 classes and 10,000 bands.
-names = ["8810", *(f"C{n}" for n in range(100_000))]
-classes = [{"class": name, "rate": 2, "primary_share": 0.4} for name in names]
-bands = [{"from": n * 100, "weight": n / 10_000, "ballast": 9000, "max_mod": 5} for n in range(10_000)]
-limits = {"split": 0.05, "loss_limit": 250000}
-with open("values.json", "w") as file:
-    json.dump([{"effective": "2027-01-01", **limits, "classes": classes, "bands": bands}], file)
-
-rows = rate(["HUGE-CODED", "AT-LIMIT", *policies], limit=10_000, options=["--values", "values.json"])
-cells = [",".join(list(row.values())[9:]) for row in rows]
-assert cells[:3] == ["25000.00,10000.00,10500.00,4500.00,0.0750,9000.00,0.99"] * 3, cells[0]
-assert cells[3:] == ["5000.00,2000.00,0.10,0.04,0.0150,9000.00,0.74"] * 9003, cells[3]
+if __name__ == "__main__":
+    unittest.main()
