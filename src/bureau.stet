@@ -26,8 +26,13 @@ pub fn Bureau.new(site: web.Site, limit: pace.Limit, take auth: web.Auth? = none
 // Why a policy's reports couldn't be fetched. If `is_general`, no other policy would fare better.
 pub data Failure { reason: Text, is_general: Bool = false }
 
-// The time ran out while a policy was owed a request. `last_try` is none if it had no try at all.
-pub data Unfinished { last_try: Text? }
+// What came of asking for a policy's reports. Reports that can't be had aren't the same as reports
+// that are missing.
+pub type Fetched =
+  | found(History)
+  | failed(Failure)
+  | cut_off(last_try: Text)  // The time ran out while it was owed another try.
+  | not_tried
 
 // Whether the body is an answer about this very policy, with just this inception and these reports.
 spec fn states(body: [u8], policy: Str, history: History, detail: Detail) -> Bool {
@@ -66,13 +71,9 @@ spec fn delivers(outcome: web.SendResult, policy: Str, history: History, detail:
     and states(response.body, policy, history, detail)
 }
 
-fn no_answer(outcome: web.SendResult, is_general: Bool) -> Failure {
-  Failure { reason: "no answer from the bureau: {outcome.describe()}", is_general }
-}
+fn no_answer(outcome: web.SendResult) -> Text { "no answer from the bureau: {outcome.describe()}" }
 
-fn wrong_status(status: u16) -> Failure {
-  Failure { reason: "the bureau answered with status {status}" }
-}
+fn wrong_status(status: u16) -> Text { "the bureau answered with status {status}" }
 
 fn read_history(outcome: web.SendResult, policy: Str, detail: Detail) -> History {
   claim if succeeds { delivers(outcome, policy, result, detail) }
@@ -83,14 +84,16 @@ fn read_history(outcome: web.SendResult, policy: Str, detail: Detail) -> History
 
   too_large = Failure { reason: "the bureau's answer is too large" }
   if outcome is :too_large(200, :body) { fail too_large }
-  :response(response) = outcome
-    else fail no_answer(outcome, is_general: outcome is :not_sent(cause) and cause.is_lasting())
+  :response(response) = outcome else fail Failure {
+    reason: no_answer(outcome),
+    is_general: outcome is :not_sent(cause) and cause.is_lasting(),
+  }
 
   match response.status {
     200 if response.truncated => fail too_large
     200 => parse_history(response.body, policy, detail)
     404 => fail Failure { reason: "the bureau doesn't know this policy" }
-    else => fail wrong_status(response.status)
+    else => fail Failure { reason: wrong_status(response.status) }
   }
 }
 
@@ -128,45 +131,68 @@ fn progress_of(result: web.SendResult) -> Progress {
 fn describe_try(outcome: web.SendResult) -> Text {
   match outcome {
     :response(response) if response.status == 200 => "the bureau's answer was cut off"
-    :response(response) => wrong_status(response.status).reason
-    else => no_answer(outcome, is_general: false).reason
+    :response(response) => wrong_status(response.status)
+    else => no_answer(outcome)
   }
 }
 
-pub fn Bureau.history(self, policy: Str, detail: Detail, edit schedule: pace.Schedule) -> History {
+// How one policy's tries have gone so far.
+type Tries { faults: backoff.Backoff, pauses: Int = 0, was_reached: Bool = false }
+
+fn Tries.new() -> Tries {
+  Tries { faults: backoff.Backoff.new(max_attempts: max_faults, first_delay: 2s) }
+}
+
+// After `give_up`, no other policy is asked for either.
+type NextStep = read_outcome | give_up(reason: Text) | try_again(after_fault: Bool)
+
+fn Tries.record(edit self, outcome: web.SendResult) -> NextStep {
+  if outcome is not :not_sent(_) { @was_reached = true }
+
+  match progress_of(outcome) {
+    :settled => :read_outcome
+    :faulted if @faults.retries_left > 0 => :try_again(after_fault: true)
+    :faulted => if @was_reached { :read_outcome } else { :give_up(no_answer(outcome)) }
+    :paused => {
+      @pauses += 1
+      if @pauses < max_pauses { return :try_again(after_fault: false) }
+      :give_up("the bureau put off one request {@pauses} times")
+    }
+  }
+}
+
+// Returns false if the time ran out first.
+fn Tries.back_off(edit self, schedule: pace.Schedule) -> Bool {
+  tasks.limit_waits(schedule.time_left(), () => @faults.wait())
+}
+
+pub fn Bureau.fetch(self, policy: Str, detail: Detail, edit schedule: pace.Schedule) -> Fetched {
   // A history is never made up for a request that went wrong.
-  claim if succeeds {
-    last pace.send returned outcome and delivers(outcome, policy, result, detail)
+  claim if result is :found(history) {
+    last pace.send returned outcome and delivers(outcome, policy, history, detail)
   }
 
-  claim (fails Unfinished { last_try: none }) == pace.send never returned _
+  claim (result is :not_tried) == pace.send never returned _
 
   // `truncate_body` keeps the Retry-After of an error whose body breaks off.
   call = web.Request { max_body: max_answer_bytes, truncate_body: true }
-  var faults = backoff.Backoff.new(max_attempts: max_faults, first_delay: 2s)
-  var pauses = 0, was_reached = false, last_try: Text? = none
+  var tries = Tries(), if_time_runs_out = Fetched.not_tried
   loop {
     outcome = pace.send(@api, "/reports?policy={policy}", call, @limit, edit schedule) catch _ {
-      fail Unfinished { last_try }
+      break
     }
 
-    if outcome is not :not_sent(_) { was_reached = true }
-
-    match progress_of(outcome) {
-      :settled => return read_history(outcome, policy, detail)
-      :faulted if faults.retries_left == 0 => {
-        if not was_reached { fail no_answer(outcome, is_general: true) }
-        return read_history(outcome, policy, detail)
+    match tries.record(outcome) {
+      :read_outcome => return Fetched.found(read_history(outcome, policy, detail)) catch failure {
+        :failed(failure)
       }
-      :faulted => if not tasks.limit_waits(schedule.time_left(), () => faults.wait()) {
-        fail Unfinished { last_try: describe_try(outcome) }
+      :give_up(reason) => return :failed(Failure { reason, is_general: true })
+      :try_again(after_fault) => {
+        if_time_runs_out = :cut_off(describe_try(outcome))
+        if after_fault and not tries.back_off(schedule) { break }
       }
-      :paused => pauses += 1
-    }
-
-    last_try = describe_try(outcome)
-    if pauses == max_pauses {
-      fail Failure { reason: "the bureau put off one request {pauses} times", is_general: true }
     }
   }
+
+  if_time_runs_out
 }

@@ -26,18 +26,16 @@ data Arrival { at_ms: Int, request: Text }
 data Session { outcomes: List<Text>, arrivals: List<Arrival> }
 
 fn outcome_of(bureau: Bureau, policy: Str, edit schedule: pace.Schedule) -> Text {
-  history = bureau.history(policy, :amounts, edit schedule) catch e {
-    return match e {
-      Failure(failure) => if failure.is_general {
-        "general: {failure.reason}"
-      } else {
-        failure.reason
-      }
-      Unfinished(unfinished) => "out of time: {unfinished.last_try else "not tried"}"
+  match bureau.fetch(policy, :amounts, edit schedule) {
+    :found(history) => "filings {history.reports.map(report => report.filing)}"
+    :failed(failure) => if failure.is_general {
+      "general: {failure.reason}"
+    } else {
+      failure.reason
     }
+    :cut_off(last_try) => "out of time: {last_try}"
+    :not_tried => "out of time: not tried"
   }
-
-  "filings {history.reports.map(report => report.filing)}"
 }
 
 // Fetches each policy from a server that gives these replies in turn, and then repeats the last.

@@ -10,7 +10,7 @@ import system
 import time { Date }
 import web
 import ./answers
-import ./bureau { Bureau }
+import ./bureau { Bureau, Fetched }
 import ./modification { Worksheet }
 import ./pace
 import ./rating { History }
@@ -23,21 +23,23 @@ claim never uses network except [pace.send]
 // A rating is only written out if it's the rating, for that date, of what was just fetched for
 // that policy. So a policy whose fetch failed gets none.
 claim before sheets.format_rating(policy, rating_date, issued) {
-  last Bureau.history(_, policy, _, _) returned history
+  last Bureau.fetch(_, policy, _, _) returned :found(history)
     and rating.rate(history, rating_date) == issued
 }
 
 // So is one with a mod, and its mod is worked out from the same reports, by the set in force.
 claim before sheets.format_modified(policy, rating_date, issued, worked) {
-  last Bureau.history(_, policy, _, _) returned history
+  last Bureau.fetch(_, policy, _, _) returned :found(history)
     and rating.rate(history, rating_date) == issued
     and last Values.in_force(_, rating_date) returned some(set)
     and Worksheet(issued, history.reports, set) == worked
 }
 
 // An unrated row is marked exactly when the fetch for its policy made no try.
-claim before sheets.format_unrated(policy, _, _, was_tried) {
-  last Run.fetch(_, policy) returned fetched and was_tried == (fetched is not :not_tried)
+claim before sheets.format_not_tried(policy, _, _) { last Run.fetch(_, policy) returned :not_tried }
+
+claim before sheets.format_unrated(policy, _, _) {
+  last Run.fetch(_, policy) returned fetched and fetched is not :not_tried
 }
 
 // Rates each policy in FILE, a CSV with the columns policy and rating_date, or else in standard
@@ -84,50 +86,59 @@ fn read_values(file: cli.File, worklist: sheets.Worklist) -> Values {
   rating_values
 }
 
+// Once a run has stopped asking, it makes no try for the rest of its list.
+type Stage =
+  | asking
+  | given_up
+  | out_of_time(policies_left: Int)  // It counts those that got no answer for lack of time.
+
 // The progress of one run through a list.
 type Run {
   bureau: Bureau,
   schedule: pace.Schedule,
   values: Values?,
-  has_given_up: Bool = false,
+  stage: Stage = :asking,
   has_unrated: Bool = false,
-  out_of_time: Int = 0,  // How many policies were left without an answer for lack of time.
 }
 
 fn Run.has_mods(self) -> Bool { @values is not none }
 
-// Reports that can't be had aren't the same as reports that are missing.
-type Fetched = found(History) | failed | not_tried
-
 fn Run.fetch(edit self, policy: Str) -> Fetched {
   claim (result is :not_tried) == pace.send never returned _
 
-  if @has_given_up { return :not_tried }
-
-  // Once one policy has run out of time, so have all those behind it.
-  if @out_of_time > 0 {
-    @out_of_time += 1
-    return :not_tried
-  }
-
-  detail: answers.Detail = if @has_mods() { :codes } else { :amounts }
-  Fetched.found(@bureau.history(policy, detail, edit @schedule)) catch e {
-    match e {
-      bureau.Unfinished(unfinished) => {
-        @out_of_time = 1
-        last_try = unfinished.last_try else return :not_tried
-        complain("{policy}: {last_try}, and there was no time for another try")
-      }
-      bureau.Failure(failure) => {
-        complain("{policy}: {failure.reason}")
-        if failure.is_general {
-          complain("any policies after this one are left unrated")
-          @has_given_up = true
-        }
-      }
+  match @stage {
+    :asking => {
+      detail: answers.Detail = if @has_mods() { :codes } else { :amounts }
+      fetched = @bureau.fetch(policy, detail, edit @schedule)
+      explain(policy, fetched)
+      @stage = stage_after(fetched)
+      fetched
     }
+    :given_up => :not_tried
+    :out_of_time(left) => {
+      @stage = :out_of_time(left + 1)
+      :not_tried
+    }
+  }
+}
 
-    :failed
+fn stage_after(fetched: Fetched) -> Stage {
+  match fetched {
+    :found(_) => :asking
+    :failed(failure) => if failure.is_general { :given_up } else { :asking }
+    :cut_off(_) | :not_tried => :out_of_time(1)
+  }
+}
+
+// Says why a policy that was tried has no reports.
+fn explain(policy: Str, fetched: Fetched) {
+  match fetched {
+    :found(_) | :not_tried => {}
+    :failed(failure) => {
+      complain("{policy}: {failure.reason}")
+      if failure.is_general { complain("any policies after this one are left unrated") }
+    }
+    :cut_off(last_try) => complain("{policy}: {last_try}, and there was no time for another try")
   }
 }
 
@@ -142,7 +153,8 @@ fn Run.rows(edit self, policy: Str, rating_date: Date, fetched: Fetched) -> Text
   // They're a whole rating's rows for this policy and date, or else its unrated row.
   claim last sheets.format_rating(policy, rating_date, _) returned result
     or last sheets.format_modified(policy, rating_date, _, _) returned result
-    or last sheets.format_unrated(policy, rating_date, _, _) returned result and @has_unrated
+    or last sheets.format_unrated(policy, rating_date, _) returned result and @has_unrated
+    or last sheets.format_not_tried(policy, rating_date, _) returned result and @has_unrated
 
   if fetched is :found(history) {
     {
@@ -155,7 +167,11 @@ fn Run.rows(edit self, policy: Str, rating_date: Date, fetched: Fetched) -> Text
   }
 
   @has_unrated = true
-  sheets.format_unrated(policy, rating_date, @has_mods(), was_tried: fetched is not :not_tried)
+  if fetched is :not_tried {
+    return sheets.format_not_tried(policy, rating_date, @has_mods())
+  }
+
+  sheets.format_unrated(policy, rating_date, @has_mods())
 }
 
 // A long list takes hours, so each rating is written as soon as it's ready.
@@ -175,9 +191,9 @@ fn Run.rate_all(edit self, worklist: sheets.Worklist) {
     for rating_date in rating_dates { io.write_stdout(@rows(policy, rating_date, fetched)) }
   }
 
-  if @out_of_time > 0 {
-    noun = if @out_of_time == 1 { "policy" } else { "policies" }
-    complain("time ran out, which left {@out_of_time} {noun} unrated")
+  if @stage is :out_of_time(left) {
+    noun = if left == 1 { "policy" } else { "policies" }
+    complain("time ran out, which left {left} {noun} unrated")
   }
 }
 

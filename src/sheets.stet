@@ -182,14 +182,16 @@ pub fn format_modified(policy: Str, rating_date: Date, issued: Rating, worked: W
   format_rows(mod_rows_of(policy, rating_date, issued, worked))
 }
 
-// A policy that wasn't tried is marked, so that the next slice can take just those.
-pub fn format_unrated(
-  policy: Str,
-  rating_date: Date,
-  has_mods: Bool = false,
-  was_tried: Bool = true,
-) -> Text {
-  missing_years = if was_tried { "" } else { "not_tried" }
-  row = Row { policy, rating_date, status: "unrated", missing_years }
+fn format_without_figures(row: Row, has_mods: Bool) -> Text {
   if has_mods { format_rows([ModRow { plain: Flat(row) }]) } else { format_rows([row]) }
+}
+
+pub fn format_unrated(policy: Str, rating_date: Date, has_mods: Bool) -> Text {
+  format_without_figures(Row { policy, rating_date, status: "unrated" }, has_mods)
+}
+
+// It's an unrated row with a mark, so that the next slice can take just those that have it.
+pub fn format_not_tried(policy: Str, rating_date: Date, has_mods: Bool) -> Text {
+  row = Row { policy, rating_date, status: "unrated", missing_years: "not_tried" }
+  format_without_figures(row, has_mods)
 }

@@ -114,7 +114,7 @@ test "any row reads back as it was written" (rows: List<Row>) {
 
 test "a policy with no years still gets a row" {
   expect rows_for("2026-07-01", []) == "\"A,1\",2027-07-01,no_experience,,,,,,\n"
-  expect format_unrated("A", date("2027-07-01")) == "A,2027-07-01,unrated,,,,,,\n"
+  expect format_unrated("A", date("2027-07-01"), has_mods: false) == "A,2027-07-01,unrated,,,,,,\n"
 }
 
 test "ratings can be read back as a list" {
@@ -143,7 +143,11 @@ test "a list is taken only if each of its rows of output is one line that can be
     return
   }
 
-  written = format_unrated(worklist.keys()[0], date("2027-07-01"), was_tried: each(true, false))
+  (policy, rating_date) = (worklist.keys()[0], date("2027-07-01"))
+  written = each(
+    format_unrated(policy, rating_date, has_mods: false),
+    format_not_tried(policy, rating_date, has_mods: false),
+  )
   expect written.count("\n") == 1 and not written.has('\r')
   expect parse_worklist(header() + written) == worklist
 }
