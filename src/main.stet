@@ -69,9 +69,10 @@ fn read_worklist(file: cli.File?) -> sheets.Worklist {
   sheets.parse_worklist(bytes.utf8() else fail error.bad_request("it isn't UTF-8"))
 }
 
-// They have to cover the whole list.
-fn read_values(file: cli.File, worklist: sheets.Worklist) -> Values {
-  rating_values = values.parse(io.reader(file.path()).read_all())
+// Returns none if there's no file. Otherwise its values have to cover the whole list.
+fn read_values(file: cli.File?, worklist: sheets.Worklist) -> Values? {
+  path = try file?.path()
+  rating_values = values.parse(io.reader(path).read_all())
   for policy, rating_dates in worklist {
     for rating_date in rating_dates {
       if rating_values.in_force(rating_date) is none {
@@ -211,14 +212,12 @@ fn main() -> u8 {
     return 2
   }
 
-  var run = Run { bureau: server, schedule, values: none }
-  if options.values is some(file) {
-    run.values = read_values(file, worklist) catch e {
-      complain("can't use the values file: {e}")
-      return 2
-    }
+  rating_values = read_values(options.values, worklist) catch e {
+    complain("can't use the values file: {e}")
+    return 2
   }
 
+  var run = Run { bureau: server, schedule, values: rating_values }
   with pace.Turns = limit.limiter(), Http = client.new_pool(quiet: true) {
     exit_code = {
       run.rate_all(worklist)

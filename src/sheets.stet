@@ -71,7 +71,7 @@ data ModRow is csv.Csv {
   mod: values.Mod? = none,
 }
 
-pub fn header(has_mods: Bool = false) -> Text {
+pub fn header(has_mods: Bool) -> Text {
   names = if has_mods { csv.column_names<ModRow>() } else { csv.column_names<Row>() }
   names.join(",") + "\n"
 }

@@ -85,7 +85,7 @@ fn rows_for(inception: Str, filed: [reports.Report]) -> Text {
 }
 
 test "a contingent rating names its missing years on every row" {
-  expect header() + rows_for("2015-07-01", [report(5, 2024)]) == """
+  expect header(has_mods: false) + rows_for("2015-07-01", [report(5, 2024)]) == """
     policy,rating_date,status,missing_years,year_start,year_end,filing,payroll,losses
     "A,1",2027-07-01,contingent,2023 2025,2023-07-01,2024-07-01,,,
     "A,1",2027-07-01,contingent,2023 2025,2024-07-01,2025-07-01,5,1000.00,10.00
@@ -109,7 +109,7 @@ test "a figure of zero is written, and doesn't blank the other" {
 }
 
 test "any row reads back as it was written" (rows: List<Row>) {
-  expect csv.decode<Row>(header() + format_rows(rows), ',') == rows
+  expect csv.decode<Row>(header(has_mods: false) + format_rows(rows), ',') == rows
 }
 
 test "a policy with no years still gets a row" {
@@ -118,7 +118,7 @@ test "a policy with no years still gets a row" {
 }
 
 test "ratings can be read back as a list" {
-  expect listed(header() + rows_for("2015-07-01", [])) == ["A,1 [2027-07-01]"]
+  expect listed(header(has_mods: false) + rows_for("2015-07-01", [])) == ["A,1 [2027-07-01]"]
 }
 
 table Piece       | text: Str {
@@ -149,7 +149,7 @@ test "a list is taken only if each of its rows of output is one line that can be
     format_not_tried(policy, rating_date, has_mods: false),
   )
   expect written.count("\n") == 1 and not written.has('\r')
-  expect parse_worklist(header() + written) == worklist
+  expect parse_worklist(header(has_mods: false) + written) == worklist
 }
 
 const padding = ascii_set(" \t")
