@@ -1,8 +1,8 @@
 // Decides when the bureau may be sent a request. Requests go one at a time, evenly spaced.
 import rate_limit
 import tasks
-import time
 import web
+import ./retry_after { stated_pauses }
 
 pub type RequestCount = Int where it >= 1
 pub type Window = Duration where 1ms <= it <= 24h, "must be from 1ms to 24h"
@@ -97,41 +97,6 @@ fn exchange(api: web.Client, path: Url, call: web.Request) -> Exchange {
   }
 
   Exchange { outcome: :response(web.Response { ..opened.response, body }), headers }
-}
-
-// HTTP's dates end in GMT, but some servers give that zone another name.
-fn with_gmt(value: Str) -> Text {
-  (date, some(zone)) = value.cut_last(' ') else return value
-  if zone.upper_ascii() is "UTC" | "+0000" | "-0000" { "{date} GMT" } else { value }
-}
-
-// A proxy may join a header's lines with commas, but a date has a comma of its own.
-fn split_values(line: Str, now: Moment) -> List<Text> {
-  var values = List<Text>()
-  for part in line.split(',') {
-    if edit values.last() is some(last)
-        and time.parse_http(with_gmt("{last},{part}".trim()), now) is not none {
-      last.add(",{part.trim_end()}")
-    } else {
-      values.push(part.trim())
-    }
-  }
-
-  values
-}
-
-// Returns the length of each pause that Retry-After asks for, which is none if it can't be read.
-fn stated_pauses(headers: web.Headers, now: Moment) -> List<Duration?> {
-  // A date is measured by the bureau's clock, as ours may be ahead of it.
-  sent_at = time.parse_http(with_gmt(headers.get("date") else ""), now) else now
-  headers.all("retry-after").flat_map(line => split_values(line, now)).map(value => {
-    alone = web.Response {
-      status: 429,
-      headers: web.Headers.of([("retry-after", with_gmt(value))]),
-    }
-
-    alone.retry_after(sent_at, limit: forever)
-  })
 }
 
 // Whether any of a response came, as far as the client can tell.
