@@ -4,6 +4,7 @@ import json
 import tasks
 import web
 import ./answers { Answer, Detail }
+import ./exchanges
 import ./pace
 import ./rating { History }
 import ./reports { Report }
@@ -16,7 +17,7 @@ const max_faults = 4
 const max_pauses = 20
 
 pub type Bureau { api: web.Client, limit: pace.Limit }
-  claim pace.sends_only_once(@api)
+  claim exchanges.sends_only_once(@api)
 
 pub fn Bureau.new(site: web.Site, limit: pace.Limit, take auth: web.Auth? = none) -> Bureau {
   network = web.Network { reuse: :never }

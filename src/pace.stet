@@ -2,6 +2,7 @@
 import rate_limit
 import tasks
 import web
+import ./exchanges { Exchange, exchange, sends_only_once }
 import ./retry_after { stated_pauses }
 
 pub type RequestCount = Int where it >= 1
@@ -68,67 +69,25 @@ pub fn Schedule.finish_pause(self) {
   if @paused_until is some(end) { _ = tasks.sleep(max(end - Clock.monotonic(), 0s)) }
 }
 
-// What came of one request. `headers` are none if they couldn't be read, or never came.
-data Exchange { outcome: web.SendResult, headers: web.Headers? }
-
-// It opens the call, because the client's `send` drops the headers of a 200 whose body breaks off.
-fn exchange(api: web.Client, path: Url, call: web.Request) -> Exchange {
-  // No headers that the client hands over are dropped, whatever becomes of the body.
-  claim every web.Client.open(_, _, _, _) returned opened {
-    result.headers == opened.response.headers
-  }
-
-  claim every web.Client.open(_, _, _, _) failed outcome {
-    result.outcome == outcome
-      and if outcome is :response(response) { result.headers == response.headers }
-  }
-
-  var opened = api.open(path, call, time_limit: api.timeout else forever) catch outcome {
-    headers = if outcome is :response(response) { response.headers } else { none }
-    return Exchange { outcome, headers }
-  }
-
-  headers = opened.response.headers
-  var body = List<u8>(), piece = List<u8>()
-  {
-    while opened.next(edit piece) { body.extend(piece) }
-  } catch outcome {
-    return Exchange { outcome, headers }
-  }
-
-  Exchange { outcome: :response(web.Response { ..opened.response, body }), headers }
-}
-
-// Whether any of a response came, as far as the client can tell.
-fn Exchange.has_response(self) -> Bool {
-  if @outcome is :lost(cause) { cause is not :no_response } else { @outcome.status() is not none }
-}
-
 // Returns the pause that a response asks for. If its length isn't known, it's a whole window.
-fn Exchange.pause(self, limit: Limit, now: Moment) -> Duration? {
-  claim if @outcome.status() == 429 { result is not none }
+fn pause_after(done: Exchange, limit: Limit, now: Moment) -> Duration? {
+  claim if done.outcome.status() == 429 { result is not none }
 
   // With no headers to go by, it carries on only if no response is known to have begun.
-  claim if @headers is none and result is none {
-    @outcome is :not_sent(_) | :invalid(_) | :lost(:no_response) | :timed_out | :canceled(none)
+  claim if done.headers is none and result is none {
+    done.outcome is :not_sent(_) | :invalid(_) | :lost(:no_response) | :timed_out | :canceled(none)
   }
 
   // It's the longest of those that were asked for.
-  claim if @headers is some(headers) and not stated_pauses(headers, now).is_empty() {
+  claim if done.headers is some(headers) and not stated_pauses(headers, now).is_empty() {
     result is some(pause)
       and stated_pauses(headers, now).all(stated => (stated else limit.per) <= pause)
       and stated_pauses(headers, now).any(stated => (stated else limit.per) == pause)
   }
 
-  headers = @headers else return if @has_response() { limit.per } else { none }
+  headers = done.headers else return if done.has_response() { limit.per } else { none }
   longest = stated_pauses(headers, now).map(stated => stated else limit.per).max()
-  if longest is none and @outcome.status() == 429 { limit.per } else { longest }
-}
-
-// Whether the client is set never to send a request of its own, which wouldn't wait its turn. It
-// would after a fault if it had a `retry`, and silently if a reused connection were lost.
-pub spec fn sends_only_once(api: web.Client) -> Bool {
-  api.retry is none and api.network is some(network) and network.reuse == :never
+  if longest is none and done.outcome.status() == 429 { limit.per } else { longest }
 }
 
 // Sends one request in its turn, if that comes in time, and observes any pause that the response
@@ -168,10 +127,10 @@ pub fn send(
 
   // Every request holds up the next for a gap, and for any pause that its response asks for.
   claim after exchange(_, _, _) returned done {
-    Turns.pause(limit.gap()) called and Exchange.pause(done, limit, _) called
+    Turns.pause(limit.gap()) called and pause_after(done, limit, _) called
   }
 
-  claim after Exchange.pause(_, _, _) returned some(pause) {
+  claim after pause_after(_, _, _) returned some(pause) {
     Turns.pause(pause) called and Schedule.observe(_, pause) called
   }
 
@@ -187,7 +146,7 @@ pub fn send(
   // The bureau counts a request when it arrives, which may have been as late as now.
   Turns.pause(limit.gap())
 
-  if done.pause(limit, Clock.now()) is some(pause) {
+  if pause_after(done, limit, Clock.now()) is some(pause) {
     if done.headers is none {
       Log.line("unitstat: pausing for {pause}, in case the bureau's damaged response asked to")
     } else {
