@@ -6,11 +6,11 @@ import client
 import error
 import io
 import settings
-import system
 import time { Date }
 import web
 import ./answers
 import ./bureau { Bureau, Fetched }
+import ./messages { complain }
 import ./modification { Worksheet }
 import ./pace
 import ./rating { History }
@@ -55,8 +55,6 @@ data Options {
 Options is cli.Cli {
   file as "FILE", values as "--values FILE", stop_after as "--stop-after TIME"
 }
-
-fn complain(message: Str) { Log.line("unitstat: {system.unquoted_line(message)}") }
 
 fn configured_bureau(limit: pace.Limit) -> Bureau {
   url = settings.url("BUREAU_URL") else fail error.bad_request("BUREAU_URL isn't set")
@@ -203,10 +201,14 @@ fn main() -> u8 {
   claim after Run.rate_all(_, _) returned _ { pace.Schedule.finish_pause called }
   claim after Run.rate_all(_, _) failed _ { pace.Schedule.finish_pause called }
 
-  options = cli.read<Options>("unitstat") catch e { return cli.report(e) }
+  options = cli.read<Options>(messages.program) catch e { return cli.report(e) }
   schedule = pace.Schedule(options.stop_after)
   limit = pace.Limit { requests: options.limit, per: options.per }
-  server = configured_bureau(limit) catch e { return io.report(2, "unitstat: {e}") }
+  server = configured_bureau(limit) catch e {
+    messages.log("{e}")
+    return 2
+  }
+
   worklist = read_worklist(options.file) catch e {
     complain("can't read the list: {e}")
     return 2
@@ -223,7 +225,8 @@ fn main() -> u8 {
       run.rate_all(worklist)
       if run.has_unrated { u8(1) } else { 0 }
     } catch e {
-      io.report(3, "unitstat: the output is incomplete: {e}")
+      messages.log("the output is incomplete: {e}")
+      3
     }
 
     run.schedule.finish_pause()

@@ -3,6 +3,7 @@ import rate_limit
 import tasks
 import web
 import ./exchanges { Exchange, exchange, sends_only_once }
+import ./messages
 import ./retry_after { stated_pauses }
 
 pub type RequestCount = Int where it >= 1
@@ -147,12 +148,7 @@ pub fn send(
   Turns.pause(limit.gap())
 
   if pause_after(done, limit, Clock.now()) is some(pause) {
-    if done.headers is none {
-      Log.line("unitstat: pausing for {pause}, in case the bureau's damaged response asked to")
-    } else {
-      Log.line("unitstat: pausing for {pause}, as the bureau asked")
-    }
-
+    messages.announce_pause(pause, is_precaution: done.headers is none)
     Turns.pause(pause)
     schedule.observe(pause)
   }

@@ -96,5 +96,6 @@ test "a run stops asking once its output is closed" {
     process = start_command("--limit 60 list.csv")
     process.close_output()
     expect process.wait_for_exit(1m) == 3 and Peers.arrivals.size <= 1
+    expect process.stderr().starts_with("unitstat: the output is incomplete: ")
   })
 }
