@@ -46,10 +46,10 @@ claim before sheets.format_unrated(policy, _, _) {
 // input. BUREAU_URL is the bureau's address, and BUREAU_TOKEN its token, if it needs one.
 data Options {
   file: cli.File?,
-  limit: pace.RequestCount,  // the most requests that the bureau takes in one window
-  per: pace.Window = 1m,     // the length of that window
-  values: cli.File?,         // a JSON file of rating values, to work out each mod from
-  stop_after: pace.Window?,  // send no request after this long, and leave the rest unrated
+  limit: pace.RequestCount,     // the most requests that the bureau takes in one window
+  per: pace.Window = 1m,        // the length of that window
+  values: cli.File?,            // a JSON file of rating values, to work out each mod from
+  stop_after: pace.TimeLimit?,  // send no request after this long, and leave the rest unrated
 }
 
 Options is cli.Cli {

@@ -28,6 +28,9 @@ pub fn Limit.limiter(self) -> rate_limit.Limiter {
   limiter
 }
 
+// How long a run may go on asking.
+pub type TimeLimit = Duration where 1ms <= it <= 24h, "must be from 1ms to 24h"
+
 // When a run stops asking, and when it may end.
 pub type Schedule {
   stop_at: MonotonicTime?,              // No request goes out then or later.
