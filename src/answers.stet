@@ -26,9 +26,13 @@ data RawLine is Json { payroll: RawJson?, incurred: RawJson? }
 
 fn respelled(list: RawJson) -> Text { numbers.respell(list, ["payroll", "incurred"]) }
 
-// What a bad list says, less the fields that are ignored.
-fn amounts_in(list: Str) -> Text {
+// Returns a bad list's amounts without its other fields, or all of it if they can't be picked out.
+fn fingerprint_of(list: Str) -> Text {
   json.encode(json.decode<List<RawLine>>(list)) catch _ { list }
+}
+
+fn bad_lines<T: Owned>(take problem: Text, take fingerprint: Text) -> Lines<T> {
+  :bad(Box.of(BadLines { problem, fingerprint }))
 }
 
 // Whether a raw list means these items, as it was sent or once its numbers are respelled.
@@ -49,7 +53,7 @@ spec fn is_read_as<T: Json>(raw: RawJson?, lines: Lines<T>) -> Bool {
 fn read_lines<T: Json + Owned>(raw: RawJson?, name: Str) -> Lines<T> {
   claim is_read_as(raw, result)
 
-  list = raw else return :bad(Box.of(BadLines { problem: "{name} is needed", amounts: "" }))
+  list = raw else return bad_lines("{name} is needed", fingerprint: "")
 
   // Most lists can be read as they're sent, which is quicker.
   { return :sound(json.decode<List<T>>(list.text())) } catch _ {}
@@ -57,7 +61,7 @@ fn read_lines<T: Json + Owned>(raw: RawJson?, name: Str) -> Lines<T> {
   plain = respelled(list)
   :sound(json.decode<List<T>>(plain) catch e {
     reason = if e.path.is_empty() { "must be a list" } else { "{e.reason}" }
-    return :bad(Box.of(BadLines { problem: "{name}{e.path} {reason}", amounts: amounts_in(plain) }))
+    return bad_lines("{name}{e.path} {reason}", fingerprint_of(plain))
   })
 }
 
@@ -82,7 +86,8 @@ fn kind_of(line: RawKind) -> LossKind {
   }
 }
 
-// These are only bad if the list has bad amounts too, or a line gives its code twice.
+// These are only bad if the list has bad amounts too, or a line gives its code twice. The codes
+// can't be picked out then, so the whole list is the fingerprint.
 fn read_codes<S: Json + Owned, T: Owned>(
   raw: RawJson?,
   name: Str,
@@ -90,7 +95,7 @@ fn read_codes<S: Json + Owned, T: Owned>(
 ) -> Lines<T> {
   list = raw else return :sound([])
   lines = list.decode<List<S>>() catch e {
-    return :bad(Box.of(BadLines { problem: "{name}{e.path} {e.reason}", amounts: respelled(list) }))
+    return bad_lines("{name}{e.path} {e.reason}", fingerprint: respelled(list))
   }
 
   :sound(lines.map(code_of))

@@ -1,11 +1,11 @@
 // Checks a report's classes and medical_only marks, and joins them to its amounts.
 import json
-import ./reports { Amount, Filing, Lines, Report }
+import ./reports { Amount, Filing, Report }
 import ./values { ValueSet }
 
 pub data Payroll { class: Text, amount: Amount }
-pub data Loss { incurred: Amount, is_medical_only: Bool }
-pub data CodedReport { payrolls: List<Payroll>, losses: List<Loss> }
+pub data CodedLoss { incurred: Amount, is_medical_only: Bool }
+pub data CodedReport { payrolls: List<Payroll>, losses: List<CodedLoss> }
 
 // Why no mod can be worked out from a report whose amounts are sound.
 pub data BadCode { filing: Filing, problem: Text }
@@ -40,13 +40,6 @@ pub spec fn CodedReport.is_from(self, report: Report) -> Bool {
     }
 }
 
-fn codes_in<T>(lines: Lines<T>, filing: Filing) -> [T] {
-  match lines {
-    :sound(codes) => codes
-    :bad(bad) => fail BadCode { filing, problem: bad.problem }
-  }
-}
-
 fn class_problem(class: reports.Class, set: ValueSet) -> Text {
   match class {
     :named(name) => "is {json.quote(name)}, which isn't in the values effective {set.effective}"
@@ -66,8 +59,8 @@ pub fn CodedReport.new(report: Report, set: ValueSet) -> CodedReport {
   (:sound(exposures), :sound(losses), some(codes)) = (report.exposures, report.losses, report.codes)
     else panic("a mod needs a sound report and its codes")
   filing = report.filing
-  classes = codes_in(codes.classes, filing)
-  kinds = codes_in(codes.kinds, filing)
+  classes = codes.classes.items(problem => BadCode { filing, problem })
+  kinds = codes.kinds.items(problem => BadCode { filing, problem })
   if classes.size != exposures.size or kinds.size != losses.size { panic("each line has one code") }
 
   var coded = CodedReport { payrolls: [], losses: [] }
@@ -84,7 +77,10 @@ pub fn CodedReport.new(report: Report, set: ValueSet) -> CodedReport {
       fail BadCode { filing, problem: "losses[{i}].medical_only must be true or false" }
     }
 
-    coded.losses.push(Loss { incurred: losses[i].incurred, is_medical_only: kind is :medical_only })
+    coded.losses.push(CodedLoss {
+      incurred: losses[i].incurred,
+      is_medical_only: kind is :medical_only,
+    })
   }
 
   coded

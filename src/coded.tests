@@ -14,8 +14,8 @@ test "each amount is joined to its own code" {
   expect coded_with(`"class": "5403"`, `"medical_only": true`) == CodedReport {
     payrolls: [Payroll { class: "8810", amount: 9 }, Payroll { class: "5403", amount: 0 }],
     losses: [
-      Loss { incurred: 2, is_medical_only: false },
-      Loss { incurred: 0, is_medical_only: true },
+      CodedLoss { incurred: 2, is_medical_only: false },
+      CodedLoss { incurred: 0, is_medical_only: true },
     ],
   }
 }

@@ -1,7 +1,7 @@
 // A year's expected and actual losses, and the primary part of each.
 part proofs/figures
 
-import ./coded { CodedReport, Loss, Payroll }
+import ./coded { CodedReport, CodedLoss, Payroll }
 import ./reports { Amount, Usd }
 import ./values { ClassRate, ValueSet }
 
@@ -36,15 +36,15 @@ spec fn total_expected_primary(lines: [Payroll], set: ValueSet) -> Int {
     .sum(each => expected_primary_cents(class_payroll(lines, each.key), each.value))
 }
 
-spec fn counted_cents(part: Int, loss: Loss) -> Int {
+spec fn counted_cents(part: Int, loss: CodedLoss) -> Int {
   if loss.is_medical_only { rounded(part * 30, 100) } else { part }
 }
 
-spec fn primary_cents(loss: Loss, set: ValueSet) -> Int {
+spec fn primary_cents(loss: CodedLoss, set: ValueSet) -> Int {
   counted_cents(min(min(loss.incurred.units, set.loss_limit.units), set.split.units), loss)
 }
 
-spec fn excess_cents(loss: Loss, set: ValueSet) -> Int {
+spec fn excess_cents(loss: CodedLoss, set: ValueSet) -> Int {
   counted_cents(max(min(loss.incurred.units, set.loss_limit.units) - set.split.units, 0), loss)
 }
 
@@ -79,7 +79,7 @@ fn expected_losses(payroll: Usd, class: ClassRate) -> (Usd, Usd) {
 const medical_only_percent = 30
 
 // Returns the loss's primary and excess parts, as they count.
-fn split_loss(loss: Loss, set: ValueSet) -> (Usd, Usd) {
+fn split_loss(loss: CodedLoss, set: ValueSet) -> (Usd, Usd) {
   claim result.0.units == primary_cents(loss, set) and result.1.units == excess_cents(loss, set)
 
   limited = min(loss.incurred, set.loss_limit)

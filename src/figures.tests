@@ -7,7 +7,7 @@ fn expected_for(lines: [(Str, Amount)], set: ValueSet = set_of_2027()) -> (Usd, 
 }
 
 fn actual_for(amounts: [Amount], is_medical_only: Bool = false) -> (Usd, Usd) {
-  losses = amounts.map(incurred => Loss { incurred, is_medical_only })
+  losses = amounts.map(incurred => CodedLoss { incurred, is_medical_only })
   figures = Figures(CodedReport { payrolls: [], losses }, set_of_2027())
   (figures.primary, figures.excess)
 }
@@ -42,7 +42,7 @@ test "the largest payroll and loss fit" {
   set.classes["5403"] = ClassRate { class: "5403", rate: 100, primary_share: 1 }
   report = CodedReport {
     payrolls: [Payroll { class: "5403", amount: most }],
-    losses: [Loss { incurred: most, is_medical_only: false }],
+    losses: [CodedLoss { incurred: most, is_medical_only: false }],
   }
 
   expect Figures(report, set) == Figures {

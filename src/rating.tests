@@ -62,7 +62,7 @@ test "a tie is refused only in a year of the period" {
 }
 
 test "a report with bad figures still replaces and outranks others, and stops only where it counts" {
-  lines = reports.BadLines { problem: "losses is needed", amounts: "" }
+  lines = reports.BadLines { problem: "losses is needed", fingerprint: "" }
   bad = Report { ..report(2, 2024, each(none, 1)), losses: :bad(Box.of(lines)) }
   expect rate_renewal([report(1, 2024), bad]) fails :bad_figures(2, _)
   expect rate_renewal([bad, report(3, 2024)]).missing_years() == [2023, 2025]

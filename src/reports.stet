@@ -6,7 +6,8 @@ import ./versions { Versions, is_replaced }
 pub type Usd = Decimal(2)
 pub type Amount = Usd where it >= 0
 
-// Filing numbers rise through the life of a policy, and no two of its reports share one.
+// Filing numbers rise through the life of a policy. Each should name one report, but a bureau may
+// reuse one, and `is_tied` says when that leaves it unclear which report counts.
 pub type Filing = Size
 
 pub data Exposure is Json { payroll: Amount }
@@ -15,11 +16,20 @@ pub data Loss is Json { incurred: Amount }
 // A report's exposures or its losses. If anything is wrong with them, they have no figures at all.
 pub type Lines<T> = sound(List<T>) | bad(Box<BadLines>)
 
-// `amounts` is text that only serves to tell a repeat of a report from a different one.
-pub data BadLines { problem: Text, amounts: Text }
+// The `fingerprint` is never shown. It's as much of the list's JSON as tells a repeat of a report
+// from a different one.
+pub data BadLines { problem: Text, fingerprint: Text }
 
-// A class that isn't text keeps its JSON, to tell a repeat of a report from a different one.
-pub type Class = named(Text) | not_text(Text) | absent
+// If they're bad, it fails with what `refusal` makes of their problem.
+pub fn Lines.items<T, E: Owned>(self, refusal: fn(Str) -> E) -> [T] fails E {
+  match self {
+    :sound(items) => items
+    :bad(lines) => fail refusal(lines.problem)
+  }
+}
+
+// A class that isn't text has its JSON as a fingerprint too.
+pub type Class = named(Text) | not_text(fingerprint: Text) | absent
 pub type LossKind = ordinary | medical_only | unreadable
 
 // Each exposure's class and each loss's kind, in the order of the report's lines. They're kept
@@ -168,13 +178,6 @@ pub spec fn has_no_totals(report: Report) -> Bool {
   }
 }
 
-fn Lines.items<T>(self, filing: Filing) -> [T] {
-  match self {
-    :sound(items) => items
-    :bad(lines) => fail Flaw.bad_figures(filing, lines.problem)
-  }
-}
-
 pub fn Report.totals(self) -> Totals {
   claim if succeeds { adds_up(result, self) }
   claim fails == has_no_totals(self)
@@ -185,11 +188,11 @@ pub fn Report.totals(self) -> Totals {
   }
 
   var payroll: Usd = 0, losses: Usd = 0
-  for exposure in @exposures.items(@filing) {
+  for exposure in @exposures.items(problem => Flaw.bad_figures(@filing, problem)) {
     payroll = payroll.checked_add(exposure.payroll) else fail Flaw.total_too_large(@filing)
   }
 
-  for loss in @losses.items(@filing) {
+  for loss in @losses.items(problem => Flaw.bad_figures(@filing, problem)) {
     losses = losses.checked_add(loss.incurred) else fail Flaw.total_too_large(@filing)
   }
 
