@@ -22,13 +22,15 @@ pub data Entry<E, L> {
 pub type SoundEntry = Entry<List<Exposure>, List<Loss>>
 type RawEntry = Entry<RawJson?, RawJson?>
 
-data RawLine is Json { payroll: RawJson?, incurred: RawJson? }
+// Each of these two has to name every amount in an Exposure or a Loss, as a test checks.
+const amount_fields: [Str] = ["payroll", "incurred"]
+data RawAmounts is Json { payroll: RawJson?, incurred: RawJson? }
 
-fn respelled(list: RawJson) -> Text { numbers.respell(list, ["payroll", "incurred"]) }
+fn respelled(list: RawJson) -> Text { numbers.respell(list, amount_fields) }
 
 // Returns a bad list's amounts without its other fields, or all of it if they can't be picked out.
-fn fingerprint_of(list: Str) -> Text {
-  json.encode(json.decode<List<RawLine>>(list)) catch _ { list }
+fn amounts_fingerprint(list: Str) -> Text {
+  json.encode(json.decode<List<RawAmounts>>(list)) catch _ { list }
 }
 
 fn bad_lines<T: Owned>(take problem: Text, take fingerprint: Text) -> Lines<T> {
@@ -61,7 +63,7 @@ fn read_lines<T: Json + Owned>(raw: RawJson?, name: Str) -> Lines<T> {
   plain = respelled(list)
   :sound(json.decode<List<T>>(plain) catch e {
     reason = if e.path.is_empty() { "must be a list" } else { "{e.reason}" }
-    return bad_lines("{name}{e.path} {reason}", fingerprint_of(plain))
+    return bad_lines("{name}{e.path} {reason}", amounts_fingerprint(plain))
   })
 }
 
@@ -74,7 +76,7 @@ fn class_of(line: RawClass) -> Class {
 
   // A lenient reader would take half a surrogate pair for another character.
   :named(json.decode_strict<Text>(class.text()) catch _ {
-    return :not_text(numbers.respell(class, []))
+    return :not_text(numbers.fingerprint(class))
   })
 }
 

@@ -1,5 +1,6 @@
 import random
 import ./model
+import ./shapes { decimal_fields, field_names }
 import ./wire
 
 // The one report of an answer, whose exposure and loss have these members.
@@ -14,6 +15,7 @@ test "a class is text, and anything else leaves the payroll sound" {
     (`"class": "\u0035403"`, Class.named("5403")),
     (`"class": " 5403"`, Class.named(" 5403")),
     (`"class": 5403`, Class.not_text("5403")),
+    (`"class": 5.4030e3`, Class.not_text("5403")),
     (`"class": [ "5403" ]`, Class.not_text(`["5403"]`)),
     (`"class": "\ud800"`, Class.not_text(`"\ud800"`)),
     (`"class": null`, Class.absent),
@@ -78,6 +80,12 @@ test "a code that's given twice is bad, and leaves the amounts sound" {
     and bad.problem == "exposures[0].class appears twice"
   expect report.codes?.kinds is some(:bad(bad))
     and bad.problem == "losses[0].medical_only appears twice"
+}
+
+test "the amounts that are respelled and fingerprinted are just those of an exposure and a loss" {
+  listed = amount_fields.map(name => "{name}")
+  expect decimal_fields<Exposure>() + decimal_fields<Loss>() == listed
+  expect field_names<RawAmounts>() == listed
 }
 
 // Each of these is put in a list of exposures, and of losses.

@@ -49,7 +49,11 @@ pub fn respell(value: RawJson, fields: [Str]) -> Text {
       }
       '"' => {
         at = string_end(source, start)
-        if out.ends_with(":")
+
+        // `source` has no spacing, so a string that comes right after a colon is a field's value,
+        // and the string before it is that field's name.
+        is_field_value = start > 0 and source[start - 1] == ':'
+        if is_field_value
             and json.unquote(last_string) is some(field)
             and fields.has(field)
             and json.unquote(source[start..at]) is some(text)
@@ -70,3 +74,7 @@ pub fn respell(value: RawJson, fields: [Str]) -> Text {
 
   out
 }
+
+// Returns a text that's the same for values that differ only in their spacing, or in how their bare
+// numbers are spelled. Anything in quotes is left as it is.
+pub fn fingerprint(value: RawJson) -> Text { respell(value, fields: []) }

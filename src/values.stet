@@ -116,6 +116,7 @@ fn ListedSet.checked(self, path: Str) -> ValueSet {
   }
 }
 
+// This has to name every number in a ListedSet, at any depth, as a test checks.
 const number_fields: [Str] = [
   "split", "loss_limit", "rate", "primary_share", "from", "weight", "ballast", "max_mod",
 ]

@@ -1,4 +1,5 @@
 import ./samples { date, values_file }
+import ./shapes { decimal_fields }
 
 fn mistake_in(file: Str) -> Text {
   _ = parse(file) catch mistake { return "{mistake}" }
@@ -91,4 +92,8 @@ test "every field of the values file is needed" {
 test "a file that isn't a list of sets is refused" {
   expect mistake_in("[]") == "it can't be empty"
   expect mistake_in(each("", "\{}", "null", "[7]", values_file[1..], values_file + "]")) != ""
+}
+
+test "the fields that are respelled are just the numbers of a set" {
+  expect decimal_fields<ListedSet>() == number_fields.map(name => "{name}")
 }
