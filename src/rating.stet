@@ -7,28 +7,12 @@ import ./versions { Versions }
 // All that the bureau has on file for a policy.
 pub type History { pub readonly inception: Date, pub readonly reports: List<Report> }
 
-// Whether it has just the reports that were sent, less any `corrects` of 0 that names no filing.
-pub spec fn History.is_from(self, sent: [Report]) -> Bool {
-  @reports.size == sent.size and every i, report in sent {
-    if report.corrects == 0 and every other in sent { other.filing != 0 } {
-      @reports[i] == Report { ..report, corrects: none }
-    } else {
-      @reports[i] == report
-    }
-  }
-}
+pub spec fn History.is_from(self, sent: [Report]) -> Bool { versions.are_meant_by(@reports, sent) }
 
-// Some bureaus write 0 for "corrects nothing", which mustn't make versions of all their reports.
 pub fn History.new(inception: Date, take sent: List<Report>) -> History {
   claim result.inception == inception and result.is_from(old sent)
 
-  if sent.all(report => report.filing != 0) {
-    for edit report in sent {
-      if report.corrects == 0 { report.corrects = none }
-    }
-  }
-
-  History { inception, reports: sent }
+  History { inception, reports: versions.as_meant(sent) }
 }
 
 // A year's `totals` are none if its report is missing.

@@ -3,6 +3,31 @@ part proofs/versions
 
 import ./reports { Filing, Report }
 
+// Whether these are just the reports that were sent, less any `corrects` of 0 that names no filing.
+pub spec fn are_meant_by(filed: [Report], sent: [Report]) -> Bool {
+  filed.size == sent.size and every i, report in sent {
+    if report.corrects == 0 and every other in sent { other.filing != 0 } {
+      filed[i] == Report { ..report, corrects: none }
+    } else {
+      filed[i] == report
+    }
+  }
+}
+
+// Some bureaus write 0 for "corrects nothing", which mustn't make versions of all their reports.
+// Every History's reports have been through this, so to the rest of this file 0 is like any number.
+pub fn as_meant(take sent: List<Report>) -> List<Report> {
+  claim are_meant_by(result, old sent)
+
+  if sent.all(report => report.filing != 0) {
+    for edit report in sent {
+      if report.corrects == 0 { report.corrects = none }
+    }
+  }
+
+  sent
+}
+
 // Whether `filing` is `original`, or corrects it, directly or through other corrections. A report
 // can only correct a lower number, which needn't be on file.
 pub spec fn stems_from(filing: Filing, original: Filing, filed: [Report]) -> Bool {
