@@ -49,8 +49,70 @@ pub fn Rating.missing_years(self) -> List<time.Year> {
   @years.filter(each => each.totals is none).map(each => each.year.name())
 }
 
+fn experience_of(year: PolicyYear, filed: [Report], known: Versions) -> Experience {
+  proved require known.describes(filed)
+
+  claim if succeeds { result.year == year and is_faithful(result, filed) }
+  claim fails == is_unratable(year.start.year, filed)
+  claim if fails reports.Flaw(flaw) { blames_what_stands(flaw, filed) }
+
+  report = reports.current_report(filed, known, year.name())
+    else return Experience { year, totals: none }
+  Experience { year, totals: report.totals() }
+}
+
+// A report for an earlier year suggests that the inception is wrong, and that years would be left
+// out, unless a correction has moved it.
+fn check_inception(history: History, known: Versions) {
+  proved require known.describes(history.reports)
+
+  claim fails == predates_inception(history)
+  claim if fails reports.Flaw(flaw) { blames_what_stands(flaw, history.reports) }
+
+  years = history.reports.map(report => report.policy_year)
+  for year in Set.of(years.filter(year => year < history.inception.year)) {
+    if reports.current_report(history.reports, known, year) is some(early) {
+      fail reports.Flaw.before_inception(early.filing)
+    }
+  }
+}
+
+pub fn rate(history: History, rating_date: Date) -> Rating {
+  spec filed = history.reports
+  spec wanted = period.experience_period(history.inception, rating_date)
+
+  // The rules: when there's a rating, and what it has. A tie outside the period does no harm.
+  claim fails
+    == (predates_inception(history) or any year in wanted { is_unratable(year.start.year, filed) })
+  claim if succeeds { result.years.map(each => each.year) == wanted }
+  claim if succeeds {
+    every each in result.years { is_faithful(each, filed) }
+  }
+
+  // The harms that must never happen, whatever the rules say.
+  claim if succeeds { is_final_only_if_filed(result, filed) }
+  claim if succeeds { uses_nothing_superseded(result, filed) }
+  claim if succeeds { hides_no_bad_figures(result, filed) }
+  claim if succeeds { has_payroll_for_its_losses(result, filed) }
+  claim if succeeds { counts_nothing_twice(result, filed) }
+  claim if fails reports.Flaw(flaw) { blames_what_stands(flaw, filed) }
+
+  known = Versions(history.reports)
+  check_inception(history, known)
+
+  var years = List<Experience>()
+  for year in period.experience_period(history.inception, rating_date) {
+    years.push(experience_of(year, history.reports, known))
+  }
+
+  proof versions.stands_alone(history.reports)
+  Rating(years)
+}
+
+// ## The rules
+
 // Whether a year has the totals of the report that counts for it, or none if there's no such
-// report.
+// report. So no carrier is asked for a report that's on file and stands.
 spec fn is_faithful(experience: Experience, filed: [Report]) -> Bool {
   year = experience.year.start.year
   if experience.totals is some(totals) {
@@ -82,152 +144,80 @@ spec fn predates_inception(history: History) -> Bool {
   }
 }
 
-// Whether a report with this number is on file, and no correction has replaced it.
-spec fn stands(filing: reports.Filing, filed: [Report]) -> Bool {
-  any report in filed {
-    report.filing == filing and not versions.is_replaced(filing, filed)
-  }
-}
+// ## The harms
 
-fn experience_of(year: PolicyYear, filed: [Report], known: Versions) -> Experience {
-  proved require known.describes(filed)
-
-  claim if succeeds { result.year == year and is_faithful(result, filed) }
-  claim fails == is_unratable(year.start.year, filed)
-  claim if fails reports.Flaw(
-    :before_inception(filing) | :total_too_large(filing) | :bad_figures(filing, _)
-  ) {
-    stands(filing, filed)
-  }
-
-  report = reports.current_report(filed, known, year.name())
-    else return Experience { year, totals: none }
-  Experience { year, totals: report.totals() }
-}
-
-// A report for an earlier year suggests that the inception is wrong, and that years would be left
-// out, unless a correction has moved it.
-fn check_inception(history: History, known: Versions) {
-  proved require known.describes(history.reports)
-
-  claim fails == predates_inception(history)
-  claim if fails reports.Flaw(
-    :before_inception(filing) | :total_too_large(filing) | :bad_figures(filing, _)
-  ) {
-    stands(filing, history.reports)
-  }
-
-  years = history.reports.map(report => report.policy_year)
-  for year in Set.of(years.filter(year => year < history.inception.year)) {
-    if reports.current_report(history.reports, known, year) is some(early) {
-      fail reports.Flaw.before_inception(early.filing)
+// Nobody is rated as final on a year for which nothing was filed.
+spec fn is_final_only_if_filed(issued: Rating, filed: [Report]) -> Bool {
+  if issued.status is :final {
+    every each in issued.years {
+      any report in filed { report.policy_year == each.year.start.year }
     }
   }
 }
 
-pub fn rate(history: History, rating_date: Date) -> Rating {
-  claim if succeeds {
-    result.years.map(each => each.year) == period.experience_period(history.inception, rating_date)
-  }
-
-  claim if succeeds {
-    every each in result.years { is_faithful(each, history.reports) }
-  }
-
-  // Nobody is rated as final on a year for which nothing was filed.
-  claim if succeeds and result.status is :final {
-    every each in result.years {
-      any report in history.reports { report.policy_year == each.year.start.year }
-    }
-  }
-
-  // No carrier is asked for a report that's on file and stands.
-  claim if succeeds {
-    every each in result.years {
-      every report in history.reports {
-        if each.totals is none and report.policy_year == each.year.start.year {
-          versions.is_replaced(report.filing, history.reports)
+// No figures come from a report that was corrected, or from one of two that share a number.
+spec fn uses_nothing_superseded(issued: Rating, filed: [Report]) -> Bool {
+  every each in issued.years {
+    if each.totals is some(totals) {
+      every report in filed {
+        if report.filing > totals.filing {
+          report.corrects != totals.filing
+            and (report.policy_year != each.year.start.year
+              or versions.is_replaced(report.filing, filed))
+        } else if report.filing == totals.filing {
+          report.policy_year == each.year.start.year and reports.adds_up(totals, report)
         }
       }
     }
   }
+}
 
-  // It must refuse for these flaws, and for no others. A tie outside the period does no harm.
-  claim fails
-    == (predates_inception(history)
-      or any year in period.experience_period(history.inception, rating_date) {
-        is_unratable(year.start.year, history.reports)
-      })
-
-  // Nobody goes unrated for a mistake that has since been corrected.
-  claim if fails reports.Flaw(
-    :before_inception(filing) | :total_too_large(filing) | :bad_figures(filing, _)
-  ) {
-    stands(filing, history.reports)
-  }
-
-  // No figures come from a report that was corrected, or from one of two that share a number.
-  claim if succeeds {
-    every each in result.years {
-      if each.totals is some(totals) {
-        every report in history.reports {
-          if report.filing > totals.filing {
-            report.corrects != totals.filing
-              and (report.policy_year != each.year.start.year
-                or versions.is_replaced(report.filing, history.reports))
-          } else if report.filing == totals.filing {
-            report.policy_year == each.year.start.year and reports.adds_up(totals, report)
-          }
-        }
+// Bad figures never become a zero, a missing year or an earlier report's figures.
+spec fn hides_no_bad_figures(issued: Rating, filed: [Report]) -> Bool {
+  every each in issued.years {
+    every report in filed {
+      if report.policy_year == each.year.start.year
+          and (report.exposures is :bad(_) or report.losses is :bad(_)) {
+        versions.is_replaced(report.filing, filed)
+          or (each.totals is some(totals) and totals.filing > report.filing)
       }
     }
   }
+}
 
-  // Bad figures never become a zero, a missing year or an earlier report's figures.
-  claim if succeeds {
-    every each in result.years {
-      every report in history.reports {
-        if report.policy_year == each.year.start.year
-            and (report.exposures is :bad(_) or report.losses is :bad(_)) {
-          versions.is_replaced(report.filing, history.reports)
-            or (each.totals is some(totals) and totals.filing > report.filing)
-        }
+// No loss is rated against a payroll that the carrier never stated.
+spec fn has_payroll_for_its_losses(issued: Rating, filed: [Report]) -> Bool {
+  every each in issued.years {
+    every report in filed {
+      if report.filing == each.totals?.filing and report.losses != :sound([]) {
+        report.exposures is :sound(exposures) and exposures.size > 0
       }
     }
   }
+}
 
-  // No loss is rated against a payroll that the carrier never stated.
-  claim if succeeds {
-    every each in result.years {
-      every report in history.reports {
-        if report.filing == each.totals?.filing and report.losses != :sound([]) {
-          report.exposures is :sound(exposures) and exposures.size > 0
-        }
+// No losses are counted twice, through two versions of one report.
+spec fn counts_nothing_twice(issued: Rating, filed: [Report]) -> Bool {
+  every i, one in issued.years {
+    every j, other in issued.years {
+      if i != j and one.totals is some(first) and other.totals is some(second) {
+        not versions.are_versions(first.filing, second.filing, filed)
       }
     }
   }
+}
 
-  // No losses are counted twice, through two versions of one report.
-  claim if succeeds {
-    every i, one in result.years {
-      every j, other in result.years {
-        if i != j and one.totals is some(first) and other.totals is some(second) {
-          not versions.are_versions(first.filing, second.filing, history.reports)
-        }
+// Nobody goes unrated for a mistake that has since been corrected. A reused number is left out,
+// since it's then unclear which report a correction meant.
+spec fn blames_what_stands(flaw: reports.Flaw, filed: [Report]) -> Bool {
+  match flaw {
+    :before_inception(filing) | :total_too_large(filing) | :bad_figures(filing, _) => {
+      any report in filed {
+        report.filing == filing and not versions.is_replaced(filing, filed)
       }
     }
+    :reused_filing(_) => true
   }
-
-  known = Versions(history.reports)
-  check_inception(history, known)
-
-  var years = List<Experience>()
-  for year in period.experience_period(history.inception, rating_date) {
-    years.push(experience_of(year, history.reports, known))
-  }
-
-  proof versions.stands_alone(history.reports)
-  Rating(years)
 }
 
 // Neither the order in which reports arrive nor an exact repeat changes a rating, or whether
