@@ -1,4 +1,6 @@
 // Puts a policy's reports together into a rating.
+part proofs/rating
+
 import time { Date }
 import ./period { PolicyYear }
 import ./reports { Report, Totals }
@@ -235,16 +237,4 @@ pub proof fn arrival_is_ignored(one: History, other: History, rating_date: Date)
       is_settled(first.years[i], second.years[i], one.reports, other.reports)
     }
   }
-}
-
-// A year without a tie has only one faithful experience.
-proof fn is_settled(a: Experience, b: Experience, filed: [Report], refiled: [Report]) {
-  require every report in filed { refiled.has(report) }
-  require every report in refiled { filed.has(report) }
-  require a.year == b.year and not reports.is_tied(filed, a.year.start.year)
-  require is_faithful(a, filed) and is_faithful(b, refiled)
-
-  claim a == b
-
-  versions.same_are_replaced(filed, refiled)
 }
