@@ -2,6 +2,27 @@
 
 Gathers each workers' compensation policy's unit statistical reports from a rating bureau, and totals payroll and losses for the three policy years that end at least a year before its rating date. If a report hasn't arrived, the rating is contingent and names the missing years. Given rating values, it also works out the experience modification, or mod.
 
+## Try it
+This example needs Stet and Python 3, but no real bureau. From the top of the project, build the program:
+
+    stet build
+
+Then rate the two policies in example/renewals.csv, against a made-up bureau that lasts for this one command:
+
+    python3 example/bureau.py tmp/main --limit 600 --values example/values.json example/renewals.csv
+
+It prints a row for each policy year:
+
+    policy,rating_date,status,missing_years,year_start,year_end,filing,payroll,losses,expected,expected_primary,primary,excess,weight,ballast,mod
+    WC-1,2027-07-01,final,,2023-07-01,2024-07-01,4,1000000.00,80000.00,25000.00,10000.00,20000.00,60000.00,0.1000,30000.00,0.92
+    WC-1,2027-07-01,final,,2024-07-01,2025-07-01,2,1000000.00,1800.50,25000.00,10000.00,540.15,0.00,0.1000,30000.00,0.92
+    WC-1,2027-07-01,final,,2025-07-01,2026-07-01,3,1000000.00,0.00,25000.00,10000.00,0.00,0.00,0.1000,30000.00,0.92
+    WC-2,2027-07-01,contingent,2025,2023-07-01,2024-07-01,1,250000.00,900.00,6250.00,2500.00,900.00,0.00,0.1000,30000.00,0.88
+    WC-2,2027-07-01,contingent,2025,2024-07-01,2025-07-01,2,265000.00,0.00,6625.00,2650.00,0.00,0.00,0.1000,30000.00,0.88
+    WC-2,2027-07-01,contingent,2025,2025-07-01,2026-07-01,,,,,,,,0.1000,30000.00,0.88
+
+WC-1 has all three reports, and filing 4 has corrected its 2023, so its mod of 0.92 is final. WC-2's report for 2025 hasn't arrived, so its mod of 0.88 is contingent.
+
 ## Running it
 `stet build` writes the program to tmp/main. List the policies in renewals.csv:
 

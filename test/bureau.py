@@ -7,8 +7,11 @@ import contextlib
 import csv
 import json
 import os
+import re
+import shlex
 import subprocess
 import tempfile
+import textwrap
 import threading
 import time
 import unittest
@@ -209,8 +212,19 @@ class Size(Scene):
 
 
 class Readme(Scene):
+    text = (PROJECT / "README.md").read_text()
+
     def shell(self, command):
         return subprocess.check_output(command, shell=True, cwd=self.folder, text=True, timeout=120)
+
+    def test_its_example_prints_just_what_it_shows(self):
+        blocks = [textwrap.dedent(block) for block in re.findall(r"(?m)(?:^    .*\n)+", self.text)]
+        build, command, output = blocks[:3]
+        assert build == "stet build\n"
+        assert (PROJECT / "example/values.json").read_text() in blocks
+
+        (self.folder / "example").symlink_to(PROJECT / "example")
+        assert self.shell(command.replace("tmp/main", shlex.quote(PROGRAM))) == output
 
     def test_its_commands_pick_the_rows_for_a_reissue_the_next_slice_and_a_last_run(self):
         # WC-0 is final, WC-1 is cut off between tries, and the other two aren't tried.
@@ -225,8 +239,7 @@ class Readme(Scene):
             (self.folder / name).write_text("".join(lines))
         (self.folder / "second.csv").write_text(header + failed_later + not_tried[1])
 
-        readme = (PROJECT / "README.md").read_text().splitlines()
-        pickers = [line.split(" | tmp/main")[0] for line in readme if " | tmp/main" in line]
+        pickers = [line.split(" | tmp/main")[0] for line in self.text.splitlines() if " | tmp/main" in line]
         assert [self.shell(picker).splitlines(True) for picker in pickers] == [
             [header, cut_off, *not_tried],
             [header, *not_tried],
