@@ -1,6 +1,6 @@
 # unitstat
 
-Gathers each workers' compensation policy's unit statistical reports from a rating bureau, and totals payroll and losses for the three policy years that end at least a year before its rating date. If a report hasn't arrived, the rating is contingent and names the missing years. Given rating values, it also works out the experience modification, or mod.
+An underwriter who renews a workers' compensation policy needs its experience modification, or mod, which depends on loss reports that are filed year by year. unitstat fetches those reports from a rating bureau, within the bureau's request limit. It totals payroll and losses for the three policy years that end at least a year before the rating date, and it can work out the mod. If a report hasn't arrived, the rating is contingent and names the missing years.
 
 ## Try it
 This example needs Stet and Python 3, but no real bureau. From the top of the project, build the program:
@@ -23,43 +23,27 @@ It prints a row for each policy year:
 
 WC-1 has all three reports, and filing 4 has corrected its 2023, so its mod of 0.92 is final. WC-2's report for 2025 hasn't arrived, so its mod of 0.88 is contingent.
 
-## Running it
-`stet build` writes the program to tmp/main. List the policies in renewals.csv:
-
-    policy,rating_date
-    WC-1,2027-07-01
-
-A list is refused if a policy cell has a line break. Other columns are ignored, and may have line breaks in quotes. **So a stray quote there, such as a ditto mark, can swallow rows:** all up to the next quote is one cell, and the policies in it get no row and no warning.
-
-Then give the bureau's address and its request limit, here 60 a minute:
+## Rating your own list
+The list is a CSV file with the columns `policy` and `rating_date`. Give the bureau's address and its request limit, which here is 60 a minute. If the bureau needs a bearer token, set BUREAU_TOKEN too.
 
     export BUREAU_URL=https://bureau.example
     tmp/main --limit 60 --per 1m renewals.csv > ratings.csv
 
-If the bureau needs a bearer token, set BUREAU_TOKEN. It's only sent by https, or to this machine. ratings.csv has a row for each policy year:
-
-    policy,rating_date,status,missing_years,year_start,year_end,filing,payroll,losses
-    WC-1,2027-07-01,contingent,2025,2023-07-01,2024-07-01,3,250000.00,1800.50
-    WC-1,2027-07-01,contingent,2025,2024-07-01,2025-07-01,2,265000.00,0.00
-    WC-1,2027-07-01,contingent,2025,2025-07-01,2026-07-01,,,
-
 | Status | Meaning |
 |-|-|
 | `final` | Every year has its report. |
-| `contingent` | No report stands for `missing_years`: none has arrived, or a correction moved it to another year. A year is named for the calendar year in which it starts. |
-| `no_experience` | The policy is too new to have a complete year by the cutoff. |
-| `unrated` | The reports couldn't be fetched or trusted, time ran out before they were, or one that this rating needs has bad figures, or with `--values` a bad `class` or `medical_only`. Standard error says why. `missing_years` has `not_tried` if the run made no try for the policy, because time ran out or it gave up on the list. |
+| `contingent` | There's no report for the years in `missing_years`. |
+| `no_experience` | The policy is too new to have a year that counts. |
+| `unrated` | The reports couldn't be fetched or trusted, and standard error says why. `missing_years` says `not_tried` if the run never tried to fetch them. |
 
-To reissue ratings later, tried or not, give their rows back as the list, with `--values` again if you want mods:
+The exit code is 1 if any row is unrated, 2 for a mistake in the options, settings, list or values, and 3 if the output couldn't be written.
+
+To reissue ratings later, give their rows back as the list, with `--values` again if you want mods:
 
     grep -E '^policy,|,(contingent|unrated),' ratings.csv | tmp/main --limit 60 > reissued.csv
 
-It exits with 1 if any row is unrated, 2 for a mistake in the options, settings, list or values, and 3 if the output couldn't be written.
-
-A run can't see other runs. If several use the bureau at once, divide the limit among them, and stop the others if one reports a pause. If you kill a run during a pause, wait for the rest of it before you start another. If a response's headers are damaged on the way, or its `Retry-After` can't be read, the length of its pause is a guess, which NOTES.md gives.
-
-## Working in slices
-`--stop-after TIME`, from 1ms to 24h and counted from the start of the run, sends no request after that time. One that's already out keeps its 30 seconds, and its answer is used. Each policy that's left gets an `unrated` row for each of its dates, and one line on standard error counts those policies. Those that got no try are marked `not_tried`, and a refused connection is a try. One that's cut off between tries isn't marked, and standard error names it, with what its last try got. Give the marked rows to the next run, until there are none:
+### Working in slices
+With `--stop-after TIME`, a run starts no request after that time, and leaves the rest of its list unrated. Give the `not_tried` rows to the next run, until there are none:
 
     tmp/main --limit 60 --stop-after 1h renewals.csv > first.csv
     grep -E '^policy,|,unrated,not_tried,' first.csv | tmp/main --limit 60 --stop-after 1h > second.csv
@@ -68,108 +52,78 @@ Then gather every slice's other unrated rows for a last run:
 
     { head -n 1 first.csv; grep -h ',unrated,,' first.csv second.csv; } | tmp/main --limit 60 > last.csv
 
-Urgent renewals go just below the header, with as many cells as it has, as in `WC-7,2027-07-01,,,,,,,`.
+To put an urgent renewal first, add it just below the header with as many cells as that has, as in `WC-7,2027-07-01,,,,,,,`.
 
-**A pause can keep a run going past its time.** If the bureau has asked for one, or may have, the remaining rows are still written on time, but the run exits only when the pause is over. Otherwise the next run would ask during it.
-
-## The mod
-Add `--values values.json`, a list of sets of rating values. All of a rating's years use the set with the latest `effective` on or before its rating date, and every listed date needs one.
+### The mod
+`--values FILE` adds the last seven columns of the example. The file lists sets of rating values, and a rating uses the latest set that's effective by its date. This is example/values.json:
 
     [{"effective": "2027-01-01", "split": 20000, "loss_limit": 250000,
       "classes": [{"class": "5403", "rate": 2.5, "primary_share": 0.4}],
       "bands": [{"from": 5000, "weight": 0.1, "ballast": 30000, "max_mod": 1.6}]}]
 
-| Field | What it may be |
-|-|-|
-| `split`, `loss_limit`, `from`, `ballast` | An amount, like payroll. `split` is at most `loss_limit`, and `ballast` is above zero. |
-| `rate` | 0 to 100, with up to four decimals. |
-| `primary_share`, `weight` | 0 to 1, with up to four decimals. |
-| `max_mod` | 1 to 100, with up to two decimals. |
+A class's expected losses are `rate` dollars for each $100 of its payroll, and `primary_share` of them are primary. Each actual loss is cut to `loss_limit`. Up to `split` of it is primary and the rest is excess, and a medical-only loss counts at 30%.
 
-Every field is needed. Lists come in any order, and can't be empty. No `effective` repeats, nor a `class` or `from` within a set.
-
-Seven more columns then follow `losses`. Halves round up. The first four are the year's, and are blank if its report is missing:
-- `expected` and `expected_primary`. Each class's total payroll times `rate`/100 is rounded to the cent, and that times `primary_share` is rounded again. The year shows the sums.
-- `primary` and `excess`. Each loss is cut to `loss_limit`. Up to `split` is primary, and the rest is excess. Each part of a medical-only loss counts at 30%, rounded to the cent. `losses` still shows the full total.
-
-`weight`, `ballast` and `mod` are the rating's, on each of its rows. They use the totals of the reported years, even if the rating is contingent, and the band with the highest `from` at or below `expected`. The mod is this, rounded once to two decimals and cut to `max_mod`:
+The mod uses the totals of the reported years, and the band with the highest `from` that their expected losses reach. It's 1.00 below every band. Otherwise it's this, rounded to two decimals and cut to `max_mod`:
 
     (primary + weight*excess + (1-weight)*(expected-expected_primary) + ballast) / (expected+ballast)
 
-Below every band the mod is 1.00, and `weight` and `ballast` are blank. With no reported year, or if unrated, all seven are blank.
+### What the bureau has to send
+`GET $BUREAU_URL/reports?policy=WC-1` should return every report on file, or 404 for an unknown policy. Each entry in [example/answers.json](example/answers.json) is one such answer. Amounts are in dollars, and `class` and `medical_only` are only read for a mod. A correction names the filing that it `corrects`, and has to restate the whole report.
 
-## The bureau's API
-`GET $BUREAU_URL/reports?policy=WC-1` returns every report on file, in any order, or 404 for an unknown policy. Amounts are in dollars, other fields are ignored, and `Retry-After` asks for a pause.
+[NOTES.md](NOTES.md) has the finer rules, such as those for rounding, bad figures and trying again.
 
-    {"policy": "WC-1", "inception": "2015-07-01", "reports": [
-      {"filing": 1, "policy_year": 2023, "exposures": [{"payroll": 250000}], "losses": [{"incurred": 900}]},
-      {"filing": 2, "policy_year": 2024, "exposures": [{"payroll": 200000}, {"payroll": 65000}], "losses": []},
-      {"filing": 3, "policy_year": 2023, "corrects": 1, "exposures": [{"payroll": 250000}], "losses": [{"incurred": 1800.50}]}
-    ]}
+## Limits that you should know
+Nothing has been tried against a real bureau.
 
-An amount may be in quotes, and so may any number in the values file. It's then an optional sign, one or more digits with at most one point before, among or after them, and an optional exponent as in JSON, such as `"0000250000"`, `".5"` or `"1.25E7"`. Its exact value has the usual limits, and any other text is refused.
+These can give a wrong or missing rating with no warning:
+- Separate reports for several states don't add up. Only the year's highest filing counts, and the rating can still be `final`.
+- A `corrects` that names a higher number leaves both reports standing, so one loss can count in two years.
+- A bureau that has a filing 0 and also writes `"corrects": 0` on originals loses reports, since they're all taken as corrections of that filing.
+- A rating date before the inception gives `no_experience`, and a report for a far future year is ignored.
+- A stray quote in the list, such as a ditto mark, can swallow rows. Everything up to the next quote is one cell, and the policies in it get no row.
 
-With `--values`, each exposure also needs a `class`, as text that exactly matches one in the set, and a loss may have `medical_only`, true or false. Absent or null means false.
+These can leave policies unrated:
+- A few seconds of refused connections, or one request that's put off 20 times, can leave the rest of a list unrated.
+- By https, an answer with no stated length is refused unless the server closes TLS properly.
 
-A report and all its corrections are versions of one report, and only the latest stands. Each year is rated on its highest filing that stands. A `corrects` of 0 counts as absent, unless the policy has a filing 0 on file, which it then corrects.
-
-A report with at least one loss, even of 0, and an empty `exposures` has bad figures, since its payroll can't be known. Any rating that would use it is `unrated` until it's corrected, so a correction has to restate its exposures. A report with both lists empty, or with a stated payroll of 0, is sound.
-
-**Separate reports for several states don't add up.** Each report is taken as a whole year's. If a year has one for each state, only the highest filing counts, and the rating can still be `final`, with no warning.
+These affect the request limit, pauses and time:
+- A run can't see other runs. If several use the bureau at once, divide the limit among them, and stop the others if one reports a pause. If you kill a run during a pause, wait out the rest before you start another.
+- If a response's headers are damaged, or its `Retry-After` can't be read, the pause is a guess of one `--per`. Headers that stall get no pause.
+- A pause can keep a run going long past `--stop-after`. The rows are written on time, but the run exits only when the pause is over, so that the next run doesn't ask during it.
+- A slow connection can deliver a request after `--stop-after`.
 
 ## What's proved
-All of this is proved of runs that don't crash. That the largest amounts don't overflow is only tested.
+`stet prove` shows that these hold for every input, in any run that doesn't crash.
 
-**From the answer to the reports**
-- A policy's inception and reports are just what the bureau said, in a 200 that names exactly this policy, except that a `corrects` of 0 is dropped exactly when there's no filing 0. Each line's `class` and `medical_only` are only tested.
-- A list of exposures or losses is bad exactly when it isn't a list of valid amounts.
-- The JSON reader never refuses a well-formed answer for this policy, even one with bad figures.
+**Ratings**
+- A rating has the latest three complete policy years that end at least a year before its date, or all that there are. They never overlap.
+- Each year has the exact totals of its highest filing that no correction has replaced. No rating uses two versions of one report.
+- A rating is contingent exactly when one of its years has no report left, and its missing years are just those.
+- A report with bad figures, or with losses but no exposures, stops any rating that would use it. It never becomes a zero or a missing year.
+- Apart from what a mod needs, the reports stop a rating only for such figures, a total that's too large, a report from before the inception or a filing number that's reused.
+- The order of the reports makes no difference, and nor does an exact repeat.
 
-Which fields are required, which amounts are valid, and that respelling a number for the JSON library keeps its value, is only tested. If an answer has bad figures or a number that needs respelling, or `--values` is given, the proof trusts the JSON library to split it into reports and lists.
+**Mods**
+- A mod follows the rules above exactly, with the right set and band, from just the reports that its rows show.
+- A mod is refused exactly when one of those reports has an unknown class, or a `class` or `medical_only` that can't be read.
+- Adding or raising a loss never lowers the mod. It makes no difference how a class's payroll is split into lines.
 
-**From the reports to a rating**
-- A rating has the latest complete policy years that end by the cutoff: three of them, or all that there are. None overlap, and none is skipped.
-- Each year's figures are the exact totals of its highest filing that stands. No rating uses two versions of one report, or any version but the latest, however long the chain of corrections.
-- A rating is contingent exactly when no report stands for one of its years, and it names just those years.
-- Apart from what a mod needs, a rating is refused when, and only when, a report stands for a year before the inception, a report that counts in the period has bad figures or a total too large to hold, or a reused filing number leaves it unclear which report counts for a year in the period or before the inception. NOTES.md says just when that is.
-- Bad figures never become a zero, a missing year, or an earlier report's figures.
-- No rating uses a report that has losses but no exposures.
-- Neither the order of the reports nor an exact repeat changes a rating, or whether there is one.
-
-**From a rating to its mod**
-- The set is the latest that's effective by the rating date, and the band is the highest that the expected losses reach. Reading the values file, and so filing each set, class and band under its own date, name or `from`, is only tested.
-- Each year's four figures follow the rules above, for every line of the one report whose filing number its row shows. A missing year has none, and adds nothing to the mod.
-- The mod is exactly the formula, rounded once and cut to `max_mod`, or 1.00 below every band. There's none exactly when no year is reported.
-- A mod is refused when, and only when, one of those reports has a `class` or `medical_only` that couldn't be read, or a class that's not in the set. So an unknown class never counts as zero.
-- Adding or raising a loss leaves a year's expected losses alone and lowers neither its primary nor its excess, and no such change lowers the mod.
-- A year's figures don't depend on how a class's payroll is split into lines, or on the order of its lines.
-
-**From a rating to its rows**
-- A rating that's written was worked out for that date, from a successful fetch of that policy's reports. So `--stop-after` can withhold a rating, but can't change its years, status, payroll or losses.
-- A mod that's written was worked out from that rating and those reports, by the set for that date. Each row then has its own year's four figures, and the rating's weight, ballast and mod.
-- A rating has a row for each year, with the rating's status, and that year's dates and figures. A year's figures are blank exactly when its report is missing, so never in a `final` row.
-- Once work on the list has begun, every listed policy and date gets a whole rating or its `unrated` row, whenever the time runs out, unless writing fails.
-- An `unrated` row is written as not tried exactly when its policy's fetch made no try, so never after a request for it. That a wait for a turn which runs out of time isn't taken for a try, and that `not_tried` is put in the cell, is only tested.
-
-The proof stops before the cells become CSV text. It's only tested that work on the list begins even if the time is already up, that a policy which can be rated isn't written as `unrated`, and that with `--values` a rating isn't written without its mod.
+**Answers and rows**
+- A rating is written only from a successful answer about that policy, and has the amounts that the bureau sent. This trusts the JSON library, and the code that gives each number one spelling.
+- Once work on the list has begun, every policy and date gets a whole rating or an `unrated` row, unless writing fails.
+- A rating's rows have its status, and each year's own figures. A year's figures are blank exactly when its report is missing.
 
 **Requests**
-- Each call to the HTTP client first waits for a turn from the rate limiter, and nothing else uses the network. The client is set not to retry, reuse a connection or follow a redirect.
-- After each call, the limiter is told to wait long enough to keep within the limit, and for the longest `Retry-After` that was found in the response, even if the body broke off.
-- A 429 without `Retry-After` gets a pause too, and so does a response whose headers are broken. Its length is only tested. Headers that stall until the request times out get no pause.
-- No call starts once its stop time has passed, by the clock as it's read after the wait for a turn. That this time is the one from `--stop-after` is only tested.
-
-The proof stops at the limiter and the client, so it doesn't say when a request reaches the bureau.
+- Every call to the HTTP client first waits for its turn from the rate limiter, and none starts once the run's stop time has passed.
+- After each request, the limiter is told to wait long enough for the limit, and for the longest pause that was read from the response. A 429 always gets a pause.
+- A policy is treated as not tried exactly when its fetch made no try, so never after a request for it.
 
 ## What's only tested
-- The timing itself: that the limiter is set up from `--limit` and `--per`, that the client repeats nothing by itself, that `Retry-After` and `Date` are read rightly, and that requests reach the bureau within its limit and never during a pause. The tests script slow connections, lost replies and pauses, and one uses a real server and clock.
-- With `--stop-after`: that the run ends on time, doesn't stop asking early, uses an answer that comes late, doesn't exit during a pause, and names and counts the right policies. Runs with made-up times, faults and pauses are compared with the same runs without the option, and each slice's marks with the requests that the bureau saw.
-- Asking for the right address, collecting the body and handing it to the JSON reader, its limits of time and size, trying again, and when to give up on the rest of the list. The tests try every status from 200 to 599, and cut responses at every byte.
-- What standard error says is wrong with bad figures, and telling a repeat of a bad report from a different one.
-- That the spelling of an amount or a rating value never changes a rating, and which texts in quotes are numbers.
-- Reading each line's `class` and `medical_only`, and ignoring them without `--values`.
-- Refusing each mistake in the values file, and a rating date before every set, and that the order of the file's lists makes no difference.
-- Reading the list, filling in `missing_years`, writing rows as CSV, the order of the rows and that none is repeated, and the exit code.
-- The whole way from the bureau's JSON to the output, against a plain model in src/model.tests, on made-up policies with varied dates, corrections, ties, amounts, spellings, bad figures, classes and rating values.
+`stet test --scripts` checks the rest on examples and made-up cases.
+- **Timing.** The proofs stop at the rate limiter and the HTTP client. Tests check that requests reach the bureau within its limit and never during a pause, that `Retry-After` is read rightly, and that `--stop-after` sets the stop time.
+- **Fetching.** Tests check the address that's asked for, the limits of time and size, what counts as a try, and when a run tries again or gives up.
+- **Reading.** Tests check how the options, the list, the values file and each `class` and `medical_only` are read. They also check which fields are needed, which amounts are valid, that spelling makes no difference, and when a bad report is only a repeat.
+- **Writing.** Tests check the CSV text, the `missing_years` cell, the order of the rows, the messages and the exit code.
+- **Getting an answer.** Tests check that the largest amounts don't overflow, that a policy which can be rated isn't left unrated, and that with `--values` no rating is written without its mod.
 
-Nothing has been tried against a real bureau.
+Whole runs are also compared with a separate, plain model of the rules, in src/model.tests.
