@@ -113,7 +113,7 @@ test "however its amounts are spelled, a report is the same one, even if it's ba
     == report_with(plain[0], plain[1], detail)
 }
 
-// README.md's form of a number, for texts whose only digit is 0.
+// NOTES.md's form of a number, for texts whose only digit is 0.
 fn is_number(text: Str) -> Bool {
   (digits, exponent) = text.replace("E", "e").replace("-", "+").cut('e')
   unsigned = digits.trim_prefix("+")
